@@ -1,0 +1,120 @@
+// Buildings and free-standing walls as the architect describes them, and the triangles that they're
+// made of. All heights are above one datum, so a sloping street needs nothing special.
+
+import arrays
+import json { Json }
+import ./geometry { Point, Triangle }
+
+// To the millimeter. The range keeps all that's built from these well inside geometry's.
+pub type Meters = Decimal(3)
+pub type Position = Meters where -100_000 <= it <= 100_000, "must be within 100 km of zero"
+pub type Length = Meters where 0 < it <= 100_000, "must be above 0, and at most 100 km"
+
+// x and y on the plan.
+pub type Spot = [Position; 2]
+
+// Wall 1 runs from the first corner to the second, wall 2 from the second to the third, and so on.
+pub type Footprint = [Spot; 4]
+  where is_convex(it), "must go around a convex shape, with no three corners in a line"
+
+// How far the top of a roof is above its eaves.
+pub data Pitch { rise: Length }
+
+// A ridge runs the same way as wall 1. A shed roof rises from wall 1 to wall 3.
+pub type Roof = flat | gable(Pitch) | hip(Pitch) | shed(Pitch)
+
+pub Roof is Json { tag = :member("shape") }
+
+// A closed solid with four upright walls. Other shapes are made of several, which may overlap.
+pub data Block { corners: Footprint, base: Position, eaves: Position, roof: Roof }
+
+// A wall with no thickness, such as a garden wall.
+pub data Wall { from: Spot, to: Spot, base: Position = 0, top: Position }
+  where from != to, "must have two different ends", base < top, "must have its top above its base"
+
+// Positive if the way from a through b to c turns left.
+pub fn turn(a: Spot, b: Spot, c: Spot) -> Int {
+  (b[0].units - a[0].units) * (c[1].units - b[1].units)
+    - (b[1].units - a[1].units) * (c[0].units - b[0].units)
+}
+
+fn is_convex(corners: [Spot; 4]) -> Bool {
+  [a, b, c, d] = corners
+  turns = [turn(a, b, c), turn(b, c, d), turn(c, d, a), turn(d, a, b)]
+  turns.all(amount => amount > 0) or turns.all(amount => amount < 0)
+}
+
+pub fn point_at(spot: Spot, height: Meters) -> Point {
+  Point { x: spot[0].units, y: spot[1].units, z: height.units }
+}
+
+// The distance on the plan, in millimeters.
+pub fn span(from: Point, to: Point) -> F64 { F64(to.x - from.x).hypot(F64(to.y - from.y)) }
+
+pub fn nearest_millimeter(millimeters: F64) -> Int {
+  millimeters.round().to_int() else panic("a position on the site is a finite number")
+}
+
+// The point that's `share` of the way from one point to another.
+fn between(from: Point, to: Point, share: F64) -> Point {
+  Point {
+    x: from.x + nearest_millimeter(share * F64(to.x - from.x)),
+    y: from.y + nearest_millimeter(share * F64(to.y - from.y)),
+    z: from.z + nearest_millimeter(share * F64(to.z - from.z)),
+  }
+}
+
+pub fn Block.top(self) -> Meters {
+  match @roof {
+    :flat => @eaves
+    :gable(pitch) | :hip(pitch) | :shed(pitch) => @eaves + pitch.rise
+  }
+}
+
+pub fn Block.corners_at(self, height: Meters) -> [Point; 4] {
+  arrays.map(@corners, corner => point_at(corner, height))
+}
+
+// The ends of the roof's highest line, first the one by wall 4 and then the one by wall 2.
+pub fn Block.ridge(self) -> (Point, Point) {
+  [a, b, c, d] = @corners_at(@top())
+  start = between(a, d, 0.5)
+  end = between(b, c, 0.5)
+  match @roof {
+    :flat | :gable(_) => (start, end)
+    :shed(_) => (d, c)
+    :hip(_) => {
+      // The ends slope as the sides do, unless they'd meet first, which makes a pyramid.
+      half_width = (span(a, d) + span(b, c)) / 4.0
+      inset = if 2.0 * half_width < span(start, end) { half_width / span(start, end) } else { 0.5 }
+      (between(start, end, inset), between(start, end, 1.0 - inset))
+    }
+  }
+}
+
+fn quad(a: Point, b: Point, c: Point, d: Point) -> List<Triangle> {
+  [Triangle { a, b, c }, Triangle { a, b: c, c: d }]
+}
+
+// Every shape of roof is the same four faces around a ridge. Each of the ten points is rounded
+// once and then shared, so that faces which meet have exactly the same edge.
+pub fn Block.triangles(self) -> List<Triangle> {
+  floor = @corners_at(@base)
+  eaves = @corners_at(@eaves)
+  (start, end) = @ridge()
+  var faces = quad(floor[3], floor[2], floor[1], floor[0])
+  for corner in 0..4 {
+    next = (corner + 1) % 4
+    faces += quad(floor[corner], floor[next], eaves[next], eaves[corner])
+  }
+
+  faces += quad(eaves[0], eaves[1], end, start)
+  faces += quad(eaves[2], eaves[3], start, end)
+  faces.push(Triangle { a: eaves[1], b: eaves[2], c: end })
+  faces.push(Triangle { a: eaves[3], b: eaves[0], c: start })
+  faces
+}
+
+pub fn Wall.triangles(self) -> List<Triangle> {
+  quad(point_at(@from, @base), point_at(@to, @base), point_at(@to, @top), point_at(@from, @top))
+}

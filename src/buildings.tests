@@ -1,0 +1,95 @@
+import arrays
+import ./geometry { Vector }
+
+type Nudge = Int where -2000 <= it <= 2000
+type Shape = flat | gable | hip | shed
+
+// A house of about ten meters by six, with no two walls parallel.
+fn crooked_house(nudges: [Nudge; 4], shape: Shape) -> Block {
+  [a, b, c, d] = arrays.map(nudges, nudge => Meters.units(nudge))
+  pitch = Pitch { rise: 2.777 }
+  roof: Roof = match shape {
+    :flat => :flat
+    :gable => :gable(pitch)
+    :hip => :hip(pitch)
+    :shed => :shed(pitch)
+  }
+
+  Block { corners: [[a, 0], [10, b], [c + 10, 6], [0, d + 6]], base: 0, eaves: 5, roof }
+}
+
+fn Block.blocks(self, eye: Point, direction: Vector) -> Bool {
+  @triangles().any(triangle => triangle.blocks(eye, direction))
+}
+
+test "each roof has its ridge in the right place" {
+  expect crooked_house([0; 4], :gable).ridge()
+    == (Point { x: 0, y: 3000, z: 7777 }, Point { x: 10_000, y: 3000, z: 7777 })
+  expect crooked_house([0; 4], :hip).ridge()
+    == (Point { x: 3000, y: 3000, z: 7777 }, Point { x: 7000, y: 3000, z: 7777 })
+  expect crooked_house([0; 4], :shed).ridge()
+    == (Point { x: 0, y: 6000, z: 7777 }, Point { x: 10_000, y: 6000, z: 7777 })
+}
+
+test "a hip roof with no room for a ridge is a pyramid" {
+  deep = Block { ..crooked_house([0; 4], :hip), corners: [[0, 0], [4, 0], [4, 9], [0, 9]] }
+  apex = Point { x: 2000, y: 4500, z: 7777 }
+  expect deep.ridge() == (apex, apex)
+}
+
+test "every edge of a block is shared, end for end, by another face" (
+  nudges: [Nudge; 4],
+  shape: Shape,
+) {
+  var edges = List<(Point, Point)>()
+  for face in crooked_house(nudges, shape).triangles() {
+    edges.extend([(face.a, face.b), (face.b, face.c), (face.c, face.a)])
+  }
+
+  for (from, to) in edges {
+    expect edges.count(edge => edge == (from, to)) == edges.count(edge => edge == (to, from))
+  }
+}
+
+test "no ray leaves a block through a seam, or beside one" (nudges: [Nudge; 4], shape: Shape) {
+  house = crooked_house(nudges, shape)
+  inside = Point { x: 5001, y: 2999, z: 1234 }
+  for face in house.triangles() {
+    for (from, to) in [(face.a, face.b), (face.b, face.c), (face.c, face.a)] {
+      p = inside.toward(from)
+      q = inside.toward(to)
+      for weight in [0, 1, 3333, 5000] {
+        rest = 10_000 - weight
+        for slip in [-1, 0, 1] {
+          x = p.x * weight + q.x * rest + slip
+          y = p.y * weight + q.y * rest - slip
+          z = p.z * weight + q.z * rest + slip
+          expect house.blocks(inside, Vector { x, y, z })
+        }
+      }
+    }
+  }
+}
+
+test "a ray that touches the ridge is stopped, and one just over it isn't" {
+  house = crooked_house([0; 4], each(Shape.gable, :hip))
+  eye = Point { x: 5000, y: 23_000, z: 1777 }
+  expect house.blocks(eye, Vector { x: 0, y: -1_000_000_000, z: 300_000_000 })
+  expect not house.blocks(eye, Vector { x: 0, y: -1_000_000_000, z: 300_000_001 })
+}
+
+test "a footprint has to be convex, and may go either way around" {
+  expect is_convex([[0, 0], [4, 0], [4, 3], [0, 3]]) and is_convex([[0, 0], [0, 3], [4, 3], [4, 0]])
+  expect not is_convex([[0, 0], [4, 0], [0, 3], [4, 3]])
+  expect not is_convex([[0, 0], [4, 0], [1, 1], [0, 3]])
+  expect not is_convex([[0, 0], [2, 0], [4, 0], [0, 3]])
+}
+
+test "a wall shades all of its rectangle, diagonal included" {
+  wall = Wall { from: [-2, 0], to: [2, 0], top: 2 }
+  eye = Point { x: 0, y: 5000, z: 0 }
+  for (x, z, is_blocked) in [(0, 1000, true), (-2000, 2000, true), (0, 2001, false)] {
+    ray = Vector { x, y: -5000, z }
+    expect wall.triangles().any(triangle => triangle.blocks(eye, ray)) == is_blocked
+  }
+}
