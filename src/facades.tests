@@ -1,0 +1,67 @@
+import ./buildings { Pitch }
+import ./geometry { Vector }
+
+const house = Block {
+  corners: [[0, 0], [10, 0], [10, 6], [0, 6]],
+  base: 0,
+  eaves: 5,
+  roof: :gable(Pitch { rise: 3 }),
+}
+
+const kitchen = Window { name: "Kitchen", wall: 1, left: 1, sill: 1, width: 2, height: 1 }
+
+test "sample points are spread over the window, just outside its wall" {
+  expect Facade.of(house, 1).sample_points(kitchen, 2) == [
+    Point { x: 1500, y: -5, z: 1250 },
+    Point { x: 2500, y: -5, z: 1250 },
+    Point { x: 1500, y: -5, z: 1750 },
+    Point { x: 2500, y: -5, z: 1750 },
+  ]
+}
+
+test "a wall is the same from outside whichever way the corners go around" {
+  clockwise = Block { ..house, corners: [[10, 0], [0, 0], [0, 6], [10, 6]] }
+  expect Facade.of(clockwise, 1) == Facade.of(house, 1)
+  expect Facade.of(clockwise, 2) == Facade.of(house, 4)
+}
+
+test "walls face away from the building, and turn with the plan" {
+  expect [1, 2, 3, 4].map(wall => Facade.of(house, wall).compass_point(0.0)).join(" ") == "S E N W"
+  expect Facade.of(house, 1).compass_point(-20.0) == "SSE"
+  expect Facade.of(house, 4).compass_point(90.0) == "N"
+}
+
+test "a window has to be within its wall" {
+  front = Facade.of(house, 1)
+  expect front.holds(Window { ..kitchen, left: 8, sill: 4 })
+  expect not front.holds(Window { ..kitchen, left: 8.001 })
+  expect not front.holds(Window { ..kitchen, sill: 4.001 })
+  expect not front.holds(Window { ..kitchen, sill: -0.001 })
+}
+
+test "a window may be up in a gable, or under a shed roof's high side" {
+  attic = Window { ..kitchen, left: 2, sill: 6 }
+  expect Facade.of(house, 2).holds(attic)
+  expect not Facade.of(house, 2).holds(Window { ..attic, left: 1.9 })
+  expect not Facade.of(Block { ..house, roof: :hip(Pitch { rise: 3 }) }, 2).holds(attic)
+
+  shed = Block { ..house, roof: :shed(Pitch { rise: 3 }) }
+  expect Facade.of(shed, 3).holds(attic) and not Facade.of(shed, 1).holds(attic)
+  expect Facade.of(shed, 2).holds(Window { ..attic, left: 4 })
+  expect Facade.of(shed, 4).holds(Window { ..attic, left: 0 })
+  expect not Facade.of(shed, 4).holds(Window { ..attic, left: 4 })
+}
+
+type Nudge = Int where -2000 <= it <= 2000
+
+test "a crooked wall never shades itself" (a: Nudge, b: Nudge, wall: WallNumber, along: Nudge) {
+  block = Block { ..house, corners: [[Meters.units(a), 0], [10, Meters.units(b)], [10, 6], [0, 6]] }
+  facade = Facade.of(block, wall)
+  eye = facade.point(F64(along + 2000), 4000.0)
+
+  // This ray is a ten-thousandth of a radian out from the wall.
+  wall_run = facade.left.toward(facade.right)
+  x = wall_run.x * 10_000 + facade.outward().x
+  y = wall_run.y * 10_000 + facade.outward().y
+  expect not block.triangles().any(face => face.blocks(eye, Vector { x, y, z: 1000 }))
+}
