@@ -1,0 +1,75 @@
+// The file in which the architect describes the street, her addition and her limit.
+
+import json { Json }
+import ./buildings { Block, Footprint, Length, Position, Roof, Wall }
+import ./facades { Facade, GridSize, Window }
+import ./limit { Limit }
+import ./season { Season }
+import ./sun { Latitude, Orientation, SamplesPerHour }
+
+pub data Building {
+  name: Text,
+  corners: Footprint,
+  base: Position = 0,
+  eaves: Position,
+  roof: Roof = :flat,
+  windows: List<Window> = [],
+} where base <= eaves, "can't have its eaves below its base"
+
+// Lower roofs are tried from `eaves` down to `lowest_eaves`, `step` at a time.
+pub data Addition {
+  corners: Footprint,
+  base: Position,
+  eaves: Position,
+  roof: Roof = :flat,
+  lowest_eaves: Position,
+  step: Length = 0.1,
+} where base <= lowest_eaves <= eaves, "must have lowest_eaves between base and eaves"
+
+pub data Study {
+  title: Text = "Lost winter sun",
+  latitude: Latitude,
+  orientation: Orientation,
+  season: Season?,
+  samples_per_hour: SamplesPerHour = 6,
+  window_grid: GridSize = 4,
+  limit: Limit,
+  addition: Addition,
+  buildings: List<Building>,
+  walls: List<Wall> = [],
+}
+
+pub Study is Json
+
+pub data BadStudy { reason: Text }
+
+pub fn Building.block(self) -> Block {
+  Block { corners: @corners, base: @base, eaves: @eaves, roof: @roof }
+}
+
+// The addition with its eaves at another height. Its roof keeps its shape.
+pub fn Addition.block(self, eaves: Position) -> Block {
+  Block { corners: @corners, base: @base, eaves, roof: @roof }
+}
+
+pub fn Study.period(self) -> Season { @season else season.winter(@latitude) }
+
+// A misspelled field is refused, since its default would quietly give a wrong answer.
+pub fn parse(source: [u8]) -> Study {
+  study = json.decode_strict<Study>(source) catch e { fail BadStudy { reason: "{e}" } }
+  if study.buildings.all(building => building.windows.is_empty()) {
+    fail BadStudy { reason: "no building has a window" }
+  }
+
+  for building in study.buildings {
+    for window in building.windows {
+      if not Facade.of(building.block(), window.wall).holds(window) {
+        fail BadStudy {
+          reason: "{building.name}: the window {window.name} doesn't fit in wall {window.wall}",
+        }
+      }
+    }
+  }
+
+  study
+}

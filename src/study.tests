@@ -1,0 +1,46 @@
+import ./samples { pole, street }
+
+// Why the pole's study is refused once `before` is changed to `after`.
+fn refusal(before: Str, after: Str) -> Text {
+  _ = parse(pole.replace(before, after)) catch e { return e.reason }
+  "accepted"
+}
+
+test "the sample street is read, with defaults for what it leaves out" {
+  study = parse(street)
+  expect study.buildings.size == 6 and study.walls.size == 1
+  expect study.buildings[1].roof == :flat and study.buildings[1].base == 0
+  expect study.addition.roof == :hip(buildings.Pitch { rise: 2 }) and study.addition.step == 0.1
+  expect study.period().label() == "1 Dec to 28 Feb"
+}
+
+test "a study may name its own season" { expect parse(pole).period().label() == "21 Jun to 21 Jun" }
+
+test "a mistake is refused, with its place" {
+  expect refusal(`"latitude": 90`, `"latitude": 91`) == `"latitude": must be -90 to 90`
+  expect refusal(`"latitude": 90`, `"latitude": "NaN"`) == `"latitude": must be -90 to 90`
+  expect refusal(`"orientation": 0,`, "") == `"orientation": is needed`
+  expect refusal(`"step"`, `"stpe"`)
+    == `"addition": line 8: stpe isn't allowed here. Did you mean step?`
+  expect refusal(`"step": 0.5`, `"step": 0`)
+    == `"addition.step": must be above 0, and at most 100 km`
+  expect refusal(`"to": "06-21"`, `"to": "02-29"`)
+    == `"season.to": must be a month and a day such as 12-21, and not 02-29`
+  expect refusal(`"hours": 6`, "") == `"limit": needs hours, percent or both`
+  expect refusal(`"lowest_eaves": 5`, `"lowest_eaves": 13`)
+    == `"addition": must have lowest_eaves between base and eaves`
+  expect refusal(`[2, 0], [2, 3]`, `[2, 3], [2, 0]`)
+    == `"buildings[0].corners": must go around a convex shape, with no three corners in a line`
+  expect refusal(`[2, 0], [2, 3]`, `[2, 0]`)
+    == `"buildings[0].corners": has the wrong number of items`
+  expect refusal(`"eaves": 3`, `"eaves": 3.0001`)
+    == `"buildings[0].eaves": must have at most 3 digits after the point`
+  expect refusal(`"eaves": 3`, `"eaves": 1e9`)
+    == `"buildings[0].eaves": must be within 100 km of zero`
+  expect refusal(`"left": 1`, `"left": 3`) == "Hut: the window Front doesn't fit in wall 1"
+}
+
+test "a study with no windows is refused" {
+  (start, _) = pole.cut_text(`"buildings"`)
+  expect parse(start + `"buildings": [] }`) fails BadStudy { reason: "no building has a window" }
+}
