@@ -1,0 +1,59 @@
+// The findings in words and figures.
+
+import printf
+import unicode
+import ./limit { hours_of, percent_lost }
+import ./study { Study }
+import ./survey { Survey, Trial }
+import ./buildings
+
+// A length as the architect would write it, such as "8.4 m".
+pub fn meters(length: buildings.Meters) -> Text { "{length.text().without_trailing_zeros()} m" }
+
+pub fn conditions(study: Study) -> Text {
+  hemisphere = if study.latitude < 0.0 { "S" } else { "N" }
+  "Direct sun from {study.period().label()} at {study.latitude.abs()}° {hemisphere}. "
+    + "Each window may lose up to {study.limit.label()}."
+}
+
+// As in "eaves at 8.4 m, top at 10.4 m".
+pub fn heights_label(study: Study, eaves: buildings.Position) -> Text {
+  "eaves at {meters(eaves)}, top at {meters(study.addition.block(eaves).top())}"
+}
+
+// A heading, and then a row for each window.
+pub fn loss_rows(study: Study, survey: Survey, trial: Trial) -> List<List<Text>> {
+  var rows: List<List<Text>> = [
+    ["Window", "Faces", "Sun now", "Lost", "Share", "Before noon", "Limit"],
+  ]
+  for at, opening in survey.openings {
+    outcome = trial.outcomes[at]
+    rate = survey.rays_per_hour(opening)
+    var mornings = 0
+    for index, hour in survey.sky.hours {
+      if hour.start < 12 { mornings += outcome.hourly[index].lost }
+    }
+
+    rows.push([
+      opening.label(),
+      opening.facade.compass_point(study.orientation),
+      "{hours_of(outcome.total.now, rate)} h",
+      "{hours_of(outcome.total.lost, rate)} h",
+      "{percent_lost(outcome.total)}%",
+      "{hours_of(mornings, rate)} h",
+      if outcome.is_allowed { "met" } else { "OVER" },
+    ])
+  }
+
+  rows
+}
+
+fn loss_table(study: Study, survey: Survey, trial: Trial) -> Text {
+  rows = loss_rows(study, survey, trial)
+  unicode.format_table(rows, [:left, :left, :right, :right, :right, :right])
+}
+
+pub fn text(study: Study, survey: Survey, proposed: Trial) -> Text {
+  "{printf.replace_control_chars(study.title)}\n{conditions(study)}\n\n"
+    + "As proposed, {heights_label(study, proposed.eaves)}:\n{loss_table(study, survey, proposed)}"
+}

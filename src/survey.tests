@@ -1,0 +1,34 @@
+import ./samples { pole }
+
+// The slab rises `eaves` - 1 m above the window's middle, and is 9.995 m away. At an angle h from
+// noon, the sun clears it if tan(23.44°) * 9.995 / cos(h) is more than that. For h = 7.5°, 22.5°
+// and so on to 82.5°, that's 4.37, 4.69, 5.46, 7.12, 11.32 and 33.2 m, each once a morning and
+// afternoon.
+test "the hours lost at the pole are those worked out by hand" {
+  survey = Survey.new(study.parse(pole))
+  cases: [(Position, Int); 6] = [(5.3, 0), (5.4, 2), (6, 4), (8, 6), (12, 8), (12.4, 10)]
+  for (eaves, lost) in cases {
+    outcome = survey.trial(eaves).outcomes[0]
+    expect outcome.total == Tally { now: 12, lost }
+    expect outcome.is_allowed == (lost <= 6)
+  }
+}
+
+test "a garden wall's shadow is taken off both counts" {
+  wall = `"walls": [{ "from": [-1000, -5], "to": [1000, -5], "top": 3.5 }], "limit"`
+  survey = Survey.new(study.parse(pole.replace(`"limit"`, wall)))
+  expect survey.trial(12).outcomes[0].total == Tally { now: 8, lost: 4 }
+}
+
+test "turning the plan moves the loss to other hours" {
+  survey = Survey.new(study.parse(pole.replace(`"orientation": 0`, `"orientation": -90`)))
+  hourly = survey.trial(6).outcomes[0].hourly
+
+  // The window now faces east.
+  expect List.filled_by(24, hour => hour).filter(hour => hourly[hour].lost > 0) == [4, 5, 6, 7]
+}
+
+test "a polar night has nothing to lose" {
+  survey = Survey.new(study.parse(pole.replace("06-21", "12-21")))
+  expect survey.trial(12).outcomes == [Outcome { hourly: [], total: Tally {}, is_allowed: true }]
+}
