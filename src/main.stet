@@ -1,14 +1,17 @@
 // lost-winter-sun STUDY
 //
-// Prints how many hours of sun each window loses to a proposed addition.
+// Prints how many hours of sun each window loses to a proposed addition, and the tallest roof that
+// meets the architect's limit.
 import cli
 import io
 import system
+import ./search
 import ./study
 import ./summary
 import ./survey { Survey }
 
-// Shows how many winter hours of sun each window loses to an addition.
+// Shows how many winter hours of sun each window loses to an addition, and finds the tallest roof
+// that meets your limit.
 data Options {
   study: cli.File,  // a JSON file that describes the street
 }
@@ -35,8 +38,8 @@ fn run(options: Options) {
     fail Failure { exit_code: exit_bad_library, message }
   }
 
-  proposed = survey.trial(described.addition.eaves)
-  io.write_stdout(summary.text(described, survey, proposed)) catch e {
+  findings = search.find_tallest(survey)
+  io.write_stdout(summary.text(described, survey, findings)) catch e {
     fail Failure { exit_code: exit_lost_output, message: "the output is incomplete: {e.text()}" }
   }
 }

@@ -3,6 +3,7 @@
 import printf
 import unicode
 import ./limit { hours_of, percent_lost }
+import ./search { Findings }
 import ./study { Study }
 import ./survey { Survey, Trial }
 import ./buildings
@@ -50,10 +51,36 @@ pub fn loss_rows(study: Study, survey: Survey, trial: Trial) -> List<List<Text>>
 
 fn loss_table(study: Study, survey: Survey, trial: Trial) -> Text {
   rows = loss_rows(study, survey, trial)
-  unicode.format_table(rows, [:left, :left, :right, :right, :right, :right])
+  "{heights_label(study, trial.eaves)}:\n"
+    + unicode.format_table(rows, [:left, :left, :right, :right, :right, :right])
 }
 
-pub fn text(study: Study, survey: Survey, proposed: Trial) -> Text {
-  "{printf.replace_control_chars(study.title)}\n{conditions(study)}\n\n"
-    + "As proposed, {heights_label(study, proposed.eaves)}:\n{loss_table(study, survey, proposed)}"
+// The recommended roof, if it isn't just the proposed one.
+pub fn lower_roof(findings: Findings) -> read Trial? {
+  if findings.refusal is none { return none }
+  if findings.recommended is some(trial) { trial } else { none }
+}
+
+pub fn verdict(survey: Survey, findings: Findings) -> Text {
+  refusal = findings.refusal else return "The addition meets the limit at every window as proposed."
+  opening = survey.openings[refusal.opening]
+  hours = hours_of(refusal.total.lost, survey.rays_per_hour(opening))
+  reason = "With the eaves at {meters(refusal.eaves)}, {opening.label()} would lose {hours} h "
+    + "({percent_lost(refusal.total)}%)."
+  trial = findings.recommended else return "No height that was tried meets the limit. {reason}"
+  "Lower the eaves by {meters(findings.proposed.eaves - trial.eaves)}, to {meters(trial.eaves)}, "
+    + "to meet the limit at every window. {reason}"
+}
+
+pub fn text(study: Study, survey: Survey, findings: Findings) -> Text {
+  var sections: List<Text> = [
+    "{printf.replace_control_chars(study.title)}\n{conditions(study)}\n",
+    "As proposed, {loss_table(study, survey, findings.proposed)}",
+  ]
+  if lower_roof(findings) is some(trial) {
+    sections.push("Recommended, {loss_table(study, survey, trial)}")
+  }
+
+  sections.push("{printf.replace_control_chars(verdict(survey, findings))}\n")
+  sections.join("\n")
 }

@@ -1,0 +1,80 @@
+// Tries lower roofs, to find the tallest that meets the limit at every window.
+
+import ./buildings { Meters, Position }
+import ./study { Addition }
+import ./survey { Survey, Trial, meets_limit }
+import ./tracing { Scene, Tally }
+
+// A height that won't do, and a window that shows it. `opening` is a position in the survey's list.
+pub data Refusal { eaves: Position, opening: Size, total: Tally }
+
+// `refusal` is for the lowest height that was refused, and is none if the proposal itself will do.
+pub data Findings { proposed: Trial, recommended: Trial?, refusal: Refusal? }
+
+// The heights on offer: the proposed one, each step below it, and the lowest.
+pub fn heights(addition: Addition) -> List<Position> {
+  claim result.first() == addition.eaves and result.last() == addition.lowest_eaves
+  claim every at in 1..result.size { result[at] < result[at - 1] }
+  claim every at in 1..result.size - 1 { result[at] == result[at - 1] - addition.step }
+  claim every at in 1..result.size { result[at - 1] - result[at] <= addition.step }
+
+  var offered = List<Position>(), eaves: Meters = addition.eaves
+  while eaves > addition.lowest_eaves {
+    offered.push(eaves)
+    eaves -= addition.step
+  }
+
+  offered.push(addition.lowest_eaves)
+  offered
+}
+
+spec fn suits_every_window(survey: Survey, scene: Scene) -> Bool {
+  every opening in survey.openings { meets_limit(survey, scene, opening) }
+}
+
+// Of the windows that are over the limit, the one that loses most.
+fn refusal_of(trial: Trial) -> Refusal? {
+  claim (result is none) == every outcome in trial.outcomes { outcome.is_allowed }
+
+  opening = try trial.outcomes.find_max_by(outcome => (not outcome.is_allowed, outcome.total.lost))
+  worst = trial.outcomes[opening]
+  if worst.is_allowed { none } else { Refusal { eaves: trial.eaves, opening, total: worst.total } }
+}
+
+// It goes down a step at a time, and so needn't assume that a lower roof always loses less.
+pub fn find_tallest(survey: Survey) -> Findings {
+  // A height that's recommended has been traced in full, and meets the limit at every window.
+  claim if result.recommended is some(trial) {
+    heights(survey.addition).has(trial.eaves)
+      and identical(trial, survey.trial(trial.eaves))
+      and suits_every_window(survey, survey.scene(trial.eaves))
+  }
+
+  // No taller one would have done. If none is recommended, none would have done.
+  claim every eaves in heights(survey.addition) {
+    if (if result.recommended is some(trial) { eaves > trial.eaves } else { true }) {
+      not suits_every_window(survey, survey.scene(eaves))
+    }
+  }
+
+  proposed = survey.trial(survey.addition.eaves)
+  var refusal: Refusal? = none
+  offered = heights(survey.addition)
+  for at, eaves in offered {
+    invariant every taller in offered[..at] { not suits_every_window(survey, survey.scene(taller)) }
+
+    // One window is enough to refuse a height, and it's usually the one that refused the last.
+    if refusal is some(last) {
+      outcome = survey.outcome(survey.scene(eaves), survey.openings[last.opening])
+      if not outcome.is_allowed {
+        refusal = Refusal { eaves, opening: last.opening, total: outcome.total }
+        continue
+      }
+    }
+
+    trial = if eaves == proposed.eaves { proposed } else { survey.trial(eaves) }
+    refusal = refusal_of(trial) else return Findings { proposed, recommended: trial, refusal }
+  }
+
+  Findings { proposed, recommended: none, refusal }
+}

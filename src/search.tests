@@ -1,0 +1,57 @@
+import ./samples { pole, street }
+import ./season
+import ./limit
+
+fn at_the_pole(limit: Str) -> Findings {
+  find_tallest(Survey.new(study.parse(pole.replace(`"hours": 6`, limit))))
+}
+
+test "the lowest height is on offer even if the steps miss it" {
+  addition = Addition { ..study.parse(pole).addition, eaves: 6.2 }
+  expect heights(addition) == [6.2, 5.7, 5.2, 5]
+  expect heights(Addition { ..addition, eaves: 5 }) == [5]
+}
+
+// survey.tests works out that two more hours go at 5.37, 5.69, 6.46, 8.12 and 12.32 m.
+test "it finds the tallest roof that meets the limit" {
+  found = at_the_pole(`"hours": 6`)
+  expect found.recommended?.eaves == 8
+  expect found.refusal == Refusal { eaves: 8.5, opening: 0, total: Tally { now: 12, lost: 8 } }
+  expect at_the_pole(`"hours": 5.9`).recommended?.eaves == 6
+  expect at_the_pole(`"percent": 20`).recommended?.eaves == 5.5
+  expect at_the_pole(`"hours": 0`).recommended?.eaves == 5
+}
+
+test "a proposal that meets the limit is kept" {
+  found = at_the_pole(`"hours": 8`)
+  expect found.recommended == found.proposed and found.refusal is none
+}
+
+test "nothing is recommended if even the lowest roof takes too much" {
+  described = study.parse(pole.replace(`"lowest_eaves": 5`, `"lowest_eaves": 9`))
+  found = find_tallest(Survey.new(described))
+  expect found.recommended is none and found.refusal?.eaves == 9
+}
+
+type Allowance = Int where 0 <= it <= 300
+
+// With a limit in percent, the window that loses most isn't always the last to come within it.
+test "on the sample street it agrees with tracing every height in full" (permille: Allowance) {
+  described = study.Study {
+    ..study.parse(street),
+    season: season.Season { from: season.Day { of_year: 15 }, to: season.Day { of_year: 15 } },
+    samples_per_hour: 2,
+    window_grid: 1,
+    limit: limit.Limit { hours: none, percent: limit.Tenths.units(permille) },
+  }
+
+  survey = Survey.new(described)
+  var tallest: Position? = none
+  for decimeters in 70..=96 {
+    eaves = Meters.units(decimeters * 100)
+    totals = survey.trial(eaves).outcomes.map(outcome => outcome.total)
+    if totals.all(total => total.lost * 1000 <= total.now * permille) { tallest = eaves }
+  }
+
+  expect find_tallest(survey).recommended?.eaves == tallest
+}
