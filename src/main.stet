@@ -1,10 +1,11 @@
-// lost-winter-sun STUDY
+// lost-winter-sun STUDY [--report FILE]
 //
 // Prints how many hours of sun each window loses to a proposed addition, and the tallest roof that
 // meets the architect's limit.
 import cli
 import io
 import system
+import ./report
 import ./search
 import ./study
 import ./summary
@@ -13,10 +14,11 @@ import ./survey { Survey }
 // Shows how many winter hours of sun each window loses to an addition, and finds the tallest roof
 // that meets your limit.
 data Options {
-  study: cli.File,  // a JSON file that describes the street
+  study: cli.File,    // a JSON file that describes the street
+  report: cli.File?,  // also write an HTML page, with elevations and calendars
 }
 
-Options is cli.Cli { study as "STUDY" }
+Options is cli.Cli { study as "STUDY", report as "--report FILE" }
 
 const exit_bad_library = 1
 const exit_bad_input = 2
@@ -24,11 +26,22 @@ const exit_lost_output = 3
 
 type Failure { exit_code: u8, message: Text }
 
+fn keep_study_safe(input: cli.File, output: cli.File) {
+  is_same = io.is_same_file(input.path(), output.path()) catch e {
+    fail Failure { exit_code: exit_lost_output, message: e.unquoted() }
+  }
+
+  if is_same {
+    fail Failure { exit_code: exit_bad_input, message: "the report would overwrite the study" }
+  }
+}
+
 fn run(options: Options) {
   source = io.read(options.study.path()) catch e {
     fail Failure { exit_code: exit_bad_input, message: e.unquoted() }
   }
 
+  if options.report is some(file) { keep_study_safe(options.study, file) }
   described = study.parse(source) catch e {
     fail Failure { exit_code: exit_bad_input, message: "{options.study}: {e.reason}" }
   }
@@ -39,6 +52,12 @@ fn run(options: Options) {
   }
 
   findings = search.find_tallest(survey)
+  if options.report is some(file) {
+    io.save(file.path(), report.page(described, survey, findings).text()) catch e {
+      fail Failure { exit_code: exit_lost_output, message: e.unquoted() }
+    }
+  }
+
   io.write_stdout(summary.text(described, survey, findings)) catch e {
     fail Failure { exit_code: exit_lost_output, message: "the output is incomplete: {e.text()}" }
   }

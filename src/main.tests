@@ -1,5 +1,5 @@
 // These tests run the real main on a simulated machine.
-import server/scenarios { CommandResult, run_command, write_file }
+import server/scenarios { CommandResult, read_file, run_command, write_file }
 import ./samples { pole }
 import ./trig { Libm, SinCos }
 
@@ -64,5 +64,31 @@ test "a wrong answer from the C library stops the study" with scenarios {
   with_tool(() => {
     expect run_command("pole.json")
       == refused(1, "the C library's sincos gave a direction that doesn't have unit length")
+  })
+}
+
+test "the report has the verdict and the drawings, and names can't add markup" with scenarios {
+  with_tool(() => {
+    write_file("in", pole.replace("Hut", "<b>Hut"))
+    expect run_command("in --report out") == run_command("in")
+    page = read_file("out") else panic("the report was saved")
+    expect page.contains("Lower the eaves by 4 m") and page.count(`class="calendar"`) == 1
+    expect page.contains("21 Jun: 12.0 h of sun now, 8.0 h lost as proposed")
+    expect page.contains("&lt;b&gt;Hut") and not page.contains("<b>")
+  })
+}
+
+test "the report never replaces the study" with scenarios {
+  with_tool(() => {
+    expect run_command("pole.json --report ./pole.json")
+      == refused(2, "the report would overwrite the study")
+    expect read_file("pole.json") == pole
+  })
+}
+
+test "a report that can't be saved is an error" with scenarios {
+  with_tool(() => {
+    expect run_command("pole.json --report nowhere/out")
+      == refused(3, "nowhere/out: no such file or folder")
   })
 }

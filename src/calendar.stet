@@ -1,0 +1,72 @@
+// A window's calendar, with a column for each day and a row for each hour. A cell is a small
+// stacked bar, which shows what share of the window's rays in that hour had each fate.
+
+import markup
+import ./drawing { Area, Paint, pixels }
+import ./limit { hours_of }
+import ./season { Day }
+import ./sun { Hour }
+import ./tracing { Tally }
+
+// One hour at one window. `still_lost` is with the recommended roof, or as proposed if there's
+// none.
+pub data Cell { hour: read Hour, proposed: Tally, still_lost: Int }
+
+const left_margin = 44.0
+const top_margin = 22.0
+const full_width = 900.0
+const widest_column = 60.0
+const row_height = 18.0
+
+pub fn draw(days: [Day], cells: [Cell], rays_per_hour: Int) -> Html {
+  starts = cells.map(cell => cell.hour.start)
+  (some(first_hour), some(last_hour)) =
+    (starts.min(), starts.max()) else return "<p>The sun doesn't rise in this season.</p>"
+
+  column_width = min(full_width / F64(days.size), widest_column)
+  height = row_height * F64(last_hour + 1 - first_hour)
+  var areas = Paint.all.map(paint => Area.new(paint)), notes = List<Html>()
+  for column, day in days {
+    x = left_margin + column_width * F64(column)
+    of_day = cells.filter(cell => cell.hour.day == day)
+    for cell in of_day {
+      bottom = top_margin + row_height * F64(cell.hour.start + 1 - first_hour)
+
+      // Each layer is painted over the one before.
+      for paint, rays in [rays_per_hour, cell.proposed.now, cell.proposed.lost, cell.still_lost] {
+        bar = (row_height - 1.0) * F64(rays) / F64(rays_per_hour)
+        areas[paint].add(x, bottom - bar, column_width * 0.9, bar)
+      }
+    }
+
+    notes.push("""
+      <rect class="day" x="{pixels(x)}" y="{pixels(top_margin)}" width="{pixels(column_width)}"
+      height="{pixels(height)}"><title>{day_note(day, of_day, rays_per_hour)}</title></rect>
+      """)
+    if is_labeled(day, column_width, days.size) {
+      notes.push("<text x='{pixels(x)}' y='15'>{day.label()}</text>")
+    }
+  }
+
+  for hour in first_hour..=last_hour + 1 {
+    y = top_margin + row_height * F64(hour - first_hour) + 4.0
+    notes.push("<text x='0' y='{pixels(y)}'>{hour.zero_pad(2)}:00</text>")
+  }
+
+  """
+    <svg class="calendar" viewBox="0 0 980 {pixels(top_margin + height + 8.0)}">
+    {areas.map(area => area.svg())}{notes}</svg>
+    """
+}
+
+// As many dates are written as there's room for.
+fn is_labeled(day: Day, column_width: F64, day_count: Int) -> Bool {
+  if column_width >= widest_column { return true }
+  if day_count <= 183 { day.date().day is 1 | 11 | 21 } else { day.date().day == 1 }
+}
+
+fn day_note(day: Day, cells: [Cell], rays_per_hour: Int) -> Text {
+  total = tracing.total(cells.map(cell => cell.proposed))
+  "{day.label()}: {hours_of(total.now, rays_per_hour)} h of sun now, "
+    + "{hours_of(total.lost, rays_per_hour)} h lost as proposed"
+}

@@ -1,0 +1,41 @@
+// What the report's pictures have in common: their colors, and areas built from rectangles.
+
+import markup
+
+// `regained` is sun that the proposal takes and the recommended roof gives back.
+pub table Paint | color: Str | meaning: Str {
+  shade         | "#aab4c4"  | "in shade already"
+  sun           | "#ffe08a"  | "still in sun"
+  regained      | "#f08a3c"  | "lost as proposed, and given back by the lower roof"
+  lost          | "#8e1f3d"  | "lost to the addition"
+}
+
+// Any number of rectangles in one color. As a single path, they show no hairlines where they meet.
+pub type Area { paint: Paint, outline: Text = "" }
+
+pub fn Area.new(paint: Paint) -> Area { Area { paint } }
+
+pub fn pixels(amount: F64) -> Text { "{amount.round_to(2)}" }
+
+pub fn Area.add(edit self, x: F64, y: F64, width: F64, height: F64) {
+  if height == 0.0 { return }
+  @outline.add("M{pixels(x)} {pixels(y)}h{pixels(width)}v{pixels(height)}h{pixels(-width)}z")
+}
+
+pub fn Area.svg(self) -> Html {
+  if @outline.is_empty() { return "" }
+  "<path fill='{@paint.color}' d='{@outline}'/>"
+}
+
+pub fn legend(has_lower_roof: Bool) -> Html {
+  var items = List<Html>()
+  for paint in Paint.all {
+    if paint == :regained and not has_lower_roof { continue }
+    items.push("""
+      <li><svg width="14" height="14"><rect width="14" height="14" fill="{paint.color}"/></svg>
+      {paint.meaning}</li>
+      """)
+  }
+
+  "<ul class='legend'>{items}</ul>"
+}
