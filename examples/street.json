@@ -2,7 +2,7 @@
   "title": "An extra story at 5 Alder Street",
   "latitude": 51.5,
   "orientation": 12,
-  "limit": { "hours": 40, "percent": 20 },
+  "limit": { "hours": 120, "percent": 25 },
   "addition": {
     "corners": [[8, -8], [20, -8], [20, 0], [8, 0]],
     "base": 6,

@@ -71,6 +71,14 @@ pub fn Facade.point(self, along: F64, height: F64) -> Point {
   }
 }
 
+// How far along the wall a point is, when it's seen from straight in front.
+pub fn Facade.along(self, point: Point) -> F64 {
+  (
+    F64(point.x - @left.x) * F64(@right.x - @left.x)
+      + F64(point.y - @left.y) * F64(@right.y - @left.y)
+  ) / @width()
+}
+
 // Splits a window into `grid` by `grid` equal parts, and returns the middle of each.
 pub fn Facade.sample_points(self, window: Window, grid: GridSize) -> List<Point> {
   List.filled_by(grid * grid, index => {

@@ -10,6 +10,7 @@ import ./search
 import ./study
 import ./summary
 import ./survey { Survey }
+import ./trig { NotUnitLength }
 
 // Shows how many winter hours of sun each window loses to an addition, and finds the tallest roof
 // that meets your limit.
@@ -46,14 +47,11 @@ fn run(options: Options) {
     fail Failure { exit_code: exit_bad_input, message: "{options.study}: {e.reason}" }
   }
 
-  survey = Survey.new(described) catch _ {
-    message = "the C library's sincos gave a direction that doesn't have unit length"
-    fail Failure { exit_code: exit_bad_library, message }
-  }
-
+  survey = Survey.new(described)
   findings = search.find_tallest(survey)
   if options.report is some(file) {
-    io.save(file.path(), report.page(described, survey, findings).text()) catch e {
+    page = report.page(described, survey, findings)
+    io.save(file.path(), page.text()) catch e {
       fail Failure { exit_code: exit_lost_output, message: e.unquoted() }
     }
   }
@@ -65,7 +63,15 @@ fn run(options: Options) {
 
 fn main() -> u8 {
   options = cli.read<Options>("lost-winter-sun") catch e { return cli.report(e) }
-  run(options) catch failure {
+  run(options) catch e {
+    failure = match e {
+      Failure(known) => known
+      NotUnitLength(_) => Failure {
+        exit_code: exit_bad_library,
+        message: "the C library's sincos gave a direction that doesn't have unit length",
+      }
+    }
+
     return io.report(failure.exit_code, "lost-winter-sun: {system.unquoted_line(failure.message)}")
   }
 

@@ -1,8 +1,12 @@
 // The illustrated report, as one page that needs no other files.
 
 import markup
+import ./buildings { Block }
 import ./calendar { Cell }
 import ./drawing
+import ./elevation
+import ./facades { WallNumber }
+import ./season { Day }
 import ./search { Findings }
 import ./study { Study }
 import ./summary
@@ -16,15 +20,19 @@ pub fn page(study: Study, survey: Survey, findings: Findings) -> Html {
     tables.push(loss_table("Recommended", study, survey, trial))
   }
 
-  legend = drawing.legend(summary.lower_roof(findings) is not none)
-  windows = List.filled_by(survey.openings.size, at => window_section(study, survey, findings, at))
+  var walls = Map<(Text, WallNumber, Block), List<Int>>()
+  for at, opening in survey.openings {
+    walls.get_or_insert((opening.building, opening.window.wall, opening.block), []).push(at)
+  }
+
+  sections = walls.map((_, members) => wall_section(study, survey, findings, members))
   """
     <!doctype html>
     <html lang="en"><meta charset="utf-8"><title>{study.title}</title>{style}
     <h1>{study.title}</h1>
     <p>{summary.conditions(study)} Times are solar time, with the sun highest at 12:00.</p>
     <p class="verdict">{summary.verdict(survey, findings)}</p>
-    {tables}{legend}{windows}
+    {tables}{sections}
     </html>
     """
 }
@@ -44,6 +52,40 @@ fn loss_table(heading: Str, study: Study, survey: Survey, trial: Trial) -> Html 
   "<h3>{heading}, {summary.heights_label(study, trial.eaves)}</h3><table>{rows}</table>"
 }
 
+// `members` are the positions in the survey's list of the windows in one wall.
+fn wall_section(study: Study, survey: Survey, findings: Findings, members: [Int]) -> Html {
+  openings = members.map(at => survey.openings[at])
+  first = openings[0]
+  days = study.period().days()
+  worst = worst_day(survey, findings.proposed, members)
+  day = worst else days[days.size / 2]
+  lower = summary.lower_roof(findings)
+  lower_eaves = lower?.eaves else findings.proposed.eaves
+  figures = elevation.through_day(survey, openings, day, lower_eaves)
+  caption = if worst is none {
+    "These windows lose nothing. This is the wall on {day.label()}, in the middle of the season."
+  } else {
+    "This is the wall on {day.label()}, the day on which its windows lose most."
+  }
+
+  """
+    <h2>{first.building}, facing {first.facade.compass_point(study.orientation)}</h2>
+    <p>{caption}</p>{drawing.legend(lower is not none)}<div class="elevations">{figures}</div>
+    {members.map(at => window_section(study, survey, findings, at))}
+    """
+}
+
+// Returns none if these windows lose nothing on any day.
+fn worst_day(survey: Survey, trial: Trial, members: [Int]) -> Day? {
+  var lost_by_day = Map<Day, Int>()
+  for index, hour in survey.sky.hours {
+    lost = members.sum(at => trial.outcomes[at].hourly[index].lost)
+    if lost > 0 { lost_by_day.get_or_insert(hour.day, 0) += lost }
+  }
+
+  lost_by_day.entry_list().max_by(entry => entry.value)?.key
+}
+
 // `at` is the window's position in the survey's list.
 fn window_section(study: Study, survey: Survey, findings: Findings, at: Int) -> Html {
   opening = survey.openings[at]
@@ -59,5 +101,5 @@ fn window_section(study: Study, survey: Survey, findings: Findings, at: Int) -> 
   }
 
   picture = calendar.draw(study.period().days(), cells, survey.rays_per_hour(opening))
-  "<h3>{opening.label()}</h3>{picture}"
+  "<h3>{opening.window.name}</h3>{picture}"
 }

@@ -10,6 +10,10 @@
   .over { color: #8e1f3d; font-weight: 600; }
   .legend { display: flex; flex-wrap: wrap; gap: 0.3em 1.5em; padding: 0; list-style: none; }
   .legend { font-size: 14px; }
+  .elevations { display: grid; grid-template-columns: repeat(auto-fill, minmax(220px, 1fr)); }
+  .elevations { gap: 1em; align-items: end; }
+  figure { margin: 0; text-align: center; font-size: 14px; }
+  figure svg { display: block; width: 100%; max-height: 320px; }
   .calendar { width: 100%; }
   svg text { font-size: 12px; fill: #222b38; }
   .day { fill: transparent; }

@@ -1,7 +1,7 @@
 // A study made ready for tracing, and the result of tracing it with the addition at one height.
 
 import parallel
-import ./buildings { Position }
+import ./buildings { Block, Position }
 import ./facades { Facade, Window }
 import ./geometry { Triangle }
 import ./limit { Limit }
@@ -10,7 +10,7 @@ import ./sun { Site, Sky }
 import ./tracing { Glass, Scene, Tally }
 
 // A window in its place.
-pub data Opening { building: Text, window: Window, facade: Facade, glass: Glass }
+pub data Opening { building: Text, block: Block, window: Window, facade: Facade, glass: Glass }
 
 pub data Survey {
   site: Site,
@@ -30,12 +30,13 @@ pub data Trial { eaves: Position, outcomes: List<Outcome> }
 pub fn Survey.new(study: Study) -> Survey {
   var existing = study.walls.flat_map(wall => wall.triangles()), openings = List<Opening>()
   for building in study.buildings {
-    existing += building.block().triangles()
+    block = building.block()
+    existing += block.triangles()
     for window in building.windows {
-      facade = Facade.of(building.block(), window.wall)
+      facade = Facade.of(block, window.wall)
       points = facade.sample_points(window, study.window_grid)
       glass = Glass { points, outward: facade.outward() }
-      openings.push(Opening { building: building.name, window, facade, glass })
+      openings.push(Opening { building: building.name, block, window, facade, glass })
     }
   }
 

@@ -1,0 +1,163 @@
+// A wall as it's seen from outside, with the shadows on it. They come from the same tracer as the
+// hours do, with a ray from each cell of a fine grid, so the pictures agree with the figures.
+
+import markup
+import parallel
+import ./buildings { Position }
+import ./drawing { Area, Paint, pixels }
+import ./facades { Facade, millimeters }
+import ./season { Day }
+import ./sun { Sun }
+import ./survey { Opening, Survey }
+import ./tracing { Light, Scene, View }
+
+// The longer side of a picture has this many cells. A cell is one unit of its SVG.
+const resolution = 200.0
+const ink = "#222b38"
+
+// Maps a facade's millimeters to a picture, whose top is the top of the roof.
+data Frame { top: F64, cell_size: F64, columns: Int, rows: Int }
+
+fn Frame.of(opening: Opening) -> Frame {
+  top = millimeters(opening.block.top())
+  width = opening.facade.width()
+  height = top - opening.facade.base
+  cell_size = max(width, height) / resolution
+  columns = (width / cell_size).ceil().to_int() else panic("a wall has a width")
+  rows = (height / cell_size).ceil().to_int() else panic("a wall has a width")
+  Frame { top, cell_size, columns, rows }
+}
+
+// A place as SVG's lists of points write it.
+fn Frame.place(self, along: F64, height: F64) -> Text {
+  "{pixels(along / @cell_size)},{pixels((@top - height) / @cell_size)}"
+}
+
+// `proposed` is a ray's fate with the addition as proposed, and `lowered` with the lower roof
+// alone.
+table paint_for(proposed: Light, lowered: Light) -> Paint {
+  :shaded | _     => :shade
+  _       | :lost => :lost
+  :lost   | _     => :regained
+  :sunlit | _     => :sun
+}
+
+// For each cell, row by row, its paint under each sun. A cell above the wall's top edge has none.
+fn trace_cells(
+  survey: Survey,
+  facade: Facade,
+  frame: Frame,
+  suns: [Sun],
+  lower_eaves: Position,
+) -> List<List<Paint>> {
+  proposed = survey.scene(survey.addition.eaves)
+  lowered = Scene { existing: [], addition: survey.addition.block(lower_eaves).triangles() }
+  parallel.filled_by(frame.columns * frame.rows, index => {
+    along = (F64(index % frame.columns) + 0.5) * frame.cell_size
+    height = frame.top - (F64(index / frame.columns) + 0.5) * frame.cell_size
+    if height > facade.top_at(along) { return List<Paint>() }
+    eye = facade.point(along, height)
+    before = View.new(proposed, eye, facade.outward())
+    after = View.new(lowered, eye, facade.outward())
+    suns.map(sun => paint_for(before.light(sun), after.light(sun)))
+  })
+}
+
+// Joins the cells of a row that have the same paint into one rectangle.
+fn shadows(cells: [List<Paint>], frame: Frame, moment: Int) -> List<Html> {
+  var areas = Paint.all.map(paint => Area.new(paint))
+  for row in 0..frame.rows {
+    paints =
+      List.filled_by(frame.columns, column => cells[row * frame.columns + column].get(moment))
+    var start = 0
+    for end in 1..=frame.columns {
+      if end < frame.columns and paints[end] == paints[start] { continue }
+      if paints[start] is some(paint) {
+        areas[Int(paint)].add(F64(start), F64(row), F64(end - start), 1.0)
+      }
+
+      start = end
+    }
+  }
+
+  areas.map(area => area.svg())
+}
+
+// The roof is drawn only so that the house can be recognized, and has no shadows on it.
+fn roof(opening: Opening, frame: Frame) -> Html {
+  facade = opening.facade
+  (start, end) = opening.block.ridge()
+  points = [
+    frame.place(0.0, F64(facade.left.z)),
+    frame.place(min(facade.along(start), facade.along(end)), frame.top),
+    frame.place(max(facade.along(start), facade.along(end)), frame.top),
+    frame.place(facade.width(), F64(facade.right.z)),
+  ]
+  "<polygon points='{points.join(" ")}' fill='#eef0f4' stroke='{ink}' stroke-width='0.6'/>"
+}
+
+fn outlines(openings: [Opening], frame: Frame) -> List<Html> {
+  facade = openings[0].facade
+  edge = [
+    frame.place(0.0, facade.base),
+    frame.place(0.0, F64(facade.left.z)),
+    frame.place(facade.width() / 2.0, facade.middle_height),
+    frame.place(facade.width(), F64(facade.right.z)),
+    frame.place(facade.width(), facade.base),
+  ]
+  var shapes: List<Html> = [
+    "<polygon points='{edge.join(" ")}' fill='none' stroke='{ink}' stroke-width='2'/>",
+  ]
+  for opening in openings {
+    window = opening.window
+    (left, right) = (millimeters(window.left), millimeters(window.left + window.width))
+    (sill, head) = (millimeters(window.sill), millimeters(window.sill + window.height))
+    corners = [(left, sill), (left, head), (right, head), (right, sill)]
+    points = corners.map(((along, height)) => frame.place(along, height)).join(" ")
+    shapes.push("""
+      <polygon points="{points}" fill="#fff" fill-opacity="0.15" stroke="{ink}" stroke-width="1.5">
+      <title>{window.name}</title></polygon>
+      """)
+  }
+
+  shapes
+}
+
+// Draws the wall that these openings share once an hour while the sun is in front of it: at half
+// past, or else on the hour. If it never is, there's one picture, of the bare wall.
+pub fn through_day(
+  survey: Survey,
+  openings: [Opening],
+  day: Day,
+  lower_eaves: Position,
+) -> List<Html> {
+  facade = openings[0].facade
+  var captions = List<Text>(), suns = List<Sun>()
+  for hour in 0..24 {
+    for minute in [30, 0] {
+      sun = survey.site.sun(day, F64(hour) + F64(minute) / 60.0) else continue
+      if facade.outward().dot(sun.direction) <= 0 { continue }
+      captions.push("{hour.zero_pad(2)}:{minute.zero_pad(2)}")
+      suns.push(sun)
+      break
+    }
+  }
+
+  frame = Frame.of(openings[0])
+  if suns.is_empty() { return [figure(openings, frame, [], "Not facing the sun")] }
+  cells = trace_cells(survey, facade, frame, suns, lower_eaves)
+  var figures = List<Html>()
+  for moment, caption in captions {
+    figures.push(figure(openings, frame, shadows(cells, frame, moment), caption))
+  }
+
+  figures
+}
+
+fn figure(openings: [Opening], frame: Frame, paint: List<Html>, caption: Str) -> Html {
+  """
+    <figure><svg viewBox="-2 -2 {frame.columns + 4} {frame.rows + 4}">
+    {roof(openings[0], frame)}{paint}{outlines(openings, frame)}</svg>
+    <figcaption>{caption}</figcaption></figure>
+    """
+}
