@@ -5,12 +5,11 @@ import markup
 import ./drawing { Area, Paint, pixels }
 import ./limit { hours_of }
 import ./season { Day }
-import ./sun { Hour }
 import ./tracing { Tally }
 
-// One hour at one window. `still_lost` is with the recommended roof, or as proposed if there's
-// none.
-pub data Cell { hour: read Hour, proposed: Tally, still_lost: Int }
+// One hour at one window, in rays. `daylight` is how many are cast while the sun is up.
+// `still_lost` is with the recommended roof, or as proposed if there's none.
+pub data Cell { day: Day, start: Int, daylight: Int, proposed: Tally, still_lost: Int }
 
 const left_margin = 44.0
 const top_margin = 22.0
@@ -19,7 +18,7 @@ const widest_column = 60.0
 const row_height = 18.0
 
 pub fn draw(days: [Day], cells: [Cell], rays_per_hour: Int) -> Html {
-  starts = cells.map(cell => cell.hour.start)
+  starts = cells.map(cell => cell.start)
   (some(first_hour), some(last_hour)) =
     (starts.min(), starts.max()) else return "<p>The sun doesn't rise in this season.</p>"
 
@@ -28,14 +27,16 @@ pub fn draw(days: [Day], cells: [Cell], rays_per_hour: Int) -> Html {
   var areas = Paint.all.map(paint => Area.new(paint)), notes = List<Html>()
   for column, day in days {
     x = left_margin + column_width * F64(column)
-    of_day = cells.filter(cell => cell.hour.day == day)
+    of_day = cells.filter(cell => cell.day == day)
     for cell in of_day {
-      bottom = top_margin + row_height * F64(cell.hour.start + 1 - first_hour)
+      top = top_margin + row_height * F64(cell.start - first_hour)
 
-      // Each layer is painted over the one before.
-      for paint, rays in [rays_per_hour, cell.proposed.now, cell.proposed.lost, cell.still_lost] {
+      // Each bar is painted over the one before. They grow from the side that's nearer noon, so
+      // that sunrise and sunset show as curves.
+      for paint, rays in [cell.daylight, cell.proposed.now, cell.proposed.lost, cell.still_lost] {
         bar = (row_height - 1.0) * F64(rays) / F64(rays_per_hour)
-        areas[paint].add(x, bottom - bar, column_width * 0.9, bar)
+        y = if cell.start < 12 { top + row_height - bar } else { top + 1.0 }
+        areas[paint].add(x, y, column_width * 0.9, bar)
       }
     }
 

@@ -1,8 +1,14 @@
 const solstice = Day { of_year: 354 }
 
 test "a cell's bars are in proportion to its rays" {
-  hour = Hour { day: solstice, start: 9, suns: [] }
-  cell = Cell { hour, proposed: Tally { now: 12, lost: 5 }, still_lost: 2 }
+  cell = Cell {
+    day: solstice,
+    start: 9,
+    daylight: 17,
+    proposed: Tally { now: 12, lost: 5 },
+    still_lost: 2,
+  }
+
   svg = draw([Day { of_year: 353 }, solstice], [cell], 17).into_text()
 
   // The cell is in the second column, and its bars stand on the line at y = 40.
@@ -15,9 +21,17 @@ test "a cell's bars are in proportion to its rays" {
 }
 
 test "an hour that's in shade already is painted as nothing else" {
-  hour = Hour { day: solstice, start: 9, suns: [] }
-  svg = draw([solstice], [Cell { hour, proposed: Tally {}, still_lost: 0 }], 17).into_text()
+  svg = draw(
+    [solstice],
+    [Cell { day: solstice, start: 9, daylight: 17, proposed: Tally {}, still_lost: 0 }],
+    17,
+  ).into_text()
   expect Paint.all.filter(paint => svg.contains(paint.color)) == [:shade]
+}
+
+test "the part of an hour that's after sunset is left blank" {
+  cell = Cell { day: solstice, start: 15, daylight: 10, proposed: Tally {}, still_lost: 0 }
+  expect draw([solstice], [cell], 17).text().contains("d='M44 23h54v10h-54z'")
 }
 
 test "a polar night has no calendar" {

@@ -71,6 +71,8 @@ fn wall_section(study: Study, survey: Survey, findings: Findings, members: [Int]
   """
     <h2>{first.building}, facing {first.facade.compass_point(study.orientation)}</h2>
     <p>{caption}</p>{drawing.legend(lower is not none)}<div class="elevations">{figures}</div>
+    <p>In each calendar a column is a day and a row is an hour, and a cell's colors show how that
+    hour's daylight is shared out. Point at a day to see its figures.</p>
     {members.map(at => window_section(study, survey, findings, at))}
     """
 }
@@ -94,7 +96,9 @@ fn window_section(study: Study, survey: Survey, findings: Findings, at: Int) -> 
   var cells = List<Cell>()
   for index, hour in survey.sky.hours {
     cells.push(Cell {
-      hour,
+      day: hour.day,
+      start: hour.start,
+      daylight: hour.suns.size * opening.glass.points.size,
       proposed: proposed.hourly[index],
       still_lost: lowered.hourly[index].lost,
     })
