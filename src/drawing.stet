@@ -10,6 +10,8 @@ pub table Paint | color: Str | meaning: Str {
   lost          | "#8e1f3d"  | "lost to the addition"
 }
 
+pub const ink = "#222b38"
+
 // Any number of rectangles in one color. As a single path, they show no hairlines where they meet.
 pub type Area { paint: Paint, outline: Text = "" }
 

@@ -4,7 +4,7 @@
 import markup
 import parallel
 import ./buildings { Position }
-import ./drawing { Area, Paint, pixels }
+import ./drawing { Area, Paint, ink, pixels }
 import ./facades { Facade, millimeters }
 import ./season { Day }
 import ./sun { Sun }
@@ -13,7 +13,6 @@ import ./tracing { Light, Scene, View }
 
 // The longer side of a picture has this many cells. A cell is one unit of its SVG.
 const resolution = 200.0
-const ink = "#222b38"
 
 // Maps a facade's millimeters to a picture, whose top is the top of the roof.
 data Frame { top: F64, cell_size: F64, columns: Int, rows: Int }

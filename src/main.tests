@@ -73,7 +73,8 @@ test "the report has the verdict and the drawings, and names can't add markup" w
     expect run_command("in --report out") == run_command("in")
     page = read_file("out") else panic("the report was saved")
     expect page.contains("Lower the eaves by 4 m") and page.count(`class="calendar"`) == 1
-    expect page.contains("on 21 Jun, the day on which") and page.count("<figure>") == 12
+    expect page.contains("on 21 Jun, the day on which") and page.count(":30</figcaption>") == 12
+    expect page.count(`class="plan"`) == 1 and page.count("<figure>") == 13
     expect page.contains("21 Jun: 12.0 h of sun now, 8.0 h lost as proposed")
     expect page.contains("&lt;b&gt;Hut") and not page.contains("<b>")
   })

@@ -6,6 +6,7 @@ import ./calendar { Cell }
 import ./drawing
 import ./elevation
 import ./facades { WallNumber }
+import ./plan
 import ./season { Day }
 import ./search { Findings }
 import ./study { Study }
@@ -32,7 +33,7 @@ pub fn page(study: Study, survey: Survey, findings: Findings) -> Html {
     <h1>{study.title}</h1>
     <p>{summary.conditions(study)} Times are solar time, with the sun highest at 12:00.</p>
     <p class="verdict">{summary.verdict(survey, findings)}</p>
-    {tables}{sections}
+    {plan.draw(study, survey)}{tables}{sections}
     </html>
     """
 }

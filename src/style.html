@@ -14,6 +14,7 @@
   .elevations { gap: 1em; align-items: end; }
   figure { margin: 0; text-align: center; font-size: 14px; }
   figure svg { display: block; width: 100%; max-height: 320px; }
+  figure .plan { max-height: 640px; }
   .calendar { width: 100%; }
   svg text { font-size: 12px; fill: #222b38; }
   .day { fill: transparent; }

@@ -1,0 +1,93 @@
+// The street from above, so that the architect can see that it was read as she meant it.
+
+import markup
+import ./buildings { Block }
+import ./drawing { Paint, ink, pixels }
+import ./facades { millimeters }
+import ./geometry { Point }
+import ./study { Study }
+import ./survey { Survey }
+import ./sun
+
+const longer_side = 520.0
+const margin = 60.0
+
+// Maps the plan's millimeters to a picture, with y upward.
+data Frame { left: Int, top: Int, scale: F64, width: F64, height: F64 }
+
+fn Frame.around(points: [Point]) -> Frame {
+  (xs, ys) = (points.map(point => point.x), points.map(point => point.y))
+  (some(left), some(right), some(bottom), some(top)) =
+    (xs.min(), xs.max(), ys.min(), ys.max()) else panic("a street has corners")
+  scale = longer_side / F64(max(right - left, top - bottom))
+  width = F64(right - left) * scale + 2.0 * margin
+  Frame { left, top, scale, width, height: F64(top - bottom) * scale + 2.0 * margin }
+}
+
+fn Frame.x(self, point: Point) -> Text { pixels(margin + F64(point.x - @left) * @scale) }
+fn Frame.y(self, point: Point) -> Text { pixels(margin + F64(@top - point.y) * @scale) }
+
+fn Frame.places(self, points: [Point]) -> Text {
+  points.map(point => "{@x(point)},{@y(point)}").join(" ")
+}
+
+fn Frame.line(self, points: [Point], color: Str, thickness: Int) -> Html {
+  "<polyline points='{@places(points)}' fill='none' stroke='{color}' stroke-width='{thickness}'/>"
+}
+
+fn Frame.block(self, block: Block, color: Str) -> List<Html> {
+  corners = block.corners_at(block.base)
+  var shapes: List<Html> = ["<polygon points='{@places(corners)}' fill='{color}' stroke='{ink}'/>"]
+  (start, end) = block.ridge()
+  if block.roof is :gable(_) | :hip(_) { shapes.push(@line([start, end], "#fff", 2)) }
+  if block.roof is :hip(_) {
+    shapes.push(@line([corners[0], start, corners[3]], "#fff", 2))
+    shapes.push(@line([corners[1], end, corners[2]], "#fff", 2))
+  }
+
+  shapes
+}
+
+fn Frame.name(self, block: Block, name: Str) -> Html {
+  corners = block.corners_at(block.base)
+  x = corners.sum(corner => corner.x) / 4
+  middle = Point { x, y: corners.sum(corner => corner.y) / 4, z: 0 }
+  "<text x='{@x(middle)}' y='{@y(middle)}' dy='-5' text-anchor='middle'>{name}</text>"
+}
+
+// A needle in the top left corner, from the plan's y axis back around to true north.
+fn north_arrow(site: sun.Site) -> Html {
+  (x, y) = (-site.orientation.sin, -site.orientation.cos)
+  tip = "{pixels(30.0 + 12.0 * x)},{pixels(30.0 + 12.0 * y)}"
+  left = "{pixels(30.0 - 16.0 * x + 6.0 * y)},{pixels(30.0 - 16.0 * y - 6.0 * x)}"
+  right = "{pixels(30.0 - 16.0 * x - 6.0 * y)},{pixels(30.0 - 16.0 * y + 6.0 * x)}"
+  """
+    <polygon points="{tip} {left} {right}" fill="{ink}" stroke="{ink}"/>
+    <text x="{pixels(30.0 + 21.0 * x)}" y="{pixels(34.0 + 21.0 * y)}" text-anchor="middle">N</text>
+    """
+}
+
+pub fn draw(study: Study, survey: Survey) -> Html {
+  scene = survey.scene(study.addition.eaves)
+  frame = Frame.around((scene.existing + scene.addition).flat_map(face => [face.a, face.b, face.c]))
+  var shapes = study.buildings.flat_map(building => frame.block(building.block(), "#d5dae2"))
+  shapes += frame.block(study.addition.block(study.addition.eaves), Paint.regained.color)
+  for wall in study.walls {
+    ends = [buildings.point_at(wall.from, wall.base), buildings.point_at(wall.to, wall.base)]
+    shapes.push(frame.line(ends, ink, 3))
+  }
+
+  for opening in survey.openings {
+    edges = [opening.window.left, opening.window.left + opening.window.width]
+    ends = edges.map(edge => opening.facade.point(millimeters(edge), 0.0))
+    shapes.push(frame.line(ends, "#1f6fd0", 6))
+  }
+
+  for building in study.buildings { shapes.push(frame.name(building.block(), building.name)) }
+
+  """
+    <figure><svg class="plan" viewBox="0 0 {pixels(frame.width)} {pixels(frame.height)}">
+    {shapes}{north_arrow(survey.site)}</svg>
+    <figcaption>The addition is orange, and the windows are blue.</figcaption></figure>
+    """
+}
