@@ -50,7 +50,7 @@ fn trace_cells(
   lower_eaves: Position,
 ) -> List<List<Paint>> {
   proposed = survey.scene(survey.addition.eaves)
-  lowered = Scene { existing: [], addition: survey.addition.block(lower_eaves).triangles() }
+  lowered = Scene { ..survey.scene(lower_eaves), existing: [] }
   parallel.filled_by(frame.columns * frame.rows, index => {
     along = (F64(index % frame.columns) + 0.5) * frame.cell_size
     height = frame.top - (F64(index / frame.columns) + 0.5) * frame.cell_size

@@ -59,7 +59,7 @@ pub fn Triangle.blocks(self, eye: Point, direction: Vector) -> Bool {
 
 // Whether the ray from `eye` passes through the point of the triangle that's the average of its
 // corners with the weights u, v and w. A weight of zero puts that point on an edge.
-spec fn passes_through(
+pub spec fn passes_through(
   triangle: Triangle,
   eye: Point,
   direction: Vector,
@@ -79,7 +79,7 @@ spec fn passes_through(
 }
 
 // This is zero just when the eye and the three corners lie in one plane.
-spec fn volume_from(triangle: Triangle, eye: Point) -> Int {
+pub spec fn volume_from(triangle: Triangle, eye: Point) -> Int {
   eye.toward(triangle.a).cross(eye.toward(triangle.b)).dot(eye.toward(triangle.c))
 }
 

@@ -69,7 +69,8 @@ fn north_arrow(site: sun.Site) -> Html {
 
 pub fn draw(study: Study, survey: Survey) -> Html {
   scene = survey.scene(study.addition.eaves)
-  frame = Frame.around((scene.existing + scene.addition).flat_map(face => [face.a, face.b, face.c]))
+  faces = scene.existing.flat_map(solid => solid.faces) + scene.addition.faces
+  frame = Frame.around(faces.flat_map(face => [face.a, face.b, face.c]))
   var shapes = study.buildings.flat_map(building => frame.block(building.block(), "#d5dae2"))
   shapes += frame.block(study.addition.block(study.addition.eaves), Paint.regained.color)
   for wall in study.walls {

@@ -3,8 +3,8 @@
 import parallel
 import ./buildings { Block, Position }
 import ./facades { Facade, Window }
-import ./geometry { Triangle }
 import ./limit { Limit }
+import ./solids { Solid }
 import ./study { Addition, Study }
 import ./sun { Site, Sky }
 import ./tracing { Glass, Scene, Tally }
@@ -15,7 +15,7 @@ pub data Opening { building: Text, block: Block, window: Window, facade: Facade,
 pub data Survey {
   site: Site,
   sky: Sky,
-  existing: List<Triangle>,
+  existing: List<Solid>,
   addition: Addition,
   openings: List<Opening>,
   limit: Limit,
@@ -28,10 +28,10 @@ pub data Outcome { hourly: List<Tally>, total: Tally, is_allowed: Bool }
 pub data Trial { eaves: Position, outcomes: List<Outcome> }
 
 pub fn Survey.new(study: Study) -> Survey {
-  var existing = study.walls.flat_map(wall => wall.triangles()), openings = List<Opening>()
+  var existing = study.walls.map(wall => Solid.new(wall.triangles())), openings = List<Opening>()
   for building in study.buildings {
     block = building.block()
-    existing += block.triangles()
+    existing.push(Solid.new(block.triangles()))
     for window in building.windows {
       facade = Facade.of(block, window.wall)
       points = facade.sample_points(window, study.window_grid)
@@ -53,7 +53,7 @@ pub fn Survey.rays_per_hour(self, opening: Opening) -> Int {
 }
 
 pub fn Survey.scene(self, eaves: Position) -> Scene {
-  Scene { existing: @existing, addition: @addition.block(eaves).triangles() }
+  Scene { existing: @existing, addition: Solid.new(@addition.block(eaves).triangles()) }
 }
 
 // Whether a window keeps enough sun, counting every ray from each of its points in every hour.

@@ -1,10 +1,11 @@
 // Casts rays from points on a wall toward the sun, with and without the addition.
 
 import parallel
-import ./geometry { Cone, Normal, Point, Triangle }
+import ./geometry { Normal, Point }
+import ./solids { Silhouette, Solid }
 import ./sun { Sky, Sun }
 
-pub data Scene { existing: List<Triangle>, addition: List<Triangle> }
+pub data Scene { existing: List<Solid>, addition: Solid }
 
 // The points of one window, and the way that it faces.
 pub data Glass { points: List<Point>, outward: Normal }
@@ -13,12 +14,13 @@ pub data Glass { points: List<Point>, outward: Normal }
 pub type Light = shaded | lost | sunlit
 
 // The plain meaning of a ray's fate, which the claims below compare the tracer with.
-pub spec fn is_hidden(faces: [Triangle], eye: Point, sun: Sun) -> Bool {
-  any face in faces { face.blocks(eye, sun.direction) }
+pub spec fn is_hidden(solid: Solid, eye: Point, sun: Sun) -> Bool {
+  any face in solid.faces { face.blocks(eye, sun.direction) }
 }
 
 pub spec fn is_sunny_now(scene: Scene, eye: Point, outward: Normal, sun: Sun) -> Bool {
-  outward.dot(sun.direction) > 0 and not is_hidden(scene.existing, eye, sun)
+  outward.dot(sun.direction) > 0
+    and every solid in scene.existing { not is_hidden(solid, eye, sun) }
 }
 
 pub spec fn is_lost(scene: Scene, eye: Point, outward: Normal, sun: Sun) -> Bool {
@@ -34,20 +36,20 @@ pub spec fn rays_lost(scene: Scene, glass: Glass, suns: [Sun]) -> Int {
 }
 
 // The scene as one point sees it. Working this out once makes each of its rays cheap.
-pub type View { outward: Normal, existing: List<Cone>, addition: List<Cone> }
+pub type View { outward: Normal, existing: List<Silhouette>, addition: Silhouette }
 
 pub fn View.new(scene: Scene, eye: Point, outward: Normal) -> View {
   View {
     outward,
-    existing: scene.existing.filter_map(face => face.seen_from(eye)),
-    addition: scene.addition.filter_map(face => face.seen_from(eye)),
+    existing: scene.existing.map(solid => solid.seen_from(eye)),
+    addition: scene.addition.seen_from(eye),
   }
 }
 
 pub fn View.light(self, sun: Sun) -> Light {
   if @outward.dot(sun.direction) <= 0 { return :shaded }
-  if @existing.any(cone => cone.contains(sun.direction)) { return :shaded }
-  if @addition.any(cone => cone.contains(sun.direction)) { :lost } else { :sunlit }
+  if @existing.any(solid => solid.contains(sun.direction)) { return :shaded }
+  if @addition.contains(sun.direction) { :lost } else { :sunlit }
 }
 
 // The addition is blamed for a ray just when it blocks that ray and nothing that exists does.
@@ -55,6 +57,13 @@ pub proof fn blame_is_fair(scene: Scene, eye: Point, outward: Normal, sun: Sun) 
   claim (View.new(scene, eye, outward).light(sun) == :lost) == is_lost(scene, eye, outward, sun)
   claim (View.new(scene, eye, outward).light(sun) != :shaded)
     == is_sunny_now(scene, eye, outward, sun)
+
+  solids.box_loses_nothing(scene.addition, eye, sun.direction)
+  prove every solid in scene.existing {
+    solid.seen_from(eye).contains(sun.direction) == is_hidden(solid, eye, sun)
+  } by {
+    solids.box_loses_nothing(solid, eye, sun.direction)
+  }
 }
 
 // Counts of rays: those that reach the window now, and those of them that the addition takes.

@@ -8,8 +8,8 @@ const south = Normal { x: 0, y: -1, z: 0 }
 const midwinter = Season { from: Day { of_year: 354 }, to: Day { of_year: 354 } }
 
 // A long wall, ten meters to the south.
-fn screen(top: buildings.Position) -> List<Triangle> {
-  Wall { from: [-1000, -10], to: [1000, -10], top }.triangles()
+fn screen(top: buildings.Position) -> Solid {
+  Solid.new(Wall { from: [-1000, -10], to: [1000, -10], top }.triangles())
 }
 
 test "a shadow belongs to the addition only if nothing else casts it" {
@@ -21,14 +21,14 @@ test "a shadow belongs to the addition only if nothing else casts it" {
     (screen(8.5), screen(12), Light.shaded),
     (screen(12), screen(8), Light.shaded),
   ] {
-    expect View.new(Scene { existing, addition }, eye_level, south).light(noon) == light
+    expect View.new(Scene { existing: [existing], addition }, eye_level, south).light(noon) == light
   }
 }
 
 test "an existing building behind the addition still takes the blame" {
   noon = Sun.toward(0.0, -0.8, 0.6) else panic("the sun is up")
   tower = Wall { from: [-9, -40], to: [9, -40], top: 50 }.triangles()
-  scene = Scene { existing: tower, addition: screen(12) }
+  scene = Scene { existing: [Solid.new(tower)], addition: screen(12) }
   expect View.new(scene, eye_level, south).light(noon) == :shaded
 }
 
@@ -39,7 +39,7 @@ test "sun from behind a window's wall isn't the window's to lose" {
 }
 
 test "a copy of an existing building takes nothing" (house: House, latitude: Latitude) {
-  scene = Scene { existing: house.triangles(), addition: house.triangles() }
+  scene = Scene { existing: [house.solid()], addition: house.solid() }
   sky = Site.new(latitude, 0.0).sky(midwinter, 4)
   expect total(trace_window(scene, Glass { points: [eye_level], outward: south }, sky)).lost == 0
 }
@@ -50,13 +50,13 @@ type Across = Int where -12 <= it <= 12
 type Extent = Int where 1 <= it <= 12
 data House { x: Across, y: Across, width: Extent, depth: Extent, eaves: Extent, rise: Extent }
 
-fn House.triangles(self) -> List<Triangle> {
+fn House.solid(self) -> Solid {
   [west, east, front, back, eaves, rise] = arrays.map(
     [@x, @x + @width, @y, @y + @depth, @eaves, @rise],
     meters => buildings.Meters.units(meters * 1000),
   )
   corners: buildings.Footprint = [[west, front], [east, front], [east, back], [west, back]]
-  Block { corners, base: 0, eaves, roof: :gable(Pitch { rise }) }.triangles()
+  Solid.new(Block { corners, base: 0, eaves, roof: :gable(Pitch { rise }) }.triangles())
 }
 
 fn House.stops(self, eye: Point, sun: Sun) -> Bool {
@@ -104,7 +104,7 @@ test "the tracer agrees with a model that clips rays against planes" (
     Tally { now, lost }
   })
 
-  existing = neighbors.flat_map(house => house.triangles())
-  scene = Scene { existing, addition: addition.triangles() }
+  existing = neighbors.map(house => house.solid())
+  scene = Scene { existing, addition: addition.solid() }
   expect trace_window(scene, Glass { points, outward: south }, sky) == expected
 }

@@ -1,0 +1,162 @@
+// The faces of one building, inside a box. Most rays pass nowhere near most buildings, and one test
+// of the box then stands in for all of its faces.
+
+import ./geometry { Component, Cone, Point, Triangle, Vector }
+
+// Its sides are along the axes.
+data Bounds { low: Point, high: Point }
+
+spec fn encloses(bounds: Bounds, face: Triangle) -> Bool {
+  is_inside(face.a, bounds) and is_inside(face.b, bounds) and is_inside(face.c, bounds)
+}
+
+spec fn is_inside(point: Point, bounds: Bounds) -> Bool {
+  bounds.low.x <= point.x <= bounds.high.x
+    and bounds.low.y <= point.y <= bounds.high.y
+    and bounds.low.z <= point.z <= bounds.high.z
+}
+
+fn Bounds.including(self, point: Point) -> Bounds {
+  Bounds {
+    low: Point { x: min(@low.x, point.x), y: min(@low.y, point.y), z: min(@low.z, point.z) },
+    high: Point { x: max(@high.x, point.x), y: max(@high.y, point.y), z: max(@high.z, point.z) },
+  }
+}
+
+pub type Solid { pub readonly faces: List<Triangle>, bounds: Bounds }
+  claim every face in @faces { encloses(@bounds, face) }
+
+pub fn Solid.new(take faces: List<Triangle>) -> Solid {
+  require not faces.is_empty()
+
+  claim result.faces == old faces
+
+  var bounds = Bounds { low: faces[0].a, high: faces[0].a }
+  for at, face in faces {
+    invariant every done in faces[..at] { encloses(bounds, done) }
+
+    bounds = bounds.including(face.a).including(face.b).including(face.c)
+  }
+
+  Solid { faces, bounds }
+}
+
+// A ray's passage between two opposite sides of a box. It's inside from `near / speed` until
+// `far / speed`.
+data Passage { near: Component, far: Component, speed: Component }
+
+fn Passage.of(low: Component, high: Component, speed: Component) -> Passage {
+  if speed >= 0 {
+    Passage { near: low, far: high, speed }
+  } else {
+    Passage { near: -high, far: -low, speed: -speed }
+  }
+}
+
+fn Passage.overlaps(self, other: Passage) -> Bool {
+  @near * other.speed <= other.far * @speed and other.near * @speed <= @far * other.speed
+}
+
+// `low` and `high` are the box's corners from the eye. It's never false for a ray that touches it.
+fn may_touch(low: Vector, high: Vector, direction: Vector) -> Bool {
+  x = Passage.of(low.x, high.x, direction.x)
+  y = Passage.of(low.y, high.y, direction.y)
+  z = Passage.of(low.z, high.z, direction.z)
+  y.far >= 0 and x.far >= 0 and z.far >= 0 and y.overlaps(z) and x.overlaps(y) and x.overlaps(z)
+}
+
+// A solid as one point sees it.
+pub type Silhouette { low: Vector, high: Vector, cones: List<Cone> }
+
+pub fn Solid.seen_from(self, eye: Point) -> Silhouette {
+  Silhouette {
+    low: eye.toward(@bounds.low),
+    high: eye.toward(@bounds.high),
+    cones: @faces.filter_map(face => face.seen_from(eye)),
+  }
+}
+
+pub fn Silhouette.contains(self, direction: Vector) -> Bool {
+  may_touch(@low, @high, direction) and @cones.any(cone => cone.contains(direction))
+}
+
+// The box is only a shortcut, and never changes the answer.
+pub proof fn box_loses_nothing(solid: Solid, eye: Point, direction: Vector) {
+  require direction.z > 0
+
+  claim solid.seen_from(eye).contains(direction)
+    == any face in solid.faces { face.blocks(eye, direction) }
+
+  prove every face in solid.faces {
+    if face.blocks(eye, direction) {
+      may_touch(eye.toward(solid.bounds.low), eye.toward(solid.bounds.high), direction)
+    }
+  } by {
+    blocked_ray_touches_box(solid.bounds, face, eye, direction)
+  }
+}
+
+// The ray meets the face at an average of its corners, and that's in the box along each axis.
+proof fn blocked_ray_touches_box(bounds: Bounds, face: Triangle, eye: Point, direction: Vector) {
+  require direction.z > 0, encloses(bounds, face)
+
+  claim if face.blocks(eye, direction) {
+    may_touch(eye.toward(bounds.low), eye.toward(bounds.high), direction)
+  }
+
+  if face.blocks(eye, direction) and face.seen_from(eye) is some(cone) {
+    geometry.no_shadow_without_a_face(face, eye, direction)
+    u = cone.first.dot(direction)
+    v = cone.second.dot(direction)
+    w = cone.third.dot(direction)
+    reach = geometry.volume_from(face, eye).abs()
+    weighted_ray_touches_box(bounds, face, eye, direction, u, v, w, reach)
+  }
+}
+
+proof fn weighted_ray_touches_box(
+  bounds: Bounds,
+  face: Triangle,
+  eye: Point,
+  direction: Vector,
+  u: Int,
+  v: Int,
+  w: Int,
+  reach: Int,
+) {
+  require direction.z > 0, encloses(bounds, face)
+  require geometry.passes_through(face, eye, direction, u, v, w, reach)
+
+  claim may_touch(eye.toward(bounds.low), eye.toward(bounds.high), direction)
+
+  low = eye.toward(bounds.low)
+  high = eye.toward(bounds.high)
+  a = eye.toward(face.a)
+  b = eye.toward(face.b)
+  c = eye.toward(face.c)
+  average_is_between(low.x, high.x, a.x, b.x, c.x, u, v, w)
+  average_is_between(low.y, high.y, a.y, b.y, c.y, u, v, w)
+  average_is_between(low.z, high.z, a.z, b.z, c.z, u, v, w)
+  prove u + v + w > 0
+  x = Passage.of(low.x, high.x, direction.x)
+  y = Passage.of(low.y, high.y, direction.y)
+  z = Passage.of(low.z, high.z, direction.z)
+  passages_overlap(y, z, reach, u + v + w)
+  passages_overlap(x, y, reach, u + v + w)
+  passages_overlap(x, z, reach, u + v + w)
+}
+
+proof fn average_is_between(low: Int, high: Int, a: Int, b: Int, c: Int, u: Int, v: Int, w: Int) {
+  require low <= a <= high, low <= b <= high, low <= c <= high, u >= 0, v >= 0, w >= 0
+
+  claim (u + v + w) * low <= u * a + v * b + w * c <= (u + v + w) * high
+}
+
+// Both passages include the moment `reach / weight`.
+proof fn passages_overlap(p: Passage, q: Passage, reach: Int, weight: Int) {
+  require reach > 0, weight > 0, p.speed >= 0, q.speed >= 0
+  require weight * p.near <= reach * p.speed <= weight * p.far
+  require weight * q.near <= reach * q.speed <= weight * q.far
+
+  claim p.overlaps(q) and p.far >= 0 and q.far >= 0
+}
