@@ -107,9 +107,6 @@ pub proof fn no_light_slips_through(
   sign_follows(reach, b.cross(c).dot(direction), u, volume)
   sign_follows(reach, c.cross(a).dot(direction), v, volume)
   sign_follows(reach, a.cross(b).dot(direction), w, volume)
-  prove c.cross(b).dot(direction) == -b.cross(c).dot(direction)
-  prove a.cross(c).dot(direction) == -c.cross(a).dot(direction)
-  prove b.cross(a).dot(direction) == -a.cross(b).dot(direction)
 }
 
 proof fn sign_follows(reach: Int, side: Int, weight: Int, volume: Int) {

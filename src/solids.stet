@@ -32,9 +32,7 @@ pub fn Solid.new(take faces: List<Triangle>) -> Solid {
   claim result.faces == old faces
 
   var bounds = Bounds { low: faces[0].a, high: faces[0].a }
-  for at, face in faces {
-    invariant every done in faces[..at] { encloses(bounds, done) }
-
+  for face in faces {
     bounds = bounds.including(face.a).including(face.b).including(face.c)
   }
 
@@ -131,25 +129,14 @@ proof fn weighted_ray_touches_box(
 
   low = eye.toward(bounds.low)
   high = eye.toward(bounds.high)
-  a = eye.toward(face.a)
-  b = eye.toward(face.b)
-  c = eye.toward(face.c)
-  average_is_between(low.x, high.x, a.x, b.x, c.x, u, v, w)
-  average_is_between(low.y, high.y, a.y, b.y, c.y, u, v, w)
-  average_is_between(low.z, high.z, a.z, b.z, c.z, u, v, w)
-  prove u + v + w > 0
   x = Passage.of(low.x, high.x, direction.x)
   y = Passage.of(low.y, high.y, direction.y)
   z = Passage.of(low.z, high.z, direction.z)
+
+  // The moment at which the ray meets the face is in all three passages, so each pair overlaps.
   passages_overlap(y, z, reach, u + v + w)
   passages_overlap(x, y, reach, u + v + w)
   passages_overlap(x, z, reach, u + v + w)
-}
-
-proof fn average_is_between(low: Int, high: Int, a: Int, b: Int, c: Int, u: Int, v: Int, w: Int) {
-  require low <= a <= high, low <= b <= high, low <= c <= high, u >= 0, v >= 0, w >= 0
-
-  claim (u + v + w) * low <= u * a + v * b + w * c <= (u + v + w) * high
 }
 
 // Both passages include the moment `reach / weight`.

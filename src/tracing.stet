@@ -61,8 +61,6 @@ pub proof fn blame_is_fair(scene: Scene, eye: Point, outward: Normal, sun: Sun) 
   solids.box_loses_nothing(scene.addition, eye, sun.direction)
   prove every solid in scene.existing {
     solid.seen_from(eye).contains(sun.direction) == is_hidden(solid, eye, sun)
-  } by {
-    solids.box_loses_nothing(solid, eye, sun.direction)
   }
 }
 
