@@ -15,3 +15,17 @@
 4. Any height that's recommended has been traced in full, and meets the limit at every window.
 5. No taller height among those on offer would have met the limit.
 6. No direction is traced unless it has unit length, whatever the C library answers.
+
+## Other rules that a user would notice
+- Hours and percentages are rounded up to a tenth. So a loss never shows as zero, and a window is
+  over the limit just when its figure is. A loss that equals the limit meets it.
+- A window that has no sun now meets any limit.
+- Nothing existing is taken away. If the addition replaces a roof, sun that this frees isn't set
+  against the loss.
+- No roof taller than the proposed one is tried. `lowest_eaves` is tried even if the steps miss it.
+- Windows are in the upright walls of existing buildings, with no reveal: rays start 5 mm outside
+  the wall. Roofs have no overhang, and the ground casts no shadow.
+- A hip roof's ends slope as its sides do. If wall 1 is too short for that, the roof is a pyramid.
+- The year has no 29 February. The equator counts as north.
+- An unknown field, a window that doesn't fit its wall, or a study with no windows is refused.
+- The report replaces any file of its name, except the study itself.

@@ -9,7 +9,7 @@ window() {
 
 houses() {
   separator=
-  for row in $(seq 0 $((${ROWS:-5} - 1))); do
+  for row in $(seq 0 $((${ROWS:-3} - 1))); do
     for column in $(seq 0 19); do
       # The other rows are south and north of the first, by turns.
       y=$((row % 2 == 0 ? row * 15 : -(row + 1) * 15 - 40))

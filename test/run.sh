@@ -19,8 +19,10 @@ expect_text() {
 }
 
 street="$(dirname "$0")/../examples/street.json"
-expect_exit 0 "$PROGRAM" "$street"
-expect_text out '4 Alder Street, Living room'
+expect_exit 0 "$PROGRAM" "$street" --report street.html
+for file in out street.html; do
+  expect_text $file 'Lower the eaves by 1.8 m, to 7.8 m, to meet the limit at every window.'
+done
 
 expect_exit 2 "$PROGRAM" missing
 expect_text err 'no such file or folder'
