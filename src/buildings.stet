@@ -1,7 +1,6 @@
 // Buildings and free-standing walls as the architect describes them, and the triangles that they're
 // made of. All heights are above one datum, so a sloping street needs nothing special.
 
-import arrays
 import json { Json }
 import ./geometry { Point, Triangle }
 
@@ -72,7 +71,8 @@ pub fn Block.top(self) -> Meters {
 }
 
 pub fn Block.corners_at(self, height: Meters) -> [Point; 4] {
-  arrays.map(@corners, corner => point_at(corner, height))
+  [a, b, c, d] = @corners
+  [point_at(a, height), point_at(b, height), point_at(c, height), point_at(d, height)]
 }
 
 // The ends of the roof's highest line, first the one by wall 4 and then the one by wall 2.

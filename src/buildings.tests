@@ -1,4 +1,3 @@
-import arrays
 import ./geometry { Vector }
 
 type Nudge = Int where -2000 <= it <= 2000
@@ -6,7 +5,7 @@ type Shape = flat | gable | hip | shed
 
 // A house of about ten meters by six, with no two walls parallel.
 fn crooked_house(nudges: [Nudge; 4], shape: Shape) -> Block {
-  [a, b, c, d] = arrays.map(nudges, nudge => Meters.units(nudge))
+  [a, b, c, d] = nudges.map(nudge => Meters.units(nudge)) else panic("there are four")
   pitch = Pitch { rise: 2.777 }
   roof: Roof = match shape {
     :flat => :flat

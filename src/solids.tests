@@ -1,12 +1,10 @@
-import arrays
-
 // Small numbers make many rays that graze a box, or run along an axis.
 type Small = Int where -3 <= it <= 3
 
 fn point(place: [Small; 3]) -> Point { Point { x: place[0], y: place[1], z: place[2] } }
 
 test "the box never changes the answer" (corners: [[Small; 3]; 4], from: [Small; 3]) {
-  [a, b, c, d] = arrays.map(corners, place => point(place))
+  [a, b, c, d] = [point(corners[0]), point(corners[1]), point(corners[2]), point(corners[3])]
   faces: List<Triangle> = [Triangle { a, b, c }, Triangle { a, b: c, c: d }]
   eye = point(from)
   silhouette = Solid.new(faces).seen_from(eye)

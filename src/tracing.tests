@@ -1,4 +1,3 @@
-import arrays
 import ./buildings { Block, Pitch, Wall }
 import ./season { Day, Season }
 import ./sun { Latitude, Orientation, Site }
@@ -50,11 +49,12 @@ type Across = Int where -12 <= it <= 12
 type Extent = Int where 1 <= it <= 12
 data House { x: Across, y: Across, width: Extent, depth: Extent, eaves: Extent, rise: Extent }
 
+fn meters(whole: Int) -> buildings.Meters { buildings.Meters.units(whole * 1000) }
+
 fn House.solid(self) -> Solid {
-  [west, east, front, back, eaves, rise] = arrays.map(
-    [@x, @x + @width, @y, @y + @depth, @eaves, @rise],
-    meters => buildings.Meters.units(meters * 1000),
-  )
+  (west, east) = (meters(@x), meters(@x + @width))
+  (front, back) = (meters(@y), meters(@y + @depth))
+  (eaves, rise) = (meters(@eaves), meters(@rise))
   corners: buildings.Footprint = [[west, front], [east, front], [east, back], [west, back]]
   Solid.new(Block { corners, base: 0, eaves, roof: :gable(Pitch { rise }) }.triangles())
 }
