@@ -26,6 +26,8 @@
 - Windows are in the upright walls of existing buildings, with no reveal: rays start 5 mm outside
   the wall. Roofs have no overhang, and the ground casts no shadow.
 - A hip roof's ends slope as its sides do. If wall 1 is too short for that, the roof is a pyramid.
+- If a roof's eaves aren't parallel to its ridge, that slope is two flat halves, folded upward along
+  a diagonal. So every block is convex, to the millimeter.
 - The year has no 29 February. The equator counts as north.
 - An unknown field, a window that doesn't fit its wall, or a study with no windows is refused.
 - The report replaces any file of its name, except the study itself.

@@ -96,6 +96,15 @@ fn quad(a: Point, b: Point, c: Point, d: Point) -> List<Triangle> {
   [Triangle { a, b, c }, Triangle { a, b: c, c: d }]
 }
 
+// One side of a roof, from the eaves at a and b up to the ridge at c and d. Unless those two lines
+// are parallel it has to fold, and it folds upward, so that the block stays convex. A fixed
+// diagonal would make the roof's shape depend on which corner was named first.
+fn slope(a: Point, b: Point, c: Point, d: Point) -> List<Triangle> {
+  normal = a.toward(b).cross(a.toward(c))
+  is_d_above = normal.dot(a.toward(d)) * normal.z.sign() > 0
+  if is_d_above { quad(b, c, d, a) } else { quad(a, b, c, d) }
+}
+
 // Every shape of roof is the same four faces around a ridge. Each of the ten points is rounded
 // once and then shared, so that faces which meet have exactly the same edge.
 pub fn Block.triangles(self) -> List<Triangle> {
@@ -108,8 +117,8 @@ pub fn Block.triangles(self) -> List<Triangle> {
     faces += quad(floor[corner], floor[next], eaves[next], eaves[corner])
   }
 
-  faces += quad(eaves[0], eaves[1], end, start)
-  faces += quad(eaves[2], eaves[3], start, end)
+  faces += slope(eaves[0], eaves[1], end, start)
+  faces += slope(eaves[2], eaves[3], start, end)
   faces.push(Triangle { a: eaves[1], b: eaves[2], c: end })
   faces.push(Triangle { a: eaves[3], b: eaves[0], c: start })
   faces

@@ -17,6 +17,12 @@ fn crooked_house(nudges: [Nudge; 4], shape: Shape) -> Block {
   Block { corners: [[a, 0], [10, b], [c + 10, 6], [0, d + 6]], base: 0, eaves: 5, roof }
 }
 
+// The same house, with its corners clockwise.
+fn Block.other_way_around(self) -> Block {
+  [a, b, c, d] = @corners
+  Block { ..self, corners: [b, a, d, c] }
+}
+
 fn Block.blocks(self, eye: Point, direction: Vector) -> Bool {
   @triangles().any(triangle => triangle.blocks(eye, direction))
 }
@@ -41,7 +47,8 @@ test "every edge of a block is shared, end for end, by another face" (
   shape: Shape,
 ) {
   var edges = List<(Point, Point)>()
-  for face in crooked_house(nudges, shape).triangles() {
+  house = crooked_house(nudges, shape)
+  for face in each(house, house.other_way_around()).triangles() {
     edges.extend([(face.a, face.b), (face.b, face.c), (face.c, face.a)])
   }
 
@@ -50,8 +57,21 @@ test "every edge of a block is shared, end for end, by another face" (
   }
 }
 
+// With even nudges, the ridge of a gable ends exactly above its wall, and isn't rounded off it.
+test "a block is convex, however its roof is twisted" (nudges: [Nudge; 4], shape: Shape) {
+  [a, b, c, d] = nudges
+  house = crooked_house([a / 2 * 2, b / 2 * 2, c / 2 * 2, d / 2 * 2], shape)
+  faces = each(house, house.other_way_around()).triangles()
+  corners = faces.flat_map(face => [face.a, face.b, face.c])
+  for face in faces {
+    normal = face.a.toward(face.b).cross(face.a.toward(face.c))
+    sides = corners.map(corner => normal.dot(face.a.toward(corner)))
+    expect sides.all(side => side <= 0) or sides.all(side => side >= 0)
+  }
+}
+
 test "no ray leaves a block through a seam, or beside one" (nudges: [Nudge; 4], shape: Shape) {
-  house = crooked_house(nudges, shape)
+  house = each(crooked_house(nudges, shape), crooked_house(nudges, shape).other_way_around())
   inside = Point { x: 5001, y: 2999, z: 1234 }
   for face in house.triangles() {
     for (from, to) in [(face.a, face.b), (face.b, face.c), (face.c, face.a)] {

@@ -32,3 +32,26 @@ test "a polar night has nothing to lose" {
   survey = Survey.new(study.parse(pole.replace("06-21", "12-21")))
   expect survey.trial(12).outcomes == [Outcome { hourly: [], total: Tally {}, is_allowed: true }]
 }
+
+// Walls 1 and 3 aren't parallel to the ridge, so both slopes of this roof are twisted.
+test "a crooked building's copy takes nothing, with its corners the other way around" {
+  source = """
+    \{
+      "latitude": 40, "orientation": 0, "limit": \{ "hours": 0 },
+      "samples_per_hour": 2, "window_grid": 2,
+      "addition": \{
+        "corners": [[0, 0], [10, -1], [12, 9], [0, 7]], "base": 0, "eaves": 6, "lowest_eaves": 6,
+        "roof": \{ "shape": "gable", "rise": 2 }
+      },
+      "buildings": [\{
+        "name": "Original", "corners": [[10, -1], [0, 0], [0, 7], [12, 9]], "eaves": 6,
+        "roof": \{ "shape": "gable", "rise": 2 }
+      }, \{
+        "name": "Neighbor", "corners": [[-1, 16], [7, 16], [7, 22], [-1, 22]], "eaves": 6,
+        "windows": [\{ "name": "Front", "wall": 1, "left": 3, "sill": 1, "width": 2, "height": 1.5 }]
+      }]
+    }
+    """
+  total = Survey.new(study.parse(source)).trial(6).outcomes[0].total
+  expect total.now > 0 and total.lost == 0
+}
