@@ -1,6 +1,8 @@
 // Buildings and free-standing walls as the architect describes them, and the triangles that they're
 // made of. All heights are above one datum, so a sloping street needs nothing special.
 
+part proofs/buildings
+
 import json { Json }
 import ./geometry { Point, Triangle }
 
@@ -86,7 +88,12 @@ pub fn Block.ridge(self) -> (Point, Point) {
     :hip(_) => {
       // The ends slope as the sides do, unless they'd meet first, which makes a pyramid.
       half_width = (span(a, d) + span(b, c)) / 4.0
-      inset = if 2.0 * half_width < span(start, end) { half_width / span(start, end) } else { 0.5 }
+      if 2.0 * half_width >= span(start, end) {
+        apex = Point { x: (a.x + b.x + c.x + d.x) / 4, y: (a.y + b.y + c.y + d.y) / 4, z: a.z }
+        return (apex, apex)
+      }
+
+      inset = half_width / span(start, end)
       (between(start, end, inset), between(start, end, 1.0 - inset))
     }
   }
@@ -105,9 +112,31 @@ fn slope(a: Point, b: Point, c: Point, d: Point) -> List<Triangle> {
   if is_d_above { quad(b, c, d, a) } else { quad(a, b, c, d) }
 }
 
+// Of two lists of the same corners, the one that starts farther left, or else lower on the plan.
+fn leftmost(first: [Spot; 4], second: [Spot; 4]) -> [Spot; 4] {
+  if (first[0][0], first[0][1]) < (second[0][0], second[0][1]) { first } else { second }
+}
+
+// Counterclockwise, from the leftmost corner that leaves the roof facing the same way.
+fn standard_order(corners: [Spot; 4], roof: Roof) -> [Spot; 4] {
+  [p, q, r, s] = corners
+  [a, b, c, d] = if turn(p, q, r) > 0 { corners } else { [q, p, s, r] }
+  match roof {
+    :shed(_) => [a, b, c, d]
+    :gable(_) | :hip(_) => leftmost([a, b, c, d], [c, d, a, b])
+    :flat => leftmost(leftmost([a, b, c, d], [c, d, a, b]), leftmost([b, c, d, a], [d, a, b, c]))
+  }
+}
+
+// A block can be described from several corners, and either way around. Its faces are built from
+// just one of those orders, so that they're rounded alike for all.
+pub fn Block.triangles(self) -> List<Triangle> {
+  Block { ..self, corners: standard_order(@corners, @roof) }.faces_in_order()
+}
+
 // Every shape of roof is the same four faces around a ridge. Each of the ten points is rounded
 // once and then shared, so that faces which meet have exactly the same edge.
-pub fn Block.triangles(self) -> List<Triangle> {
+fn Block.faces_in_order(self) -> List<Triangle> {
   floor = @corners_at(@base)
   eaves = @corners_at(@eaves)
   (start, end) = @ridge()
@@ -126,4 +155,32 @@ pub fn Block.triangles(self) -> List<Triangle> {
 
 pub fn Wall.triangles(self) -> List<Triangle> {
   quad(point_at(@from, @base), point_at(@to, @base), point_at(@to, @top), point_at(@from, @top))
+}
+
+// Whether two descriptions are of one block. The corners may go either way around, and start
+// anywhere that leaves the roof facing the same way.
+pub spec fn is_copy(block: Block, original: Block) -> Bool {
+  [a, b, c, d] = original.corners
+  has_same_wall_1 = block.corners == [a, b, c, d] or block.corners == [b, a, d, c]
+  starts_at_wall_3 = block.corners == [c, d, a, b] or block.corners == [d, c, b, a]
+  starts_at_wall_2 = block.corners == [b, c, d, a] or block.corners == [c, b, a, d]
+  starts_at_wall_4 = block.corners == [d, a, b, c] or block.corners == [a, d, c, b]
+  block.base == original.base
+    and block.eaves == original.eaves
+    and block.roof == original.roof
+    and match original.roof {
+      :shed(_) => has_same_wall_1
+      :gable(_) | :hip(_) => has_same_wall_1 or starts_at_wall_3
+      :flat => has_same_wall_1 or starts_at_wall_3 or starts_at_wall_2 or starts_at_wall_4
+    }
+}
+
+pub proof fn a_copy_has_the_same_faces(block: Block, original: Block) {
+  require is_copy(block, original)
+
+  claim block.triangles() == original.triangles()
+
+  [a, b, c, d] = original.corners
+  orders_agree(a, b, c, d, original.roof)
+  prove standard_order(block.corners, block.roof) == standard_order([a, b, c, d], original.roof)
 }

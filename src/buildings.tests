@@ -57,6 +57,32 @@ test "every edge of a block is shared, end for end, by another face" (
   }
 }
 
+test "a block has the same faces from whichever corner it's described" (
+  nudges: [Nudge; 4],
+  shape: Shape,
+) {
+  house = crooked_house(nudges, shape)
+  [a, b, c, d] = house.corners
+  for (corners, is_same) in [
+    ([a, b, c, d], true),
+    ([c, d, a, b], shape != :shed),
+    ([b, c, d, a], shape == :flat),
+    ([d, a, b, c], shape == :flat),
+  ] {
+    turned = Block { ..house, corners }
+    expect (turned.triangles() == house.triangles()) == is_same
+    expect turned.other_way_around().triangles() == turned.triangles()
+  }
+}
+
+test "a square's pyramid has the same apex from every corner" (x: Nudge, y: Nudge) {
+  (run, rise) = (Meters.units(x) + 5, Meters.units(y))
+  [a, b, c, d]: [Spot; 4] = [[0, 0], [run, rise], [run - rise, rise + run], [-rise, run]]
+  house = Block { ..crooked_house([0; 4], :hip), corners: [a, b, c, d] }
+  corners = each([b, c, d, a], [c, d, a, b], [d, c, b, a], [a, d, c, b])
+  expect Block { ..house, corners }.ridge() == house.ridge()
+}
+
 // With even nudges, the ridge of a gable ends exactly above its wall, and isn't rounded off it.
 test "a block is convex, however its roof is twisted" (nudges: [Nudge; 4], shape: Shape) {
   [a, b, c, d] = nudges
