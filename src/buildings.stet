@@ -5,6 +5,7 @@ part proofs/buildings
 
 import json { Json }
 import ./geometry { Point, Triangle }
+import ./seams { along, is_closed, unmatched }
 
 // To the millimeter. The range keeps all that's built from these well inside geometry's.
 pub type Meters = Decimal(3)
@@ -99,7 +100,20 @@ pub fn Block.ridge(self) -> (Point, Point) {
   }
 }
 
+// The faces have no edge but those from a to b, c, d and back to a that isn't matched among them.
+spec fn fill(faces: [Triangle], a: Point, b: Point, c: Point, d: Point) -> Bool {
+  every from: Point, to: Point {
+    unmatched(faces, from, to)
+      == along(a, b, from, to)
+        + along(b, c, from, to)
+        + along(c, d, from, to)
+        + along(d, a, from, to)
+  }
+}
+
 fn quad(a: Point, b: Point, c: Point, d: Point) -> List<Triangle> {
+  claim fill(result, a, b, c, d)
+
   [Triangle { a, b, c }, Triangle { a, b: c, c: d }]
 }
 
@@ -107,6 +121,8 @@ fn quad(a: Point, b: Point, c: Point, d: Point) -> List<Triangle> {
 // are parallel it has to fold, and it folds upward, so that the block stays convex. A fixed
 // diagonal would make the roof's shape depend on which corner was named first.
 fn slope(a: Point, b: Point, c: Point, d: Point) -> List<Triangle> {
+  claim fill(result, a, b, c, d)
+
   normal = a.toward(b).cross(a.toward(c))
   is_d_above = normal.dot(a.toward(d)) * normal.z.sign() > 0
   if is_d_above { quad(b, c, d, a) } else { quad(a, b, c, d) }
@@ -131,25 +147,28 @@ fn standard_order(corners: [Spot; 4], roof: Roof) -> [Spot; 4] {
 // A block can be described from several corners, and either way around. Its faces are built from
 // just one of those orders, so that they're rounded alike for all.
 pub fn Block.triangles(self) -> List<Triangle> {
+  claim is_closed(result)
+
   Block { ..self, corners: standard_order(@corners, @roof) }.faces_in_order()
 }
 
 // Every shape of roof is the same four faces around a ridge. Each of the ten points is rounded
 // once and then shared, so that faces which meet have exactly the same edge.
 fn Block.faces_in_order(self) -> List<Triangle> {
-  floor = @corners_at(@base)
-  eaves = @corners_at(@eaves)
-  (start, end) = @ridge()
-  var faces = quad(floor[3], floor[2], floor[1], floor[0])
-  for corner in 0..4 {
-    next = (corner + 1) % 4
-    faces += quad(floor[corner], floor[next], eaves[next], eaves[corner])
-  }
+  claim is_closed(result)
 
-  faces += slope(eaves[0], eaves[1], end, start)
-  faces += slope(eaves[2], eaves[3], start, end)
-  faces.push(Triangle { a: eaves[1], b: eaves[2], c: end })
-  faces.push(Triangle { a: eaves[3], b: eaves[0], c: start })
+  [floor_a, floor_b, floor_c, floor_d] = @corners_at(@base)
+  [a, b, c, d] = @corners_at(@eaves)
+  (start, end) = @ridge()
+  var faces = quad(floor_d, floor_c, floor_b, floor_a)
+  faces += quad(floor_a, floor_b, b, a)
+  faces += quad(floor_b, floor_c, c, b)
+  faces += quad(floor_c, floor_d, d, c)
+  faces += quad(floor_d, floor_a, a, d)
+  faces += slope(a, b, end, start)
+  faces += slope(c, d, start, end)
+  faces.push(Triangle { a: b, b: c, c: end })
+  faces.push(Triangle { a: d, b: a, c: start })
   faces
 }
 
