@@ -42,6 +42,10 @@ pub fn winter(latitude: F64) -> Season {
 }
 
 pub fn Season.days(self) -> List<Day> {
+  // It has each day from the first to the last, in order, and never comes around to one again.
+  claim result.first() == @from and result.last() == @to and result.size <= 365
+  claim every at in 1..result.size { result[at].of_year == (result[at - 1].of_year + 1) % 365 }
+
   count = (@to.of_year - @from.of_year).floor_mod(365) + 1
   List.filled_by(count, offset => Day { of_year: (@from.of_year + offset) % 365 })
 }

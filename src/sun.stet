@@ -12,6 +12,7 @@ pub type Latitude = F64 where -90.0 <= it <= 90.0, "must be -90 to 90"
 pub type Orientation = F64 where -360.0 <= it <= 360.0, "must be -360 to 360"
 
 pub type SamplesPerHour = Int where 1 <= it <= 60
+pub type HourOfDay = Int where 0 <= it < 24
 
 // A direction is in billionths, so this is the length of a unit vector.
 pub const unit = 1_000_000_000
@@ -78,25 +79,68 @@ fn declination(day: Day) -> F64 {
 }
 
 // One hour of one day, with those of its samples at which the sun is up.
-pub data Hour { day: Day, start: Int where 0 <= it < 24, suns: List<Sun> }
+pub data Hour { day: Day, start: HourOfDay, suns: List<Sun> }
 
 // The hours of a season in which the sun is up, in order.
 pub data Sky { hours: List<Hour>, samples_per_hour: SamplesPerHour }
 
-// Splits each hour into equal parts, and samples the sun in the middle of each.
-pub fn Site.sky(self, season: Season, samples_per_hour: SamplesPerHour) -> Sky {
-  var hours = List<Hour>()
-  for day in season.days() {
-    for start in 0..24 {
-      var suns = List<Sun>()
-      for sample in 0..samples_per_hour {
-        hour = F64(start) + (F64(sample) + 0.5) / F64(samples_per_hour)
-        if @sun(day, hour) is some(sun) { suns.push(sun) }
-      }
+// Splits an hour into equal parts, and samples the sun in the middle of each.
+fn Site.hour(self, day: Day, start: HourOfDay, samples: SamplesPerHour) -> Hour {
+  // Each sample is taken once, and every sun that's found is kept.
+  claim before Site.sun(site, on, time) {
+    identical(site, self)
+      and on == day
+      and identical(time, F64(start) + (F64(Site.sun.calls.size) + 0.5) / F64(samples))
+  }
 
-      if not suns.is_empty() { hours.push(Hour { day, start, suns }) }
+  claim if succeeds {
+    result.day == day
+      and result.start == start
+      and Site.sun.calls.size == samples
+      and result.suns == Site.sun.calls.filter_map(call => call.result else none)
+  }
+
+  var suns = List<Sun>()
+  for sample in 0..samples {
+    invariant Site.sun.calls.size == sample
+    invariant suns == Site.sun.calls.filter_map(call => call.result else none)
+
+    time = F64(start) + (F64(sample) + 0.5) / F64(samples)
+    if @sun(day, time) is some(sun) { suns.push(sun) }
+  }
+
+  Hour { day, start, suns }
+}
+
+pub fn Site.sky(self, season: Season, samples_per_hour: SamplesPerHour) -> Sky {
+  // Each hour of each day is sampled once, and is left out only if it has no sun.
+  claim before Site.hour(site, day, start, samples) {
+    identical(site, self)
+      and season.days().get(Site.hour.calls.size / 24) == day
+      and start == Site.hour.calls.size % 24
+      and samples == samples_per_hour
+  }
+
+  claim if succeeds {
+    Site.hour.calls.size == 24 * season.days().size
+      and result.hours
+        == Site.hour.calls.filter_map(call => call.result).filter(hour => not hour.suns.is_empty())
+      and result.samples_per_hour == samples_per_hour
+  }
+
+  var hours = List<Hour>()
+  for at, day in season.days() {
+    invariant Site.hour.calls.size == 24 * at
+    invariant hours == Site.hour.calls.filter_map(call => call.result)
+
+    for start in 0..24 {
+      invariant Site.hour.calls.size == 24 * at + start
+      invariant hours == Site.hour.calls.filter_map(call => call.result)
+
+      hours.push(@hour(day, start, samples_per_hour))
     }
   }
 
+  hours.retain(hour => not hour.suns.is_empty())
   Sky { hours, samples_per_hour }
 }

@@ -65,3 +65,43 @@ test "a direction of another length is refused, by day or night" {
   z = each(0.0, 0.800001, -0.800001, 5.0, F64.nan())
   expect Sun.toward(0.6, 0.0, z) fails NotUnitLength {}
 }
+
+// The model turns the sun about each axis in turn, with Stet's own sines and cosines. It returns
+// x, y and z in the plan's axes.
+fn model_sun(latitude: F64, orientation: F64, day: Day, minutes: F64) -> [F64; 3] {
+  (equator, pole) = turned(1.0, 0.0, declination(day))
+  (meridian, west) = turned(equator, 0.0, (minutes - 720.0) / 4.0)
+  (up, north) = turned(meridian, pole, -latitude)
+  (x, y) = turned(-west, north, orientation)
+  [x, y, up]
+}
+
+// Counterclockwise.
+fn turned(x: F64, y: F64, degrees: F64) -> (F64, F64) {
+  (sin, cos) = (degrees.to_radians().sin(), degrees.to_radians().cos())
+  (x * cos - y * sin, x * sin + y * cos)
+}
+
+test "the sky has a model's suns, in the model's hours" (
+  latitude: Latitude,
+  orientation: Orientation,
+  from: Day,
+) {
+  to = Day { of_year: (from.of_year + 1) % 365 }
+  var expected = List<(Day, Int, [F64; 3])>()
+  for day in [from, to] {
+    for minute in 0..24 * 60 by 30 {
+      place = model_sun(latitude, orientation, day, F64(minute + 15))
+      if place[2] >= 0.5e-9 { expected.push((day, minute / 60, place)) }
+    }
+  }
+
+  sky = Site.new(latitude, orientation).sky(Season { from, to }, 2)
+  found = sky.hours.flat_map(hour => hour.suns.map(sun => (hour.day, hour.start, sun.direction)))
+  expect found.size == expected.size
+  for at, (day, start, place) in expected {
+    (found_day, found_start, Vector { x, y, z }) = found[at]
+    expect found_day == day and found_start == start
+    for axis, component in [x, y, z] { expect (F64(component) / 1e9).is_near(place[axis], 1e-9) }
+  }
+}
