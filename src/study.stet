@@ -44,11 +44,17 @@ pub Study is Json
 pub data BadStudy { reason: Text }
 
 pub fn Building.block(self) -> Block {
+  claim result.corners == @corners and result.roof == @roof
+  claim result.base == @base and result.eaves == @eaves
+
   Block { corners: @corners, base: @base, eaves: @eaves, roof: @roof }
 }
 
 // The addition with its eaves at another height. Its roof keeps its shape.
 pub fn Addition.block(self, eaves: Position) -> Block {
+  claim result.corners == @corners and result.roof == @roof
+  claim result.base == @base and result.eaves == eaves
+
   Block { corners: @corners, base: @base, eaves, roof: @roof }
 }
 

@@ -2,23 +2,26 @@
 
 import parallel
 import ./buildings { Block, Position }
-import ./facades { Facade, Window }
+import ./facades { Facade, GridSize, Window }
+import ./geometry { Normal, Point }
 import ./limit { Limit }
+import ./seams { Probe }
 import ./solids { Solid }
-import ./study { Addition, Study }
-import ./sun { Site, Sky }
-import ./tracing { Glass, Scene, Tally }
+import ./study { Addition, Building, Study }
+import ./sun { Site, Sky, Sun }
+import ./tracing { Glass, Scene, Tally, View }
 
 // A window in its place.
 pub data Opening { building: Text, block: Block, window: Window, facade: Facade, glass: Glass }
 
-pub data Survey {
-  site: Site,
-  sky: Sky,
-  existing: List<Solid>,
-  addition: Addition,
-  openings: List<Opening>,
-  limit: Limit,
+// Only `Survey.new` makes one, so whatever is proved of a survey is proved of a whole study.
+pub type Survey {
+  pub readonly site: Site,
+  pub readonly sky: Sky,
+  pub readonly existing: List<Solid>,
+  pub readonly addition: Addition,
+  pub readonly openings: List<Opening>,
+  pub readonly limit: Limit,
 }
 
 // What happens to one window: a tally for each of the sky's hours, and one for the season.
@@ -27,18 +30,61 @@ pub data Outcome { hourly: List<Tally>, total: Tally, is_allowed: Bool }
 // There's an outcome for each of the survey's openings.
 pub data Trial { eaves: Position, outcomes: List<Outcome> }
 
+// Whether these are the study's walls and buildings, with none left out or added.
+pub spec fn is_the_street(solids: [Solid], study: Study) -> Bool {
+  solids.size == study.walls.size + study.buildings.size
+    and (every at, wall in study.walls { solids[at].faces == wall.triangles() })
+    and every at, building in study.buildings {
+      solids[study.walls.size + at].faces == building.block().triangles()
+    }
+}
+
+fn Opening.new(building: Building, window: Window, grid: GridSize) -> Opening {
+  claim result.building == building.name and result.window == window
+  claim identical(result.facade, Facade.of(building.block(), window.wall))
+  claim result.glass.points == result.facade.sample_points(window, grid)
+  claim result.glass.points.size == grid * grid and result.glass.outward == result.facade.outward()
+
+  block = building.block()
+  facade = Facade.of(block, window.wall)
+  glass = Glass { points: facade.sample_points(window, grid), outward: facade.outward() }
+  Opening { building: building.name, block, window, facade, glass }
+}
+
 pub fn Survey.new(study: Study) -> Survey {
-  var existing = study.walls.map(wall => Solid.new(wall.triangles())), openings = List<Opening>()
-  for building in study.buildings {
-    block = building.block()
-    existing.push(Solid.new(block.triangles()))
-    for window in building.windows {
-      facade = Facade.of(block, window.wall)
-      points = facade.sample_points(window, study.window_grid)
-      glass = Glass { points, outward: facade.outward() }
-      openings.push(Opening { building: building.name, block, window, facade, glass })
+  claim if succeeds { is_the_street(result.existing, study) }
+  claim if succeeds {
+    result.addition == study.addition and result.limit == study.limit
+  }
+
+  // Every window is there, once.
+  claim if succeeds {
+    identical(result.openings, study.buildings.flat_map(building => {
+      building.windows.map(window => Opening.new(building, window, study.window_grid))
+    }))
+  }
+
+  // The sky is the whole season's, at the study's place.
+  claim if succeeds {
+    any Site.new(latitude, orientation) returned site {
+      identical((latitude, orientation, site), (study.latitude, study.orientation, result.site))
     }
   }
+
+  claim if succeeds {
+    any Site.sky(site, season, samples) returned sky {
+      identical(site, result.site)
+        and season == study.period()
+        and samples == study.samples_per_hour
+        and identical(sky, result.sky)
+    }
+  }
+
+  existing = study.walls.map(wall => Solid.new(wall.triangles()))
+    + study.buildings.map(building => Solid.new(building.block().triangles()))
+  openings = study.buildings.flat_map(building => {
+    building.windows.map(window => Opening.new(building, window, study.window_grid))
+  })
 
   site = Site.new(study.latitude, study.orientation)
   sky = site.sky(study.period(), study.samples_per_hour)
@@ -53,6 +99,9 @@ pub fn Survey.rays_per_hour(self, opening: Opening) -> Int {
 }
 
 pub fn Survey.scene(self, eaves: Position) -> Scene {
+  claim identical(result.existing, @existing)
+  claim result.addition.faces == @addition.block(eaves).triangles()
+
   Scene { existing: @existing, addition: Solid.new(@addition.block(eaves).triangles()) }
 }
 
@@ -83,4 +132,80 @@ pub fn Survey.trial(self, eaves: Position) -> Trial {
 
   scene = @scene(eaves)
   Trial { eaves, outcomes: parallel.map(@openings, opening => @outcome(scene, opening)) }
+}
+
+// A ray that's counted as sun, whether or not the addition takes it, is stopped by none of the
+// study's walls and buildings, and passes through the inside of none.
+pub proof fn no_existing_shadow_is_blamed(
+  study: Study,
+  scene: Scene,
+  outward: Normal,
+  sun: Sun,
+  probe: Probe,
+) {
+  require is_the_street(scene.existing, study), probe.direction == sun.direction
+  require View.new(scene, probe.eye, outward).light(sun) != :shaded
+
+  claim every wall in study.walls {
+    every face in wall.triangles() { not face.blocks(probe.eye, sun.direction) }
+  }
+
+  claim every building in study.buildings {
+    every face in building.block().triangles() { not face.blocks(probe.eye, sun.direction) }
+  }
+
+  claim every building in study.buildings {
+    not seams.starts_inside(probe, building.block().triangles())
+  } by {
+    if seams.starts_inside(probe, building.block().triangles()) {
+      seams.no_light_gets_through(building.block().triangles(), probe)
+    }
+  }
+
+  tracing.blame_is_fair(scene, probe.eye, outward, sun)
+}
+
+// Nor does a ray that the addition is said to spare pass through its inside.
+pub proof fn no_light_gets_through_the_addition(
+  survey: Survey,
+  eaves: Position,
+  outward: Normal,
+  sun: Sun,
+  probe: Probe,
+) {
+  require probe.direction == sun.direction
+
+  claim if survey.scene(eaves) returns scene {
+    if seams.starts_inside(probe, scene.addition.faces) {
+      View.new(scene, probe.eye, outward).light(sun) != :sunlit
+    }
+  }
+
+  if survey.scene(eaves) returns scene {
+    tracing.blame_is_fair(scene, probe.eye, outward, sun)
+    if seams.starts_inside(probe, scene.addition.faces) {
+      seams.no_light_gets_through(scene.addition.faces, probe)
+    }
+  }
+}
+
+// An addition that's the same as a building in the study is blamed for no ray, however either of
+// them is described.
+pub proof fn a_copy_takes_nothing(
+  study: Study,
+  scene: Scene,
+  original: Building,
+  addition: Block,
+  eye: Point,
+  outward: Normal,
+  sun: Sun,
+) {
+  require is_the_street(scene.existing, study), study.buildings.has(original)
+  require scene.addition.faces == addition.triangles(),
+    buildings.is_copy(addition, original.block())
+
+  claim View.new(scene, eye, outward).light(sun) != :lost
+
+  buildings.a_copy_has_the_same_faces(addition, original.block())
+  tracing.blame_is_fair(scene, eye, outward, sun)
 }

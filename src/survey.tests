@@ -55,3 +55,32 @@ test "a crooked building's copy takes nothing, with its corners the other way ar
   total = Survey.new(study.parse(source)).trial(6).outcomes[0].total
   expect total.now > 0 and total.lost == 0
 }
+
+test "a building that has windows casts its shadow like any other" {
+  shed = """
+    "buildings": [\{
+      "name": "Shed", "corners": [[-1000, -6], [1000, -6], [1000, -5], [-1000, -5]], "eaves": 3.5,
+      "windows": [\{ "name": "Back", "wall": 1, "left": 1, "sill": 0.5, "width": 2, "height": 1 }]
+    },
+    """
+  survey = Survey.new(study.parse(pole.replace(`"buildings": [`, shed)))
+  expect survey.openings.map(opening => opening.label()) == ["Shed, Back", "Hut, Front"]
+  expect survey.trial(12).outcomes[1].total == Tally { now: 8, lost: 4 }
+}
+
+test "light passes under a wall, a building or an addition whose base is raised" {
+  wall = `"walls": [{ "from": [-1000, -5], "to": [1000, -5], "base": 3.5, "top": 99 }], "limit"`
+  bridge = """
+    "buildings": [\{
+      "name": "Bridge", "corners": [[-1000, -5], [1000, -5], [1000, -4], [-1000, -4]],
+      "base": 3.5, "eaves": 99
+    },
+    """
+  source = each(pole.replace(`"limit"`, wall), pole.replace(`"buildings": [`, bridge))
+  expect Survey.new(study.parse(source)).trial(12).outcomes[0].total == Tally { now: 4, lost: 4 }
+
+  // At the slab's far side the four lowest rays are 9.7 and 10.4 m up, and the next two are 11.9.
+  raised =
+    pole.replace(`"base": 0`, `"base": 11`).replace(`"lowest_eaves": 5`, `"lowest_eaves": 11`)
+  expect Survey.new(study.parse(raised)).trial(12).outcomes[0].total == Tally { now: 12, lost: 4 }
+}
