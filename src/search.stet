@@ -2,7 +2,7 @@
 
 import ./buildings { Meters, Position }
 import ./study { Addition }
-import ./survey { Survey, Trial, meets_limit }
+import ./survey { Survey, Trial, is_total, meets_limit }
 import ./tracing { Scene, Tally }
 
 // A height that won't do, and a window that shows it. `opening` is a position in the survey's list.
@@ -15,6 +15,10 @@ pub data Findings { proposed: Trial, recommended: Trial?, refusal: Refusal? }
 pub fn heights(addition: Addition) -> List<Position> {
   claim result.first() == addition.eaves and result.last() == addition.lowest_eaves
   claim every at in 1..result.size { result[at] < result[at - 1] }
+  claim every at, eaves in result {
+    every lower in result[at + 1..] { lower < eaves }
+  }
+
   claim every at in 1..result.size - 1 { result[at] == result[at - 1] - addition.step }
   claim every at in 1..result.size { result[at - 1] - result[at] <= addition.step }
 
@@ -32,9 +36,22 @@ spec fn suits_every_window(survey: Survey, scene: Scene) -> Bool {
   every opening in survey.openings { meets_limit(survey, scene, opening) }
 }
 
+// Whether the window that a refusal names is over the limit at that height, by the tally it gives.
+spec fn is_justified(refusal: Refusal, survey: Survey) -> Bool {
+  survey.openings.get(refusal.opening) is some(opening)
+    and not meets_limit(survey, survey.scene(refusal.eaves), opening)
+    and is_total(refusal.total, survey, survey.scene(refusal.eaves), opening)
+}
+
 // Of the windows that are over the limit, the one that loses most.
 fn refusal_of(trial: Trial) -> Refusal? {
   claim (result is none) == every outcome in trial.outcomes { outcome.is_allowed }
+  claim if result is some(refusal) {
+    refusal.eaves == trial.eaves
+      and trial.outcomes.get(refusal.opening) is some(outcome)
+      and not outcome.is_allowed
+      and refusal.total == outcome.total
+  }
 
   opening = try trial.outcomes.find_max_by(outcome => (not outcome.is_allowed, outcome.total.lost))
   worst = trial.outcomes[opening]
@@ -57,11 +74,25 @@ pub fn find_tallest(survey: Survey) -> Findings {
     }
   }
 
+  claim result.proposed == survey.trial(survey.addition.eaves)
+
+  // A reason is given just when the proposal won't do. It's true, and is about the lowest height
+  // that was refused.
+  claim (result.refusal is none) == (result.recommended?.eaves == survey.addition.eaves)
+  claim if result.refusal is some(reason) { is_justified(reason, survey) }
+  claim if result.refusal is some(reason) {
+    any at, eaves in heights(survey.addition) {
+      eaves == reason.eaves and heights(survey.addition).get(at + 1) == result.recommended?.eaves
+    }
+  }
+
   proposed = survey.trial(survey.addition.eaves)
   var refusal: Refusal? = none
   offered = heights(survey.addition)
   for at, eaves in offered {
     invariant every taller in offered[..at] { not suits_every_window(survey, survey.scene(taller)) }
+    invariant refusal?.eaves == offered.get(at - 1)
+    invariant if refusal is some(last) { is_justified(last, survey) }
 
     // One window is enough to refuse a height, and it's usually the one that refused the last.
     if refusal is some(last) {
@@ -70,6 +101,11 @@ pub fn find_tallest(survey: Survey) -> Findings {
         refusal = Refusal { eaves, opening: last.opening, total: outcome.total }
         continue
       }
+    }
+
+    prove every lower in offered[at..] { lower <= eaves }
+    prove every other in offered {
+      if other > eaves { offered[..at].has(other) }
     }
 
     trial = if eaves == proposed.eaves { proposed } else { survey.trial(eaves) }

@@ -115,8 +115,21 @@ pub spec fn meets_limit(survey: Survey, scene: Scene, opening: Opening) -> Bool 
   )
 }
 
+// Whether a tally counts every ray from each of a window's points, over the whole season.
+pub spec fn is_total(tally: Tally, survey: Survey, scene: Scene, opening: Opening) -> Bool {
+  opaque
+  tally.now == survey.sky.hours.sum(hour => tracing.rays_now(scene, opening.glass, hour.suns))
+    and tally.lost
+      == survey.sky.hours.sum(hour => tracing.rays_lost(scene, opening.glass, hour.suns))
+}
+
 pub fn Survey.outcome(self, scene: Scene, opening: Opening) -> Outcome {
   claim result.is_allowed == meets_limit(self, scene, opening)
+  claim is_total(result.total, self, scene, opening) and result.hourly.size == @sky.hours.size
+  claim every at, hour in @sky.hours {
+    result.hourly[at].now == tracing.rays_now(scene, opening.glass, hour.suns)
+      and result.hourly[at].lost == tracing.rays_lost(scene, opening.glass, hour.suns)
+  }
 
   hourly = tracing.trace_window(scene, opening.glass, @sky)
   total = tracing.total(hourly)
@@ -128,6 +141,11 @@ pub fn Survey.trial(self, eaves: Position) -> Trial {
   claim result.eaves == eaves and result.outcomes.size == @openings.size
   claim every at, opening in @openings {
     result.outcomes[at].is_allowed == meets_limit(self, @scene(eaves), opening)
+  }
+
+  claim every at, opening in @openings { result.outcomes[at] == @outcome(@scene(eaves), opening) }
+  claim every at, opening in @openings {
+    is_total(result.outcomes[at].total, self, @scene(eaves), opening)
   }
 
   scene = @scene(eaves)
