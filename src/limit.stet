@@ -20,11 +20,17 @@ pub spec fn is_within(limit: Limit, now: Int, lost: Int, rays_per_hour: Int) -> 
 pub fn hours_of(rays: Int, rays_per_hour: Int) -> Tenths {
   require rays_per_hour > 0
 
+  claim (result.units - 1) * rays_per_hour < rays * 10 <= result.units * rays_per_hour
+
   Tenths.units((rays * 10).ceil_div(rays_per_hour))
 }
 
 // A window that has no sun has none to lose.
 pub fn percent_lost(tally: Tally) -> Tenths {
+  claim if tally.now > 0 {
+    (result.units - 1) * tally.now < tally.lost * 1000 <= result.units * tally.now
+  }
+
   if tally.now == 0 { 0 } else { Tenths.units((tally.lost * 1000).ceil_div(tally.now)) }
 }
 

@@ -20,3 +20,28 @@ pub const pole = """
     }]
   }
   """
+
+// The losses here differ by window, by day and between morning and afternoon, so a figure that's
+// shown in the wrong place is a wrong figure. The walls are long and low, which makes them quick to
+// draw.
+pub const yard = """
+  \{
+    "latitude": 48, "orientation": 20,
+    "season": \{ "from": "11-17", "to": "12-17" },
+    "samples_per_hour": 2, "window_grid": 2,
+    "limit": \{ "percent": 20 },
+    "addition": \{
+      "corners": [[9, -14], [24, -13], [23, -7], [9, -8]], "roof": \{ "shape": "gable", "rise": 1 },
+      "base": 0, "eaves": 6, "lowest_eaves": 2, "step": 0.5
+    },
+    "buildings": [\{
+      "name": "Barn", "corners": [[0, 0], [20, 0], [20, 16], [0, 16]], "eaves": 2.5,
+      "windows": [
+        \{ "name": "Stall", "wall": 1, "left": 3, "sill": 0.4, "width": 2, "height": 1.4 },
+        \{ "name": "Side", "wall": 4, "left": 9, "sill": 1, "width": 1, "height": 1 },
+        \{ "name": "Dairy", "wall": 1, "left": 14, "sill": 0.7, "width": 3, "height": 1.6 }
+      ]
+    }],
+    "walls": [\{ "from": [-3, -4], "to": [5, -3], "top": 2.2 }]
+  }
+  """

@@ -1,0 +1,65 @@
+// A slow, plain tracer, for the tests of what's shown to compare with. It starts from the study,
+// and shares only the sun's position, the faces and the windows' points with the program.
+
+import ./buildings { Position }
+import ./facades { Facade, Window }
+import ./geometry { Point, Triangle }
+import ./season { Day }
+import ./study { Study }
+import ./sun { Site, Sun }
+
+pub data Model { study: Study, existing: List<Triangle>, suns: List<(Day, Int, Sun)> }
+
+pub fn Model.new(study: Study) -> Model {
+  site = Site.new(study.latitude, study.orientation)
+  var suns = List<(Day, Int, Sun)>()
+  for day in study.period().days() {
+    for sample in 0..24 * study.samples_per_hour {
+      time = (F64(sample) + 0.5) / F64(study.samples_per_hour)
+      if site.sun(day, time) is some(sun) { suns.push((day, sample / study.samples_per_hour, sun)) }
+    }
+  }
+
+  existing = study.buildings.flat_map(building => building.block().triangles())
+    + study.walls.flat_map(wall => wall.triangles())
+  Model { study, existing, suns }
+}
+
+pub fn is_blocked(faces: [Triangle], eye: Point, sun: Sun) -> Bool {
+  faces.any(face => face.blocks(eye, sun.direction))
+}
+
+pub fn Model.is_sunny(self, facade: Facade, eye: Point, sun: Sun) -> Bool {
+  facade.outward().dot(sun.direction) > 0 and not is_blocked(@existing, eye, sun)
+}
+
+pub data Ray { day: Day, hour: Int, is_sunny: Bool, is_lost: Bool }
+
+// Every ray from one window of the first building, with the addition's eaves at this height.
+pub fn Model.rays(self, window: Window, eaves: Position) -> List<Ray> {
+  facade = Facade.of(@study.buildings[0].block(), window.wall)
+  addition = @study.addition.block(eaves).triangles()
+  facade.sample_points(window, @study.window_grid).flat_map(eye => @suns.map(((day, hour, sun)) => {
+    is_sunny = @is_sunny(facade, eye, sun)
+    Ray { day, hour, is_sunny, is_lost: is_sunny and is_blocked(addition, eye, sun) }
+  }))
+}
+
+// A number of rays as it should be shown, such as "1.3 h".
+pub fn Model.hours(self, rays: Int) -> Text {
+  "{tenths_above(rays, @study.window_grid * @study.window_grid * @study.samples_per_hour)} h"
+}
+
+pub fn tenths_above(top: Int, bottom: Int) -> Text {
+  var tenths = 0
+  while tenths * bottom < top * 10 { tenths += 1 }
+  "{tenths / 10}.{tenths % 10}"
+}
+
+// A window's figures in a table, from "Sun now" to "Before noon".
+pub fn Model.figures(self, window: Window, eaves: Position) -> List<Text> {
+  rays = @rays(window, eaves)
+  (now, lost) = (rays.count(ray => ray.is_sunny), rays.count(ray => ray.is_lost))
+  mornings = rays.count(ray => ray.is_lost and ray.hour is 0..=11)
+  [@hours(now), @hours(lost), "{tenths_above(lost * 100, now)}%", @hours(mornings)]
+}

@@ -1,0 +1,57 @@
+import ./model { Model }
+import ./samples { pole, yard }
+
+// The window loses the four hours on each side of the time at which it faces the sun. Each turn of
+// 15 degrees makes that an hour later.
+test "before noon counts the hours from midnight to 12:00" {
+  by_turns = [4, 3, 2, 1, 0, 0, 0, 0, 0, 1, 2, 3, 4, 5, 6, 7, 8, 8, 8, 8, 8, 7, 6, 5]
+  for turns, hours in by_turns {
+    described = study.parse(pole.replace(`"orientation": 0`, `"orientation": ` + "{turns * 15}"))
+    survey = Survey.new(described)
+    rows = loss_rows(described, survey, survey.trial(12))
+    expect rows[0][5] == "Before noon" and rows[1][5] == "{hours}.0 h" and rows[1][3] == "8.0 h"
+  }
+}
+
+test "both tables and the verdict have a plain tracer's figures" {
+  described = study.parse(yard)
+  survey = Survey.new(described)
+  plain = Model.new(described)
+  [_, proposed, recommended, last] = text(described, survey, search.find_tallest(survey))
+      .split_text("\n\n")
+      .list()
+    else panic("there are four sections")
+  for (section, heading, eaves, marks) in [
+    (
+      proposed,
+      "As proposed, eaves at 6 m, top at 7 m:",
+      buildings.Meters(6),
+      ["OVER", "met", "OVER"],
+    ),
+    (
+      recommended,
+      "Recommended, eaves at 3 m, top at 4 m:",
+      buildings.Meters(3),
+      ["met", "met", "met"],
+    ),
+  ] {
+    lines = section.lines()
+    expect lines.size == 5 and lines[0] == heading
+    for at, window in described.buildings[0].windows {
+      faces = if window.wall == 1 { "SSW" } else { "WNW" }
+      expect lines[at + 2].words().list().join(" ")
+        == "Barn, {window.name} {faces} {plain.figures(window, eaves).join(" ")} {marks[at]}"
+    }
+  }
+
+  dairy = plain.figures(described.buildings[0].windows[2], 3.5)
+  expect last
+    == "Lower the eaves by 3 m, to 3 m, to meet the limit at every window. "
+      + "With the eaves at 3.5 m, Barn, Dairy would lose {dairy[1]} ({dairy[2]}).\n"
+}
+
+test "a southern study says so, and has the southern winter" {
+  southern = Study { ..study.parse(yard), latitude: -33.9, season: none }
+  expect conditions(southern)
+    == "Direct sun from 1 Jun to 31 Aug at 33.9° S. Each window may lose up to 20.0%."
+}
