@@ -1,8 +1,11 @@
 // These tests read the finished page back, and compare what it shows with a plain tracer.
 
 import ./drawing { Paint }
-import ./model { Model }
+import ./facades { Facade }
+import ./geometry
+import ./model { Model, is_blocked }
 import ./samples { yard }
+import ./sun { Site }
 
 fn page_of(described: Study) -> Text {
   survey = Survey.new(described)
@@ -33,6 +36,11 @@ fn paint_at(picture: [Patch], x: F64, y: F64) -> Paint? {
   picture.last_where(
     patch => patch.x < x < patch.x + patch.width and patch.y < y < patch.y + patch.height
   )?.paint
+}
+
+fn paint_of(is_sunny_now: Bool, is_lost_as_proposed: Bool, is_still_lost: Bool) -> Paint {
+  if not is_sunny_now { return :shade }
+  if is_still_lost { :lost } else if is_lost_as_proposed { :regained } else { :sun }
 }
 
 // The yard's roof has to come down to 3 m. It may stay at 6 m with a limit of 70%, and no height
@@ -76,16 +84,7 @@ test "each cell of each calendar shows the fates of that hour's rays" {
     (proposed, lowered) = (plain.rays(window, 6), plain.rays(window, lower_eaves))
     var expected = Map<(Day, Int, Paint), Int>()
     for at, ray in proposed {
-      paint: Paint = if not ray.is_sunny {
-        :shade
-      } else if lowered[at].is_lost {
-        :lost
-      } else if ray.is_lost {
-        :regained
-      } else {
-        :sun
-      }
-
+      paint = paint_of(ray.is_sunny, ray.is_lost, lowered[at].is_lost)
       expected.increment((ray.day, ray.hour, paint))
     }
 
@@ -110,4 +109,64 @@ test "each cell of each calendar shows the fates of that hour's rays" {
       "{day.label()}: {now} of sun now, {lost} lost as proposed"
     })
   }
+}
+
+test "each wall has its own windows, and is drawn on the day on which they lose most" {
+  described = study.parse(yard)
+  plain = Model.new(described)
+  [stall, _, dairy] = described.buildings[0].windows else panic("the barn has three windows")
+  rays = plain.rays(stall, 6) + plain.rays(dairy, 6)
+  worst = described.period().days().max_by(day => rays.count(ray => ray.day == day and ray.is_lost))
+  expect worst?.label() == "1 Dec"
+
+  [south, west] = pieces(page_of(described), "<h2>", "</html>") else panic("two walls have windows")
+  expect south.starts_with("Barn, facing SSW</h2>\n<p>This is the wall on 1 Dec, the day on which")
+  expect west.starts_with("Barn, facing WNW</h2>\n<p>These windows lose nothing.")
+  expect west.contains("This is the wall on 2 Dec, in the middle of the season.")
+  expect pieces(south, "<h3>", "</h3>") == ["Stall", "Dairy"]
+    and pieces(west, "<h3>", "</h3>") == ["Side"]
+  expect pieces(south, "<figcaption>", "<").join(" ")
+    == "08:30 09:30 10:30 11:30 12:30 13:30 14:30 15:30 16:00"
+
+  // A cell of the south wall is 10 cm, and its top is 2.5 m up.
+  for figure in pieces(south, "<figure>", "</figure>") {
+    expect pieces(figure, `<polygon points="`, `"`)
+      == ["30,21 30,7 50,7 50,21", "140,18 140,2 170,2 170,18"]
+  }
+}
+
+test "each cell of an elevation shows the fate of its ray, on that day and at that time" {
+  (described, lower_eaves) = each_verdict()
+  plain = Model.new(described)
+  facade = Facade.of(described.buildings[0].block(), 1)
+  proposed = described.addition.block(6).triangles()
+  lowered = described.addition.block(lower_eaves).triangles()
+  south = pieces(page_of(described), "<h2>", "</html>")[0]
+  var seen = Set<Paint>()
+  for figure in pieces(south, "<figure>", "</figure>") {
+    caption = pieces(figure, "<figcaption>", "<")[0]
+    [hour, minute] =
+      caption.split(':').filter_map(part => part.to_float()) else panic("it's a time")
+    sun = Site.new(48.0, 20.0).sun(Day { of_year: 334 }, hour + minute / 60.0)
+      else panic("the sun is up")
+    picture = patches(figure)
+    for row in 0..25 by 3 {
+      of_row = picture.filter(patch => patch.y == F64(row))
+      for column in 0..200 {
+        eye = geometry.Point { x: column * 100 + 50, y: -5, z: 2450 - row * 100 }
+        paint = paint_of(
+          plain.is_sunny(facade, eye, sun),
+          is_blocked(proposed, eye, sun),
+          is_blocked(lowered, eye, sun),
+        )
+        expect paint_at(of_row, F64(column) + 0.5, F64(row) + 0.5) == paint
+        seen.add(paint)
+      }
+    }
+  }
+
+  // All the paints were tried, and the legend explains just those.
+  expect seen.size == if lower_eaves == 6 { 3 } else { 4 }
+  expect pieces(south, "<li>", "</li>").map(item => pieces(item, `fill="`, `"`)[0])
+    == Paint.all.filter(paint => seen.has(paint)).map(paint => copy paint.color)
 }
