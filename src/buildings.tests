@@ -36,6 +36,11 @@ test "each roof has its ridge in the right place" {
     == (Point { x: 0, y: 6000, z: 7777 }, Point { x: 10_000, y: 6000, z: 7777 })
 }
 
+test "a hip roof's ends are set back by half of its average width" {
+  tapered = Block { ..crooked_house([0; 4], :hip), corners: [[0, -2], [20, -4], [20, 4], [0, 2]] }
+  expect tapered.ridge() == (Point { x: 3000, y: 0, z: 7777 }, Point { x: 17_000, y: 0, z: 7777 })
+}
+
 test "a hip roof with no room for a ridge is a pyramid" {
   deep = Block { ..crooked_house([0; 4], :hip), corners: [[0, 0], [4, 0], [4, 9], [0, 9]] }
   apex = Point { x: 2000, y: 4500, z: 7777 }
@@ -81,6 +86,29 @@ test "a square's pyramid has the same apex from every corner" (x: Nudge, y: Nudg
   house = Block { ..crooked_house([0; 4], :hip), corners: [a, b, c, d] }
   corners = each([b, c, d, a], [c, d, a, b], [d, c, b, a], [a, d, c, b])
   expect Block { ..house, corners }.ridge() == house.ridge()
+}
+
+// The ridge may be rounded from another corner, and so be a millimeter or two away.
+test "a block's faces run between its corners and the ends of its ridge" (
+  nudges: [Nudge; 4],
+  shape: Shape,
+) {
+  house = Block { ..crooked_house(nudges, shape), base: -1.5 }
+  block = each(house, house.other_way_around())
+  corners = Set.of(block.triangles().flat_map(face => [face.a, face.b, face.c]))
+  of_walls = Set.of(house.corners.flat_map(spot => [point_at(spot, -1.5), point_at(spot, 5)]))
+  expect corners.has_all(of_walls)
+  if shape == :flat {
+    expect corners.all(corner => corner.z == -1500 or corner.z == 5000)
+    return
+  }
+
+  (start, end) = house.ridge()
+  of_ridge = corners.difference(of_walls)
+  expect of_ridge.all(
+    corner => corner.z == 7777 and min(span(corner, start), span(corner, end)) < 3.0
+  )
+  expect [start, end].all(tip => of_ridge.any(corner => span(corner, tip) < 3.0))
 }
 
 // With even nudges, the ridge of a gable ends exactly above its wall, and isn't rounded off it.

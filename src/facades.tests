@@ -65,3 +65,42 @@ test "a crooked wall never shades itself" (a: Nudge, b: Nudge, wall: WallNumber,
   y = wall_run.y * 10_000 + facade.outward().y
   expect not block.triangles().any(face => face.blocks(eye, Vector { x, y, z: 1000 }))
 }
+
+test "a window can't be below its building's base" {
+  raised = Facade.of(Block { ..house, base: 1 }, 1)
+  expect raised.holds(kitchen) and not raised.holds(Window { ..kitchen, sill: 0.999 })
+}
+
+type SmallGrid = Int where 1 <= it <= 5
+
+// Rounding a point to the millimeter moves it by up to 0.71 mm.
+test "on any wall, each sample point is in the middle of its part of the window" (
+  a: Nudge,
+  b: Nudge,
+  wall: WallNumber,
+  grid: SmallGrid,
+) {
+  corners: [buildings.Spot; 4] = [[Meters.units(a), 0], [10, Meters.units(b)], [10, 6], [0, 6]]
+  [p, q, r, s] = corners
+  is_clockwise = each(false, true)
+  block = Block { ..house, corners: if is_clockwise { [q, p, s, r] } else { corners } }
+  left = buildings.point_at(block.corners[if is_clockwise { wall % 4 } else { wall - 1 }], 0)
+  right = buildings.point_at(block.corners[if is_clockwise { wall - 1 } else { wall % 4 }], 0)
+  run = left.toward(right)
+  length = F64(run.x * run.x + run.y * run.y).sqrt()
+
+  facade = Facade.of(block, wall)
+  points = facade.sample_points(kitchen, grid)
+  expect points.size == grid * grid
+  for row in 0..grid {
+    for column in 0..grid {
+      point = points[row * grid + column]
+      way = left.toward(point)
+      along = F64(way.x * run.x + way.y * run.y) / length
+      expect along.is_near(1000.0 + F64(2000 * column + 1000) / F64(grid), 0.71)
+      expect facade.along(point).is_near(along, 1e-6)
+      expect (F64(way.x * run.y - way.y * run.x) / length).is_near(5.0, 0.71)
+      expect F64(point.z).is_near(1000.0 + F64(1000 * row + 500) / F64(grid), 0.5)
+    }
+  }
+}

@@ -62,6 +62,16 @@ pub fn Study.period(self) -> Season { @season else season.winter(@latitude) }
 
 // A misspelled field is refused, since its default would quietly give a wrong answer.
 pub fn parse(source: [u8]) -> Study {
+  claim if succeeds {
+    any building in result.buildings { not building.windows.is_empty() }
+  }
+
+  claim if succeeds {
+    every building in result.buildings {
+      every window in building.windows { Facade.of(building.block(), window.wall).holds(window) }
+    }
+  }
+
   study = json.decode_strict<Study>(source) catch e { fail BadStudy { reason: "{e}" } }
   if study.buildings.all(building => building.windows.is_empty()) {
     fail BadStudy { reason: "no building has a window" }

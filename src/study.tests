@@ -44,3 +44,9 @@ test "a study with no windows is refused" {
   (start, _) = pole.cut_text(`"buildings"`)
   expect parse(start + `"buildings": [] }`) fails BadStudy { reason: "no building has a window" }
 }
+
+test "a window that doesn't fit is refused, wherever it comes in the study" {
+  expect parse(street.replace(`"sill": 6.2`, `"sill": 8`)) fails BadStudy {
+    reason: "4 Alder Street: the window Attic doesn't fit in wall 2",
+  }
+}
