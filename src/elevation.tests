@@ -35,3 +35,26 @@ test "a wall that the sun never reaches is still drawn" {
   figures = through_day(survey, survey.openings, Day { of_year: 354 }, 12)
   expect figures.size == 1 and figures[0].text().contains("<title>Front</title>")
 }
+
+// The wall is 3 m wide, and runs from 1 m up to eaves at 3 m and a ridge at 5 m. A cell is 2 cm.
+test "a gable end is drawn from its base to its ridge, with no paint above its slopes" {
+  gabled = pole
+    .replace(`"eaves": 3`, `"base": 1, "eaves": 3, "roof": { "shape": "gable", "rise": 2 }`)
+    .replace(`"wall": 1, "left": 1, "sill": 0.5`, `"wall": 2, "left": 0.4, "sill": 1.5`)
+  survey = Survey.new(study.parse(gabled))
+  opening = survey.openings[0]
+  frame = Frame.of(opening)
+  svg = figure([opening], frame, [], "").into_text()
+  expect svg.contains(`viewBox="-2 -2 154 204"`)
+  expect svg.contains("points='0,100 75,0 75,0 150,100'")           // The roof.
+  expect svg.contains("points='0,200 0,100 75,0 150,100 150,200'")  // The wall.
+  expect svg.contains(`points="20,175 20,125 120,125 120,175"`)     // The window.
+
+  sun = Sun.toward(0.8, 0.0, 0.6) else panic("the sun is up")
+  cells = trace_cells(survey, opening.facade, frame, [sun], 12)
+  for (row, first, end) in [(0, 0, 0), (50, 37, 113), (100, 0, 150), (199, 0, 150)] {
+    for column in 0..150 {
+      expect cells[row * 150 + column].is_empty() != (first <= column < end)
+    }
+  }
+}

@@ -1,4 +1,4 @@
-import ./samples { street }
+import ./samples { street, yard }
 import ./sun
 
 test "the plan has every building, the addition and every window" {
@@ -15,4 +15,23 @@ test "the plan's y axis points up the page" {
 
 test "if the y axis points east, north is to the left" {
   expect north_arrow(sun.Site.new(51.5, 90.0)).text().contains(`points="18,30 46,`)
+}
+
+test "if the y axis points south, north is down the page" {
+  expect north_arrow(sun.Site.new(51.5, 180.0)).text().contains(`points="30,42 `)
+}
+
+// The yard runs from x = -3 to 24 and from y = 16 to -14, so a meter is 17.33 pixels.
+test "each thing on the plan is where the study puts it" {
+  described = study.parse(yard)
+  svg = draw(described, Survey.new(described)).into_text()
+  for shape in [
+    "points='112,337.33 458.67,337.33 458.67,60 112,60' fill='#d5dae2'",
+    "points='268,580 528,562.67 510.67,458.67 268,476' fill='{Paint.regained.color}'",
+    "points='60,406.67 198.67,389.33' fill='none' stroke='{ink}'",
+    "points='164,337.42 198.67,337.42' fill='none' stroke='#1f6fd0'",
+    "points='111.91,216 111.91,233.33' fill='none' stroke='#1f6fd0'",
+  ] {
+    expect svg.contains(shape)
+  }
 }

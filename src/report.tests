@@ -170,3 +170,24 @@ test "each cell of an elevation shows the fate of its ray, on that day and at th
   expect pieces(south, "<li>", "</li>").map(item => pieces(item, `fill="`, `"`)[0])
     == Paint.all.filter(paint => seen.has(paint)).map(paint => copy paint.color)
 }
+
+test "two buildings with one name have an elevation each" {
+  described = study.parse(yard)
+  barn = described.buildings[0]
+  south_only = study.Building { ..barn, windows: [barn.windows[0]] }
+  twin = study.Building { ..south_only, corners: [[30, 0], [50, 0], [50, 9], [30, 9]] }
+  html = page_of(Study { ..described, buildings: [south_only, twin] })
+  expect pieces(html, "<h2>", "</h2>") == ["Barn, facing SSW", "Barn, facing SSW"]
+}
+
+test "the legend says what each color means" {
+  items = pieces(drawing.legend(true).text(), "<li>", "</li>")
+  for at, (paint, meaning) in [
+    (Paint.shade, "in shade already"),
+    (Paint.sun, "still in sun"),
+    (Paint.regained, "lost as proposed, and given back by the lower roof"),
+    (Paint.lost, "lost to the addition"),
+  ] {
+    expect items[at].contains(paint.color) and items[at].ends_with("\n{meaning}")
+  }
+}
