@@ -100,8 +100,8 @@ pub fn Block.ridge(self) -> (Point, Point) {
   }
 }
 
-// The faces have no edge but those from a to b, c, d and back to a that isn't matched among them.
-spec fn fill(faces: [Triangle], a: Point, b: Point, c: Point, d: Point) -> Bool {
+// The faces' only unmatched edges go around from a to b, c, d and back to a.
+spec fn has_outline(faces: [Triangle], a: Point, b: Point, c: Point, d: Point) -> Bool {
   every from: Point, to: Point {
     unmatched(faces, from, to)
       == along(a, b, from, to)
@@ -112,7 +112,7 @@ spec fn fill(faces: [Triangle], a: Point, b: Point, c: Point, d: Point) -> Bool 
 }
 
 fn quad(a: Point, b: Point, c: Point, d: Point) -> List<Triangle> {
-  claim fill(result, a, b, c, d)
+  claim has_outline(result, a, b, c, d)
 
   [Triangle { a, b, c }, Triangle { a, b: c, c: d }]
 }
@@ -121,7 +121,7 @@ fn quad(a: Point, b: Point, c: Point, d: Point) -> List<Triangle> {
 // are parallel it has to fold, and it folds upward, so that the block stays convex. A fixed
 // diagonal would make the roof's shape depend on which corner was named first.
 fn slope(a: Point, b: Point, c: Point, d: Point) -> List<Triangle> {
-  claim fill(result, a, b, c, d)
+  claim has_outline(result, a, b, c, d)
 
   normal = a.toward(b).cross(a.toward(c))
   is_d_above = normal.dot(a.toward(d)) * normal.z.sign() > 0

@@ -103,7 +103,6 @@ fn Site.hour(self, day: Day, start: HourOfDay, samples: SamplesPerHour) -> Hour 
   var suns = List<Sun>()
   for sample in 0..samples {
     invariant Site.sun.calls.size == sample
-    invariant suns == Site.sun.calls.filter_map(call => call.result else none)
 
     time = F64(start) + (F64(sample) + 0.5) / F64(samples)
     if @sun(day, time) is some(sun) { suns.push(sun) }

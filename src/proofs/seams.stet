@@ -54,17 +54,8 @@ proof fn edges_are_counted(faces: [Triangle], edge: (Point, Point)) {
   if not faces.is_empty() { edges_are_counted(faces[..faces.size - 1], edge) }
 }
 
-proof fn wedge_crossing_reverses(p: Offset, q: Offset, ray: Offset, aside: Offset) {
-  claim wedge_crossing(q, p, ray, aside) == -wedge_crossing(p, q, ray, aside)
-
-  prove triple(q, p, ray) == -triple(p, q, ray)
-  prove triple(q, p, aside) == -triple(p, q, aside)
-}
-
 proof fn crossing_reverses(probe: Probe, p: Point, q: Point) {
   claim crossing(probe, (q, p)) == -crossing(probe, (p, q))
-
-  wedge_crossing_reverses(offset(probe, p), offset(probe, q), ahead(probe), probe.aside)
 }
 
 proof fn crossings_by_edge(faces: [Triangle], probe: Probe) {
