@@ -5,16 +5,22 @@
   the whole season, in hours, in percent of the sun that the window has now, or in both.
 - **What is a "lower roof"?** Here the eaves come down in steps, and the roof keeps its shape and
   pitch. Flatter pitches and setbacks aren't searched.
+- **What shape is a roof on a crooked footprint?** If its eaves aren't parallel to its ridge, that
+  slope can't be flat. Here it's two flat halves, folded upward along a diagonal, so every block is
+  convex, to the millimeter. That casts more shadow than a downward fold would.
 - **Which days are winter?** Here they're December to February, or June to August south of the
   equator, unless the study names others.
 
 ## Rules that must always hold
-1. The addition is never blamed for a shadow that an existing building already casts.
+1. The addition is never blamed for a shadow that an existing building already casts. So a copy of
+   one takes nothing, in whatever order its corners are given.
 2. Light never slips through the seam between two roof faces.
 3. Light never arrives from below the horizon.
 4. Any height that's recommended has been traced in full, and meets the limit at every window.
 5. No taller height among those on offer would have met the limit.
 6. No direction is traced unless it has unit length, whatever the C library answers.
+7. Every wall, building and window of the study is traced, at every sample of the season.
+8. The tables, calendars and elevations show what was traced.
 
 ## Other rules that a user would notice
 - Hours and percentages are rounded up to a tenth. So a loss never shows as zero, and a window is
@@ -26,8 +32,6 @@
 - Windows are in the upright walls of existing buildings, with no reveal: rays start 5 mm outside
   the wall. Roofs have no overhang, and the ground casts no shadow.
 - A hip roof's ends slope as its sides do. If wall 1 is too short for that, the roof is a pyramid.
-- If a roof's eaves aren't parallel to its ridge, that slope is two flat halves, folded upward along
-  a diagonal. So every block is convex, to the millimeter.
 - The year has no 29 February. The equator counts as north.
 - An unknown field, a window that doesn't fit its wall, or a study with no windows is refused.
 - The report replaces any file of its name, except the study itself.

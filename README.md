@@ -51,20 +51,44 @@ is a point in a cloudless sky, placed by Spencer's series with no refraction.
 
 ## What's proved
 
-These are about the rays that are sampled, and the triangles that the buildings are made of.
+These are about the rays that are sampled, and the triangles that the buildings are made of. They
+start from the study as it was read, and stop at the counts of rays, before anything is shown.
 
-- A ray counts as lost just when it reaches the front of the window past everything that exists, and
-  the addition blocks it. Each hour's counts are of exactly those rays.
-- A face stops every ray that touches it, even on an edge or at a corner, unless it's seen exactly
-  edge-on. It stops no others. The arithmetic is in whole numbers, so rounding can't open a seam.
-- Rays are cast only toward a sun that's above the horizon.
-- A recommended height has been traced at every window, from every point and in every hour, and
-  meets the limit at each. No taller height on offer does, and if none is recommended, none does.
+- **Nothing is left out.** Every wall, building and window of the study is traced, toward every
+  sample of every hour of the season at which a sun was found. A study is accepted only if it has a
+  window, and every window has passed the check that it fits its wall.
+- **Blame.** A ray counts as lost just when it reaches the front of the window past all of the
+  study's walls and buildings, and the addition blocks it. The counts for each hour and for the
+  season are of exactly those rays.
+- **Copies.** An addition that's the same as an existing building takes nothing. Its corners may go
+  either way around, and its wall 1 may be the building's wall 1, or wall 3 if the roof is a gable
+  or a hip, or any wall if it's flat.
+- **Seams.** Every block is closed: each edge of a face is matched exactly by an edge that runs
+  back. A block stops every ray that passes through its inside, whichever seams the ray meets and
+  whichever faces it sees edge-on. A point is inside if a line from it crosses one face and touches
+  no other.
+- **Faces.** A face stops every ray that touches it, even on an edge or at a corner, unless it's
+  seen exactly edge-on. It stops no others. So a ray may skim along the outside of a block, or along
+  a free-standing wall, in the very plane of a face. The arithmetic is in whole numbers.
+- **The horizon.** Rays are cast only toward a sun that's above it.
+- **The verdict.** A recommended height has been traced at every window, from every point and in
+  every hour, and meets the limit at each. No taller height on offer does, and if none is
+  recommended, none does. The window that's given as the reason is over the limit at the lowest
+  height that was refused, and its counts are that height's.
+- **Rounding.** A count of rays becomes hours or a percentage by rounding up to the next tenth.
 
 **Checked on every call:** each sine and cosine from C is on the unit circle, and each direction to
 the sun has unit length. Otherwise the program stops.
 
-**Only tested:** the sun's position and the hours of a season; reading a study; turning it into
-triangles and window points, including that neighboring faces share their edges exactly; and the
-tables, the verdict's wording and the drawings. The tracer is also compared with cases worked out by
-hand, and with a model that uses planes in place of triangles.
+**Only tested:**
+- Reading a study, its defaults, and the check that a window fits.
+- Where the sun is at a given time, against published figures and a second formula.
+- Where a block's corners, ridge and folds are, where a wall's two triangles are, and where a
+  window's points are. So is a copy of a square pyramid that's described from wall 2 or 4.
+- All that's shown. The tables, every cell of the calendars, the choice of the worst day and sampled
+  rows of the elevations are read back from one small study's output, and compared with a slow,
+  plain tracer. The plan, the outlines and the verdict's wording are compared with cases worked out
+  by hand.
+
+The tracer is also compared with cases worked out by hand, and with a model that uses planes in
+place of triangles. No test looks at the page in a browser.
