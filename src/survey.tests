@@ -84,3 +84,25 @@ test "light passes under a wall, a building or an addition whose base is raised"
     pole.replace(`"base": 0`, `"base": 11`).replace(`"lowest_eaves": 5`, `"lowest_eaves": 11`)
   expect Survey.new(study.parse(raised)).trial(12).outcomes[0].total == Tally { now: 12, lost: 4 }
 }
+
+// This is an 8 m square that's turned by 15 degrees, with its corners rounded to the millimeter.
+test "a turned pyramid's copy takes nothing, with its corners starting from wall 2" {
+  source = """
+    \{
+      "latitude": 51.5, "orientation": 0, "limit": \{ "hours": 0 },
+      "addition": \{
+        "corners": [[7.851, 2.638], [5.78, 10.366], [-1.947, 8.295], [0.123, 0.568]],
+        "base": 0, "eaves": 5, "lowest_eaves": 5, "roof": \{ "shape": "hip", "rise": 4 }
+      },
+      "buildings": [\{
+        "name": "Original", "eaves": 5, "roof": \{ "shape": "hip", "rise": 4 },
+        "corners": [[0.123, 0.568], [7.851, 2.638], [5.78, 10.366], [-1.947, 8.295]]
+      }, \{
+        "name": "Neighbor", "corners": [[-4, 25], [6, 25], [6, 32], [-4, 32]], "eaves": 6,
+        "windows": [\{ "name": "Front", "wall": 1, "left": 3, "sill": 1, "width": 2, "height": 1.5 }]
+      }]
+    }
+    """
+  total = Survey.new(study.parse(source)).trial(5).outcomes[0].total
+  expect total.now > 0 and total.lost == 0
+}
