@@ -27,6 +27,14 @@ fn Block.blocks(self, eye: Point, direction: Vector) -> Bool {
   @triangles().any(triangle => triangle.blocks(eye, direction))
 }
 
+fn Block.points(self) -> Set<Point> {
+  Set.of(@triangles().flat_map(face => [face.a, face.b, face.c]))
+}
+
+fn rounded(millimeters: F64, precision: Int) -> Position {
+  Meters.units(nearest_millimeter(millimeters / F64(precision)) * precision)
+}
+
 test "each roof has its ridge in the right place" {
   expect crooked_house([0; 4], :gable).ridge()
     == (Point { x: 0, y: 3000, z: 7777 }, Point { x: 10_000, y: 3000, z: 7777 })
@@ -88,6 +96,30 @@ test "a square's pyramid has the same apex from every corner" (x: Nudge, y: Nudg
   expect Block { ..house, corners }.ridge() == house.ridge()
 }
 
+type Side = Int where 1000 <= it <= 40_000
+type Degrees = Int where 0 <= it < 360
+
+// A block is convex, so two that have the same points cast the same shadow.
+test "a square has one hip roof from every wall, however it's turned and its corners are rounded" (
+  side: Side,
+  degrees: Degrees,
+  x: Nudge,
+  y: Nudge,
+) {
+  precision = each(1, 10)  // To the millimeter, or the centimeter.
+  angle = F64(degrees).to_radians()
+  (run, rise) = (F64(side) * angle.cos(), F64(side) * angle.sin())
+  [a, b, c, d] = [(0.0, 0.0), (run, rise), (run - rise, rise + run), (-rise, run)].map(
+    ((across, up)) => [rounded(F64(x) + across, precision), rounded(F64(y) + up, precision)]
+  ) else panic("there are four")
+  house = Block { ..crooked_house([0; 4], :hip), corners: [a, b, c, d] }
+  for corners in [[b, c, d, a], [c, d, a, b], [d, a, b, c]] {
+    turned = Block { ..house, corners }
+    expect turned.points() == house.points()
+    expect turned.other_way_around().points() == house.points()
+  }
+}
+
 // The ridge may be rounded from another corner, and so be a millimeter or two away.
 test "a block's faces run between its corners and the ends of its ridge" (
   nudges: [Nudge; 4],
@@ -95,7 +127,7 @@ test "a block's faces run between its corners and the ends of its ridge" (
 ) {
   house = Block { ..crooked_house(nudges, shape), base: -1.5 }
   block = each(house, house.other_way_around())
-  corners = Set.of(block.triangles().flat_map(face => [face.a, face.b, face.c]))
+  corners = block.points()
   of_walls = Set.of(house.corners.flat_map(spot => [point_at(spot, -1.5), point_at(spot, 5)]))
   expect corners.has_all(of_walls)
   if shape == :flat {
