@@ -13,7 +13,7 @@
 
 ## Rules that must always hold
 1. The addition is never blamed for a shadow that an existing building already casts. So a copy of
-   one takes nothing, in whatever order its corners are given.
+   one takes nothing, with its corners in any order that leaves its roof facing the same way.
 2. Light never slips through the seam between two roof faces.
 3. Light never arrives from below the horizon.
 4. Any height that's recommended has been traced in full, and meets the limit at every window.
@@ -31,7 +31,8 @@
 - No roof taller than the proposed one is tried. `lowest_eaves` is tried even if the steps miss it.
 - Windows are in the upright walls of existing buildings, with no reveal: rays start 5 mm outside
   the wall. Roofs have no overhang, and the ground casts no shadow.
-- A hip roof's ends slope as its sides do. If wall 1 is too short for that, the roof is a pyramid.
+- A hip roof's ends slope as its sides do. If that leaves less than 5 cm of ridge along wall 1, the
+  roof is a pyramid. So a square has one from every wall, even with its corners rounded to 1 cm.
 - The year has no 29 February. The equator counts as north.
 - An unknown field, a window that doesn't fit its wall, or a study with no windows is refused.
 - The report replaces any file of its name, except the study itself.

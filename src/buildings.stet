@@ -78,6 +78,10 @@ pub fn Block.corners_at(self, height: Meters) -> [Point; 4] {
   [point_at(a, height), point_at(b, height), point_at(c, height), point_at(d, height)]
 }
 
+// In millimeters. A turned square's sides differ by up to 30 mm once its corners are rounded to the
+// centimeter. That mustn't give it a ridge, which it would have from only two of its walls.
+const shortest_ridge = 50.0
+
 // The ends of the roof's highest line, first the one by wall 4 and then the one by wall 2.
 pub fn Block.ridge(self) -> (Point, Point) {
   [a, b, c, d] = @corners_at(@top())
@@ -87,9 +91,9 @@ pub fn Block.ridge(self) -> (Point, Point) {
     :flat | :gable(_) => (start, end)
     :shed(_) => (d, c)
     :hip(_) => {
-      // The ends slope as the sides do, unless they'd meet first, which makes a pyramid.
+      // The ends slope as the sides do, unless that leaves no room for a ridge.
       half_width = (span(a, d) + span(b, c)) / 4.0
-      if 2.0 * half_width >= span(start, end) {
+      if span(start, end) - 2.0 * half_width < shortest_ridge {
         apex = Point { x: (a.x + b.x + c.x + d.x) / 4, y: (a.y + b.y + c.y + d.y) / 4, z: a.z }
         return (apex, apex)
       }

@@ -55,6 +55,16 @@ test "a hip roof with no room for a ridge is a pyramid" {
   expect deep.ridge() == (apex, apex)
 }
 
+test "a hip roof's ridge is at least 5 cm long" {
+  house = crooked_house([0; 4], :hip)
+  expect Block { ..house, corners: [[0, 0], [8.05, 0], [8.05, 8], [0, 8]] }.ridge()
+    == (Point { x: 4000, y: 4000, z: 7777 }, Point { x: 4050, y: 4000, z: 7777 })
+
+  apex = Point { x: 4024, y: 4000, z: 7777 }
+  expect Block { ..house, corners: [[0, 0], [8.049, 0], [8.049, 8], [0, 8]] }.ridge()
+    == (apex, apex)
+}
+
 test "every edge of a block is shared, end for end, by another face" (
   nudges: [Nudge; 4],
   shape: Shape,
