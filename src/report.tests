@@ -191,3 +191,25 @@ test "the legend says what each color means" {
     expect items[at].contains(paint.color) and items[at].ends_with("\n{meaning}")
   }
 }
+
+// The sun rises at about 08:10, and has gone behind this wall by 08:30.
+test "a wall whose only sun is a few minutes at dawn is drawn with the shadow that takes it" {
+  source = """
+    \{
+      "latitude": 51.5, "orientation": -139, "limit": \{ "hours": 1 },
+      "season": \{ "from": "12-15", "to": "12-25" },
+      "addition": \{
+        "corners": [[-25, -6], [-15, -6], [-15, -0.01], [-25, -0.01]],
+        "base": 0, "eaves": 9, "lowest_eaves": 9
+      },
+      "buildings": [\{
+        "name": "House", "corners": [[0, 0], [10, 0], [10, 8], [0, 8]], "eaves": 3,
+        "windows": [\{ "name": "Kitchen", "wall": 1, "left": 3, "sill": 1, "width": 2, "height": 1.5 }]
+      }]
+    }
+    """
+  [wall] = pieces(page_of(study.parse(source)), "<h2>", "</html>") else panic("one has windows")
+  expect wall.contains("This is the wall on 15 Dec, the day on which its windows lose most.")
+  expect pieces(wall, "<figcaption>", "<") == ["08:15"]
+  expect paint_at(patches(pieces(wall, "<figure>", "</figure>")[0]), 80.5, 25.5) == :lost
+}
