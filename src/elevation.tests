@@ -1,5 +1,7 @@
 import ./samples { pole }
+import ./season { Season }
 import ./study
+import ./sun { Latitude, SamplesPerHour }
 
 // The paints down the middle of the hut's wall, from the top, with how many cells each has.
 fn bands(source: Str, lower_eaves: Position) -> List<(Paint, Int)> {
@@ -34,6 +36,33 @@ test "a wall that the sun never reaches is still drawn" {
   survey = Survey.new(study.parse(pole))
   figures = through_day(survey, survey.openings, Day { of_year: 354 }, 12)
   expect figures.size == 1 and figures[0].text().contains("<title>Front</title>")
+}
+
+type Bearing = Int where 0 <= it < 360
+
+test "each hour in which a window is counted as having sun has one picture" (
+  latitude: Latitude,
+  bearing: Bearing,
+  day: Day,
+  samples_per_hour: SamplesPerHour,
+) {
+  // A long, low wall is quick to draw.
+  long_hut = pole.replace("[2, 0], [2, 3]", "[600, 0], [600, 3]")
+  survey = Survey.new(study.Study {
+    ..study.parse(long_hut),
+    latitude,
+    orientation: F64(bearing),
+    season: Season { from: day, to: day },
+    samples_per_hour,
+  })
+
+  hourly = survey.trial(12).outcomes[0].hourly
+  figures = through_day(survey, survey.openings, day, 12)
+  for at, hour in survey.sky.hours {
+    if hourly[at].now == 0 { continue }
+    caption = "<figcaption>{hour.start.zero_pad(2)}:"
+    expect figures.count(picture => picture.text().contains(caption)) == 1
+  }
 }
 
 // The wall is 3 m wide, and runs from 1 m up to eaves at 3 m and a ridge at 5 m. A cell is 2 cm.
