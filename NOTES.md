@@ -33,6 +33,8 @@
   the wall. Roofs have no overhang, and the ground casts no shadow.
 - A hip roof's ends slope as its sides do. If that leaves less than 5 cm of ridge along wall 1, the
   roof is a pyramid. So a square has one from every wall, even with its corners rounded to 1 cm.
+- A wall is drawn once in each hour in which the sun is in front of it: at half past, or else on the
+  hour, or else at the first sample that has it there. A brief shadow may fall between two pictures.
 - The year has no 29 February. The equator counts as north.
 - An unknown field, a window that doesn't fit its wall, or a study with no windows is refused.
 - The report replaces any file of its name, except the study itself.

@@ -7,7 +7,7 @@ import ./buildings { Position }
 import ./drawing { Area, Paint, ink, pixels }
 import ./facades { Facade, millimeters }
 import ./season { Day }
-import ./sun { Sun }
+import ./sun { HourOfDay, SamplesPerHour, Sun, sample_time }
 import ./survey { Opening, Survey }
 import ./tracing { Light, Scene, View }
 
@@ -122,8 +122,21 @@ fn outlines(openings: [Opening], frame: Frame) -> List<Html> {
   shapes
 }
 
-// Draws the wall that these openings share once an hour while the sun is in front of it: at half
-// past, or else on the hour. If it never is, there's one picture, of the bare wall.
+// The solar times at which an hour may be drawn, best first: half past, on the hour, and then those
+// that were traced, since a wall's sun may come and go between the first two.
+fn times_to_draw(hour: HourOfDay, samples: SamplesPerHour) -> List<F64> {
+  round_times: List<F64> = [F64(hour) + 0.5, F64(hour)]
+  round_times + List.filled_by(samples, sample => sample_time(hour, sample, samples))
+}
+
+// As in "08:15". Seconds are dropped, as a clock drops them.
+fn clock_label(time: F64) -> Text {
+  seconds = (time * 3600.0).round().to_int() else panic("a time of day is a finite number")
+  "{(seconds / 3600).zero_pad(2)}:{(seconds / 60 % 60).zero_pad(2)}"
+}
+
+// Draws the wall that these openings share once an hour while the sun is in front of it. If it
+// never is, there's one picture, of the bare wall.
 pub fn through_day(
   survey: Survey,
   openings: [Opening],
@@ -133,17 +146,20 @@ pub fn through_day(
   facade = openings[0].facade
   var captions = List<Text>(), suns = List<Sun>()
   for hour in 0..24 {
-    for minute in [30, 0] {
-      sun = survey.site.sun(day, F64(hour) + F64(minute) / 60.0) else continue
+    for time in times_to_draw(hour, survey.sky.samples_per_hour) {
+      sun = survey.site.sun(day, time) else continue
       if facade.outward().dot(sun.direction) <= 0 { continue }
-      captions.push("{hour.zero_pad(2)}:{minute.zero_pad(2)}")
+      captions.push(clock_label(time))
       suns.push(sun)
       break
     }
   }
 
   frame = Frame.of(openings[0])
-  if suns.is_empty() { return [figure(openings, frame, [], "Not facing the sun")] }
+  if suns.is_empty() {
+    return [figure(openings, frame, [], "No sun on this wall that day")]
+  }
+
   cells = trace_cells(survey, facade, frame, suns, lower_eaves)
   var figures = List<Html>()
   for moment, caption in captions {

@@ -36,6 +36,13 @@ test "a wall that the sun never reaches is still drawn" {
   survey = Survey.new(study.parse(pole))
   figures = through_day(survey, survey.openings, Day { of_year: 354 }, 12)
   expect figures.size == 1 and figures[0].text().contains("<title>Front</title>")
+  expect figures[0].text().contains("<figcaption>No sun on this wall that day<")
+}
+
+test "a sample's caption is the minute in which it's taken" {
+  expect times_to_draw(8, 6).map(time => clock_label(time)).join(" ")
+    == "08:30 08:00 08:05 08:15 08:25 08:35 08:45 08:55"
+  expect clock_label(sample_time(23, 59, 60)) == "23:59"
 }
 
 type Bearing = Int where 0 <= it < 360

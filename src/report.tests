@@ -126,7 +126,7 @@ test "each wall has its own windows, and is drawn on the day on which they lose 
   expect pieces(south, "<h3>", "</h3>") == ["Stall", "Dairy"]
     and pieces(west, "<h3>", "</h3>") == ["Side"]
   expect pieces(south, "<figcaption>", "<").join(" ")
-    == "08:30 09:30 10:30 11:30 12:30 13:30 14:30 15:30 16:00"
+    == "07:45 08:30 09:30 10:30 11:30 12:30 13:30 14:30 15:30 16:00"
 
   // A cell of the south wall is 10 cm, and its top is 2.5 m up.
   for figure in pieces(south, "<figure>", "</figure>") {

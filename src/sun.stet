@@ -84,7 +84,11 @@ pub data Hour { day: Day, start: HourOfDay, suns: List<Sun> }
 // The hours of a season in which the sun is up, in order.
 pub data Sky { hours: List<Hour>, samples_per_hour: SamplesPerHour }
 
-// Splits an hour into equal parts, and samples the sun in the middle of each.
+// An hour is split into equal parts, and the sun is sampled in the middle of each.
+pub fn sample_time(start: HourOfDay, sample: Int, samples: SamplesPerHour) -> F64 {
+  F64(start) + (F64(sample) + 0.5) / F64(samples)
+}
+
 fn Site.hour(self, day: Day, start: HourOfDay, samples: SamplesPerHour) -> Hour {
   // Each sample is taken once, and every sun that's found is kept.
   claim before Site.sun(site, on, time) {
@@ -104,8 +108,7 @@ fn Site.hour(self, day: Day, start: HourOfDay, samples: SamplesPerHour) -> Hour 
   for sample in 0..samples {
     invariant Site.sun.calls.size == sample
 
-    time = F64(start) + (F64(sample) + 0.5) / F64(samples)
-    if @sun(day, time) is some(sun) { suns.push(sun) }
+    if @sun(day, sample_time(start, sample, samples)) is some(sun) { suns.push(sun) }
   }
 
   Hour { day, start, suns }
