@@ -1,6 +1,16 @@
 # Notes
 
 ## Open questions
+- **Should the ground cast a shadow?** Here there's none, so light passes under a building whose
+  base is uphill of a window, and the addition may be blamed for taking that light. A raised base
+  can also mean a bridge or a chimney, so the README tells the architect to carry bases down. The
+  alternative is to describe the ground, or to mark the blocks that stand on it.
+- **Should a hip's ridge follow the longer side?** Here it follows wall 1, so an oblong that starts
+  from a short wall gets a pyramid, which casts less shadow. The alternative would make the order of
+  its corners harmless, but would leave no way to describe an oblong pyramid.
+- **Must every taller height be traced?** Here each is, so the time grows with the range over the
+  step, and nothing bounds it. Halving the range would be quick, but rule 5 would then rest on a
+  lower roof never casting more shadow.
 - **What is the "limit on lost sun"?** SPEC.md doesn't give its unit. Here it's for each window over
   the whole season, in hours, in percent of the sun that the window has now, or in both.
 - **What is a "lower roof"?** Here the eaves come down in steps, and the roof keeps its shape and
@@ -30,7 +40,7 @@
   against the loss.
 - No roof taller than the proposed one is tried. `lowest_eaves` is tried even if the steps miss it.
 - Windows are in the upright walls of existing buildings, with no reveal: rays start 5 mm outside
-  the wall. Roofs have no overhang, and the ground casts no shadow.
+  the wall. Roofs have no overhang.
 - A hip roof's ends slope as its sides do. If that leaves less than 5 cm of ridge along wall 1, the
   roof is a pyramid. So a square has one from every wall, even with its corners rounded to 1 cm.
 - A wall is drawn once in each hour in which the sun is in front of it: at half past, or else on the

@@ -40,14 +40,23 @@ heights, including sills, are above one datum of your choice.
 
 A **block** has four `corners` that go either way around a convex shape, a `base` (0 if a building
 leaves it out), `eaves` and a `roof`. Wall 1 runs from the first corner to the second, and so on. A
-roof is flat, or as in `{"shape": "gable", "rise": 3}`. The ridge of a `gable` or a `hip` runs the
-same way as wall 1, and a `shed` rises from wall 1 to wall 3. Overlap blocks for wings and chimneys.
+roof is flat if it's left out, or else as in `{"shape": "gable", "rise": 3}`. The ridge of a `gable`
+or a `hip` runs the same way as wall 1, and a `shed` rises from wall 1 to wall 3. Make wall 1 one of
+a hip's long sides, or the roof will be a pyramid. Overlap blocks for wings and chimneys.
+
+**There is no ground,** so light passes under any wall or block whose `base` is above a window. On a
+slope, or where there are basement windows, give everything that stands on the ground a `base` below
+the lowest sill in the study. Otherwise windows are credited with sun that comes through the hill,
+and the addition may be blamed for taking it.
 
 A **window** has a `name`, its `wall`'s number, `left` (from the wall's left end, as seen from
 outside), `sill`, `width` and `height`.
 
 An hour in which half of a window is lit counts as half an hour. Times are solar time, and the sun
 is a point in a cloudless sky, placed by Spencer's series with no refraction.
+
+The heights are traced one after another, so a `step` of a millimeter down a tall building takes
+minutes. Find the height with a coarse step first, and then narrow `eaves` and `lowest_eaves`.
 
 ## What's proved
 
@@ -66,11 +75,11 @@ start from the study as it was read, and stop at the counts of rays, before anyt
 - **Seams.** Every block is closed: each edge of a face is matched exactly by an edge that runs
   back. A block stops every ray that passes through its inside, whichever seams the ray meets and
   whichever faces it sees edge-on. A point is inside if a line from it crosses one face and touches
-  no other.
+  no other. This is about each block alone, and not the joint between two that touch.
 - **Faces.** A face stops every ray that touches it, even on an edge or at a corner, unless it's
   seen exactly edge-on. It stops no others. So a ray may skim along the outside of a block, or along
   a free-standing wall, in the very plane of a face. The arithmetic is in whole numbers.
-- **The horizon.** Rays are cast only toward a sun that's above it.
+- **The horizon.** Rays are cast only toward a sun that's above the level horizon.
 - **The verdict.** A recommended height has been traced at every window, from every point and in
   every hour, and meets the limit at each. No taller height on offer does, and if none is
   recommended, none does. The window that's given as the reason is over the limit at the lowest
@@ -83,12 +92,14 @@ the sun has unit length. Otherwise the program stops.
 **Only tested:**
 - Reading a study, its defaults, and the check that a window fits.
 - Where the sun is at a given time, against published figures and a second formula.
-- Where a block's corners, ridge and folds are, where a wall's two triangles are, and where a
-  window's points are. So is a copy of a square pyramid that's described from wall 2 or 4.
+- Where a block's corners, ridge and folds are, where a wall's two triangles are, where a window's
+  points are, and which way it faces.
+- That a square's hip roof is the same from wall 2 or 4, even if it's turned on the plan and its
+  corners are rounded to the centimeter.
 - All that's shown. The tables, every cell of the calendars, the choice of the worst day and sampled
   rows of the elevations are read back from one small study's output, and compared with a slow,
   plain tracer. The plan, the outlines and the verdict's wording are compared with cases worked out
-  by hand.
+  by hand. That each hour of sun has an elevation is tried on generated latitudes, walls and days.
 
 The tracer is also compared with cases worked out by hand, and with a model that uses planes in
 place of triangles. No test looks at the page in a browser.

@@ -1,5 +1,5 @@
 // Buildings and free-standing walls as the architect describes them, and the triangles that they're
-// made of. All heights are above one datum, so a sloping street needs nothing special.
+// made of. All heights are above one datum. There's no ground, so light passes under a raised base.
 
 part proofs/buildings
 
