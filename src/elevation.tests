@@ -53,6 +53,8 @@ test "each hour in which a window is counted as having sun has one picture" (
   day: Day,
   samples_per_hour: SamplesPerHour,
 ) {
+  set_time_limit(120s)  // Each run calls the C library thousands of times.
+
   // A long, low wall is quick to draw.
   long_hut = pole.replace("[2, 0], [2, 3]", "[600, 0], [600, 3]")
   survey = Survey.new(study.Study {
