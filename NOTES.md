@@ -8,18 +8,6 @@
 - **Should a hip's ridge follow the longer side?** Here it follows wall 1, so an oblong that starts
   from a short wall gets a pyramid, which casts less shadow. The alternative would make the order of
   its corners harmless, but would leave no way to describe an oblong pyramid.
-- **Must every taller height be traced?** Here each is, so the time grows with the range over the
-  step, and nothing bounds it. Halving the range would be quick, but rule 5 would then rest on a
-  lower roof never casting more shadow.
-- **What is the "limit on lost sun"?** SPEC.md doesn't give its unit. Here it's for each window over
-  the whole season, in hours, in percent of the sun that the window has now, or in both.
-- **What is a "lower roof"?** Here the eaves come down in steps, and the roof keeps its shape and
-  pitch. Flatter pitches and setbacks aren't searched.
-- **What shape is a roof on a crooked footprint?** If its eaves aren't parallel to its ridge, that
-  slope can't be flat. Here it's two flat halves, folded upward along a diagonal, so every block is
-  convex, to the millimeter. That casts more shadow than a downward fold would.
-- **Which days are winter?** Here they're December to February, or June to August south of the
-  equator, unless the study names others.
 
 ## Rules that must always hold
 1. The addition is never blamed for a shadow that an existing building already casts. So a copy of
@@ -39,6 +27,10 @@
 - Nothing existing is taken away. If the addition replaces a roof, sun that this frees isn't set
   against the loss.
 - No roof taller than the proposed one is tried. `lowest_eaves` is tried even if the steps miss it.
+- Every height above the recommended one is traced, with no bound on how many.
+- A lower roof has lower eaves, and the same shape and pitch. Setbacks aren't searched.
+- A slope whose eaves aren't parallel to its ridge is two flat halves, folded upward along a
+  diagonal. So every block is convex, to the millimeter.
 - Windows are in the upright walls of existing buildings, with no reveal: rays start 5 mm outside
   the wall. Roofs have no overhang.
 - A hip roof's ends slope as its sides do. If that leaves less than 5 cm of ridge along wall 1, the
