@@ -94,3 +94,88 @@ test "a report that can't be saved is an error" with scenarios {
       == refused(3, "nowhere/out: no such file or folder")
   })
 }
+
+// Runs a study of ten December days at 51.5° N, and expects the output from its first table on.
+fn expect_findings(street: Str, limit: Str, findings: Str) {
+  study = """
+    \{
+      "latitude": 51.5, "orientation": 0, "season": \{ "from": "12-15", "to": "12-24" },
+      "samples_per_hour": 4, "window_grid": 2, {street}
+    }
+    """
+  write_file("study.json", study)
+  stdout = """
+    Lost winter sun
+    Direct sun from 15 Dec to 24 Dec at 51.5° N. Each window may lose up to {limit}.
+
+    {findings}
+
+    """
+  expect run_command("study.json") == CommandResult { stdout }
+}
+
+fn cottage(sill: Str) -> Text {
+  """
+    \{
+      "name": "Cottage", "corners": [[0, 0], [8, 0], [8, 6], [0, 6]], "eaves": 5,
+      "windows": [
+        \{ "name": "Kitchen", "wall": 1, "left": 3, "sill": {sill}, "width": 2, "height": 1.2 }
+      ]
+    }
+    """
+}
+
+test "no sun comes through the hill under a terrace" with scenarios {
+  street = """
+    "limit": \{ "hours": 0 },
+    "addition": \{
+      "corners": [[-2, -38], [10, -38], [10, -30], [-2, -30]],
+      "base": 6, "eaves": 10, "lowest_eaves": 8, "step": 0.5
+    },
+    "buildings": [{cottage(sill: "1")}, \{
+      "name": "Terrace", "corners": [[-26, -20], [34, -20], [34, -12], [-26, -12]],
+      "base": 7, "eaves": 13, "roof": \{ "shape": "gable", "rise": 3 }
+    }, \{
+      "name": "House", "corners": [[-2, -38], [10, -38], [10, -30], [-2, -30]], "eaves": 6
+    }]
+    """
+  findings = """
+    As proposed, eaves at 10 m, top at 10 m:
+    Window            Faces  Sun now   Lost  Share  Before noon  Limit
+    Cottage, Kitchen  S        0.0 h  0.0 h   0.0%        0.0 h  met
+
+    The addition meets the limit at every window as proposed.
+    """
+  with_tool(() => expect_findings(street, "0.0 h", findings))
+}
+
+test "no sun reaches a basement under a garden wall" with scenarios {
+  street = """
+    "limit": \{ "percent": 20 },
+    "addition": \{
+      "corners": [[6, -34], [18, -34], [18, -26], [6, -26]],
+      "base": 3, "eaves": 7, "lowest_eaves": 3.5, "step": 0.5
+    },
+    "buildings": [\{
+      "name": "Flats", "corners": [[0, 0], [8, 0], [8, 6], [0, 6]], "base": -2.5, "eaves": 6,
+      "windows": [
+        \{ "name": "Basement", "wall": 1, "left": 3, "sill": -1.4, "width": 2, "height": 1.2 }
+      ]
+    }, \{
+      "name": "Shop", "corners": [[6, -34], [18, -34], [18, -26], [6, -26]], "eaves": 3
+    }],
+    "walls": [\{ "from": [-9, -6.1], "to": [3.1, -6.1], "top": 1.8 }]
+    """
+  findings = """
+    As proposed, eaves at 7 m, top at 7 m:
+    Window           Faces  Sun now    Lost  Share  Before noon  Limit
+    Flats, Basement  S       43.8 h  17.5 h  40.0%       17.5 h  OVER
+
+    Recommended, eaves at 5.5 m, top at 5.5 m:
+    Window           Faces  Sun now   Lost  Share  Before noon  Limit
+    Flats, Basement  S       43.8 h  5.9 h  13.5%        5.9 h  met
+
+    Lower the eaves by 1.5 m, to 5.5 m, to meet the limit at every window. With the eaves at 6 m, Flats, Basement would lose 11.9 h (27.2%).
+    """
+  with_tool(() => expect_findings(street, "20.0%", findings))
+}
