@@ -1,7 +1,7 @@
 // A slow, plain tracer, for the tests of what's shown to compare with. It starts from the study,
 // and shares only the sun's position, the faces and the windows' points with the program.
 
-import ./buildings { Position }
+import ./buildings { Block, Position, Wall }
 import ./facades { Facade, Window }
 import ./geometry { Point, Triangle }
 import ./season { Day }
@@ -20,8 +20,13 @@ pub fn Model.new(study: Study) -> Model {
     }
   }
 
-  existing = study.buildings.flat_map(building => building.block().triangles())
-    + study.walls.flat_map(wall => wall.triangles())
+  // What stands on the ground is as if it began at the lowest height that a study can name.
+  var existing = List<Triangle>()
+  for building in study.buildings {
+    existing += Block { ..building.block(), base: -100_000 }.triangles()
+  }
+
+  for wall in study.walls { existing += Wall { ..wall, base: -100_000 }.triangles() }
   Model { study, existing, suns }
 }
 

@@ -23,7 +23,7 @@ pub const pole = """
 
 // The losses here differ by window, by day and between morning and afternoon, so a figure that's
 // shown in the wrong place is a wrong figure. The walls are long and low, which makes them quick to
-// draw.
+// draw. The garden wall is uphill of the barn.
 pub const yard = """
   \{
     "latitude": 48, "orientation": 20,
@@ -42,6 +42,6 @@ pub const yard = """
         \{ "name": "Dairy", "wall": 1, "left": 14, "sill": 0.7, "width": 3, "height": 1.6 }
       ]
     }],
-    "walls": [\{ "from": [-3, -4], "to": [5, -3], "top": 2.2 }]
+    "walls": [\{ "from": [-3, -4], "to": [5, -3], "base": 1.5, "top": 2.2 }]
   }
   """

@@ -1,3 +1,5 @@
+import ./buildings { Meters, Pitch, Roof, Wall }
+import ./model { Model }
 import ./samples { pole }
 
 // The slab rises `eaves` - 1 m above the window's middle, and is 9.995 m away. At an angle h from
@@ -105,4 +107,57 @@ test "a turned pyramid's copy takes nothing, with its corners starting from wall
     """
   total = Survey.new(study.parse(source)).trial(5).outcomes[0].total
   expect total.now > 0 and total.lost == 0
+}
+
+type Place = Int where -9 <= it <= 9
+type Extent = Int where 1 <= it <= 9
+
+// A crooked building or a wall near the pole's hut, in meters. It may be right above the window.
+data Neighbor { x: Place, y: Place, width: Extent, depth: Extent, base: Place, height: Extent }
+
+fn meters(whole: Int) -> Meters { Meters.units(whole * 1000) }
+
+fn Neighbor.building(self, roof: Roof) -> Building {
+  (west, east) = (meters(@x), meters(@x + @width))
+  (front, back) = (meters(@y), meters(@y + @depth))
+  corners: buildings.Footprint = [
+    [west, front],
+    [east, front - 0.3],
+    [east + 0.2, back],
+    [west, back],
+  ]
+  Building { name: "Neighbor", corners, base: meters(@base), eaves: meters(@base + @height), roof }
+}
+
+fn Neighbor.wall(self) -> Wall {
+  [from, _, to, _] = @building(:flat).corners
+  Wall { from, to, base: meters(@base), top: meters(@base + @height) }
+}
+
+test "on any hillside, a window's sun and its loss are a plain tracer's" (
+  house: Neighbor,
+  fence: Neighbor,
+  floor: Place,
+) {
+  pitch = Pitch { rise: 2 }
+  roof = each(Roof.flat, :gable(pitch), :hip(pitch), :shed(pitch))
+  level = study.parse(pole)
+  window = Window { ..level.buildings[0].windows[0], sill: meters(floor) + 0.5 }
+  hut = Building {
+    ..level.buildings[0],
+    base: meters(floor),
+    eaves: meters(floor + 3),
+    windows: [window],
+  }
+
+  hillside = Study {
+    ..level,
+    window_grid: 2,
+    buildings: [hut, house.building(roof)],
+    walls: [fence.wall()],
+  }
+
+  rays = Model.new(hillside).rays(window, 12)
+  expect Survey.new(hillside).trial(12).outcomes[0].total
+    == Tally { now: rays.count(ray => ray.is_sunny), lost: rays.count(ray => ray.is_lost) }
 }
