@@ -1,10 +1,6 @@
 # Notes
 
 ## Open questions
-- **Should the ground cast a shadow?** Here there's none, so light passes under a building whose
-  base is uphill of a window, and the addition may be blamed for taking that light. A raised base
-  can also mean a bridge or a chimney, so the README tells the architect to carry bases down. The
-  alternative is to describe the ground, or to mark the blocks that stand on it.
 - **Should a hip's ridge follow the longer side?** Here it follows wall 1, so an oblong that starts
   from a short wall gets a pyramid, which casts less shadow. The alternative would make the order of
   its corners harmless, but would leave no way to describe an oblong pyramid.
@@ -19,6 +15,8 @@
 6. No direction is traced unless it has unit length, whatever the C library answers.
 7. Every wall, building and window of the study is traced, at every sample of the season.
 8. The tables, calendars and elevations show what was traced.
+9. No light passes under an existing building or wall that isn't raised, and the addition is never
+   blamed for such light.
 
 ## Other rules that a user would notice
 - Hours and percentages are rounded up to a tenth. So a loss never shows as zero, and a window is

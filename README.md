@@ -31,8 +31,9 @@ heights, including sills, are above one datum of your choice.
 | `orientation` | The bearing of the plan's y axis, in degrees clockwise from true north | |
 | `limit` | `hours`, `percent` of its present sun, or both, to one decimal place: the most that any one window may lose over the season | |
 | `addition` | A block, with `lowest_eaves` and `step`. The eaves are lowered a step at a time, and the roof keeps its shape | a step of 0.1 |
-| `buildings` | Blocks, each with a `name` and any `windows`. Include the one that's being added to | |
-| `walls` | Free-standing walls, as in `{"from": [5, 13], "to": [5, 20], "base": 0, "top": 2.2}` | none |
+| `buildings` | Blocks, each with a `name` and any `windows`, and perhaps `raised`. Include the one that's being added to | |
+| `walls` | Free-standing walls, as in `{"from": [5, 13], "to": [5, 20], "base": 0, "top": 2.2}`, and perhaps `raised` | none |
+| `raised`, in a building or a wall | `true` if it has open air below it, or `false` | `false` |
 | `season` | As in `{"from": "12-01", "to": "12-31"}` | December to February, or June to August in the south |
 | `samples_per_hour` | Positions of the sun in each hour, 1 to 60 | 6 |
 | `window_grid` | Points across and up each window, 1 to 32 | 4 |
@@ -44,10 +45,19 @@ roof is flat if it's left out, or else as in `{"shape": "gable", "rise": 3}`. Th
 or a `hip` runs the same way as wall 1, and a `shed` rises from wall 1 to wall 3. Make wall 1 one of
 a hip's long sides, or the roof will be a pyramid. Overlap blocks for wings and chimneys.
 
-**There is no ground,** so light passes under any wall or block whose `base` is above a window. On a
-slope, or where there are basement windows, give everything that stands on the ground a `base` below
-the lowest sill in the study. Otherwise windows are credited with sun that comes through the hill,
-and the addition may be blamed for taking it.
+Every existing building and wall **stands on solid ground.** Whatever is straight below it stops
+light, however far down, and counts as shade that's there already. Its `base` says where its walls
+begin, for fitting windows and for drawing. If it has open air below it, as a footbridge or an upper
+bay does, give it `"raised": true`, and light passes under its `base`. Otherwise a window that's
+straight below it gets no sun. The addition is always traced from its `base` up, so it may overhang,
+and it can't have `raised`.
+
+**The ground between buildings, and under the addition, casts no shadow.** Describe a bank or a high
+plot as a flat-roofed building with no windows, whose `eaves` are at the level of its top:
+
+    {"name": "Bank", "corners": [[-30, -25], [40, -25], [40, -10], [-30, -10]], "eaves": 7}
+
+If that level is below 0, give it a `base` that's no higher.
 
 A **window** has a `name`, its `wall`'s number, `left` (from the wall's left end, as seen from
 outside), `sill`, `width` and `height`.

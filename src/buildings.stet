@@ -1,5 +1,5 @@
 // Buildings and free-standing walls as the architect describes them, and the triangles that they're
-// made of. All heights are above one datum. There's no ground, so light passes under a raised base.
+// made of. All heights are above one datum. The only ground is what's straight below them.
 
 part proofs/buildings
 
@@ -30,8 +30,8 @@ pub Roof is Json { tag = :member("shape") }
 // A closed solid with four upright walls. Other shapes are made of several, which may overlap.
 pub data Block { corners: Footprint, base: Position, eaves: Position, roof: Roof }
 
-// A wall with no thickness, such as a garden wall.
-pub data Wall { from: Spot, to: Spot, base: Position = 0, top: Position }
+// A wall with no thickness, such as a garden wall. One that's `raised` has open air below it.
+pub data Wall { from: Spot, to: Spot, base: Position = 0, top: Position, raised: Bool = false }
   where from != to, "must have two different ends", base < top, "must have its top above its base"
 
 // Positive if the way from a through b to c turns left.
@@ -178,6 +178,29 @@ fn Block.faces_in_order(self) -> List<Triangle> {
 
 pub fn Wall.triangles(self) -> List<Triangle> {
   quad(point_at(@from, @base), point_at(@to, @base), point_at(@to, @top), point_at(@from, @top))
+}
+
+// The lowest height that a Point can have, so no ray starts below it.
+const bedrock: Meters = -1_000_000
+
+// The ground that's straight below a line on the plan, up to `base`.
+fn ground_below(from: Spot, to: Spot, base: Position) -> List<Triangle> {
+  quad(point_at(from, bedrock), point_at(to, bedrock), point_at(to, base), point_at(from, base))
+}
+
+// The sides of the ground that a block stands on. Its top is the block's own floor, and it needs no
+// bottom, since rays only rise.
+pub fn Block.ground(self) -> List<Triangle> {
+  [a, b, c, d] = @corners
+  ground_below(a, b, @base)
+    + ground_below(b, c, @base)
+    + ground_below(c, d, @base)
+    + ground_below(d, a, @base)
+}
+
+// All that stops light: the wall itself, and any ground that it stands on.
+pub fn Wall.obstacle(self) -> List<Triangle> {
+  if @raised { @triangles() } else { @triangles() + ground_below(@from, @to, @base) }
 }
 
 // Whether two descriptions are of one block. The corners may go either way around, and start

@@ -179,3 +179,57 @@ test "no sun reaches a basement under a garden wall" with scenarios {
     """
   with_tool(() => expect_findings(street, "20.0%", findings))
 }
+
+test "light passes under a footbridge, and under a wall only if that's raised too" with scenarios {
+  (raised, row) = each(("true", "29.9 h  3.7 h  12.2%"), ("false", "21.2 h  3.7 h  17.2%"))
+  street = """
+    "limit": \{ "hours": 5 },
+    "addition": \{
+      "corners": [[6, -34], [18, -34], [18, -26], [6, -26]],
+      "base": 3, "eaves": 8, "lowest_eaves": 3.5, "step": 0.5
+    },
+    "buildings": [{cottage(sill: "1")}, \{
+      "name": "Footbridge", "corners": [[-20, -13], [28, -13], [28, -11], [-20, -11]],
+      "base": 4.5, "eaves": 7, "raised": true
+    }, \{
+      "name": "Shop", "corners": [[6, -34], [18, -34], [18, -26], [6, -26]], "eaves": 3
+    }],
+    "walls": [\{ "from": [-3, -6.1], "to": [3.1, -6.1], "base": 2.5, "top": 4, "raised": {raised} }]
+    """
+  findings = """
+    As proposed, eaves at 8 m, top at 8 m:
+    Window            Faces  Sun now   Lost  Share  Before noon  Limit
+    Cottage, Kitchen  S       {row}        3.7 h  met
+
+    The addition meets the limit at every window as proposed.
+    """
+  with_tool(() => expect_findings(street, "5.0 h", findings))
+}
+
+test "an addition may overhang, and can't be called raised" with scenarios {
+  street = """
+    "limit": \{ "percent": 50 },
+    "addition": \{
+      "corners": [[-8, -13], [16, -13], [16, -7], [-8, -7]], "base": 4, "eaves": 7,
+      "lowest_eaves": 7
+    },
+    "buildings": [{cottage(sill: "1.05")}, \{
+      "name": "Lobby", "corners": [[2, -13], [6, -13], [6, -10], [2, -10]], "eaves": 4
+    }]
+    """
+  findings = """
+    As proposed, eaves at 7 m, top at 7 m:
+    Window            Faces  Sun now    Lost  Share  Before noon  Limit
+    Cottage, Kitchen  S       73.0 h  46.5 h  63.7%       23.3 h  OVER
+
+    No height that was tried meets the limit. With the eaves at 7 m, Cottage, Kitchen would lose 46.5 h (63.7%).
+    """
+  with_tool(() => {
+    expect_findings(street, "50.0%", findings)
+
+    accepted = read_file("study.json") else panic("it was just written")
+    write_file("x", accepted.replace(`"lowest_eaves": 7`, `"lowest_eaves": 7, "raised": true`))
+    expect run_command("x")
+      == refused(2, `x: "addition": line 6: the name at column 22 isn't allowed here`)
+  })
+}

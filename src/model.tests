@@ -23,10 +23,14 @@ pub fn Model.new(study: Study) -> Model {
   // What stands on the ground is as if it began at the lowest height that a study can name.
   var existing = List<Triangle>()
   for building in study.buildings {
-    existing += Block { ..building.block(), base: -100_000 }.triangles()
+    base: Position = if building.raised { building.base } else { -100_000 }
+    existing += Block { ..building.block(), base }.triangles()
   }
 
-  for wall in study.walls { existing += Wall { ..wall, base: -100_000 }.triangles() }
+  for wall in study.walls {
+    existing += Wall { ..wall, base: if wall.raised { wall.base } else { -100_000 } }.triangles()
+  }
+
   Model { study, existing, suns }
 }
 

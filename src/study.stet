@@ -3,6 +3,7 @@
 import json { Json }
 import ./buildings { Block, Footprint, Length, Position, Roof, Wall }
 import ./facades { Facade, GridSize, Window }
+import ./geometry { Triangle }
 import ./limit { Limit }
 import ./season { Season }
 import ./sun { Latitude, Orientation, SamplesPerHour }
@@ -13,6 +14,7 @@ pub data Building {
   base: Position = 0,
   eaves: Position,
   roof: Roof = :flat,
+  raised: Bool = false,  // It has open air below it, and not solid ground.
   windows: List<Window> = [],
 } where base <= eaves, "can't have its eaves below its base"
 
@@ -48,6 +50,12 @@ pub fn Building.block(self) -> Block {
   claim result.base == @base and result.eaves == @eaves
 
   Block { corners: @corners, base: @base, eaves: @eaves, roof: @roof }
+}
+
+// All that stops light: the building itself, and any ground that it stands on.
+pub fn Building.obstacle(self) -> List<Triangle> {
+  block = @block()
+  if @raised { block.triangles() } else { block.triangles() + block.ground() }
 }
 
 // The addition with its eaves at another height. Its roof keeps its shape.

@@ -50,3 +50,19 @@ test "a window that doesn't fit is refused, wherever it comes in the study" {
     reason: "4 Alder Street: the window Attic doesn't fit in wall 2",
   }
 }
+
+test "raised is true or false, and isn't for the addition" {
+  building = `"eaves": 3, "raised": VALUE`
+  wall = `"walls": [{ "from": [0, -5], "to": [9, -5], "top": 2, "raised": VALUE }], "limit"`
+  for value in ["true", "false"] {
+    expect refusal(`"eaves": 3`, building.replace("VALUE", value)) == "accepted"
+    expect refusal(`"limit"`, wall.replace("VALUE", value)) == "accepted"
+    expect refusal(`"step"`, `"raised": ` + value + `, "step"`)
+      == `"addition": line 8: the name at column 48 isn't allowed here`
+  }
+
+  value = each("null", "0", "1", `"true"`, `""`, "[]", "[true]", `{}`)
+  expect refusal(`"eaves": 3`, building.replace("VALUE", value))
+    .starts_with(`"buildings[0].raised"`)
+  expect refusal(`"limit"`, wall.replace("VALUE", value)).starts_with(`"walls[0].raised"`)
+}

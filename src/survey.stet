@@ -33,9 +33,9 @@ pub data Trial { eaves: Position, outcomes: List<Outcome> }
 // Whether these are the study's walls and buildings, with none left out or added.
 pub spec fn is_the_street(solids: [Solid], study: Study) -> Bool {
   solids.size == study.walls.size + study.buildings.size
-    and (every at, wall in study.walls { solids[at].faces == wall.triangles() })
+    and (every at, wall in study.walls { solids[at].faces == wall.obstacle() })
     and every at, building in study.buildings {
-      solids[study.walls.size + at].faces == building.block().triangles()
+      solids[study.walls.size + at].faces == building.obstacle()
     }
 }
 
@@ -80,8 +80,8 @@ pub fn Survey.new(study: Study) -> Survey {
     }
   }
 
-  existing = study.walls.map(wall => Solid.new(wall.triangles()))
-    + study.buildings.map(building => Solid.new(building.block().triangles()))
+  existing = study.walls.map(wall => Solid.new(wall.obstacle()))
+    + study.buildings.map(building => Solid.new(building.obstacle()))
   openings = study.buildings.flat_map(building => {
     building.windows.map(window => Opening.new(building, window, study.window_grid))
   })

@@ -70,12 +70,15 @@ test "a building that has windows casts its shadow like any other" {
   expect survey.trial(12).outcomes[1].total == Tally { now: 8, lost: 4 }
 }
 
-test "light passes under a wall, a building or an addition whose base is raised" {
-  wall = `"walls": [{ "from": [-1000, -5], "to": [1000, -5], "base": 3.5, "top": 99 }], "limit"`
+test "light passes under a raised wall, a raised building or an addition" {
+  wall = """
+    "walls": [\{ "from": [-1000, -5], "to": [1000, -5], "base": 3.5, "top": 99, "raised": true }],
+    "limit"
+    """
   bridge = """
     "buildings": [\{
       "name": "Bridge", "corners": [[-1000, -5], [1000, -5], [1000, -4], [-1000, -4]],
-      "base": 3.5, "eaves": 99
+      "base": 3.5, "eaves": 99, "raised": true
     },
     """
   source = each(pole.replace(`"limit"`, wall), pole.replace(`"buildings": [`, bridge))
@@ -113,7 +116,15 @@ type Place = Int where -9 <= it <= 9
 type Extent = Int where 1 <= it <= 9
 
 // A crooked building or a wall near the pole's hut, in meters. It may be right above the window.
-data Neighbor { x: Place, y: Place, width: Extent, depth: Extent, base: Place, height: Extent }
+data Neighbor {
+  x: Place,
+  y: Place,
+  width: Extent,
+  depth: Extent,
+  base: Place,
+  height: Extent,
+  raised: Bool,
+}
 
 fn meters(whole: Int) -> Meters { Meters.units(whole * 1000) }
 
@@ -126,12 +137,13 @@ fn Neighbor.building(self, roof: Roof) -> Building {
     [east + 0.2, back],
     [west, back],
   ]
-  Building { name: "Neighbor", corners, base: meters(@base), eaves: meters(@base + @height), roof }
+  (base, eaves) = (meters(@base), meters(@base + @height))
+  Building { name: "Neighbor", corners, base, eaves, roof, raised: @raised }
 }
 
 fn Neighbor.wall(self) -> Wall {
   [from, _, to, _] = @building(:flat).corners
-  Wall { from, to, base: meters(@base), top: meters(@base + @height) }
+  Wall { from, to, base: meters(@base), top: meters(@base + @height), raised: @raised }
 }
 
 test "on any hillside, a window's sun and its loss are a plain tracer's" (
@@ -160,4 +172,15 @@ test "on any hillside, a window's sun and its loss are a plain tracer's" (
   rays = Model.new(hillside).rays(window, 12)
   expect Survey.new(hillside).trial(12).outcomes[0].total
     == Tally { now: rays.count(ray => ray.is_sunny), lost: rays.count(ray => ray.is_lost) }
+}
+
+test "the ground stops light however far down the window is" {
+  wall = Wall { from: [-1000, -5], to: [1000, -5], base: 99_999, top: 100_000 }
+  deep = pole
+    .replace(`"eaves": 3`, `"base": -100000, "eaves": 3`)
+    .replace(`"sill": 0.5`, `"sill": -100000`)
+    .replace(`"height": 1`, `"height": 0.001`)
+  open = study.parse(deep)
+  expect Survey.new(open).trial(12).outcomes[0].total == Tally { now: 12, lost: 0 }
+  expect Survey.new(Study { ..open, walls: [wall] }).trial(12).outcomes[0].total == Tally {}
 }
