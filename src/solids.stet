@@ -63,14 +63,18 @@ fn may_touch(low: Vector, high: Vector, direction: Vector) -> Bool {
   y.far >= 0 and x.far >= 0 and z.far >= 0 and y.overlaps(z) and x.overlaps(y) and x.overlaps(z)
 }
 
-// A solid as one point sees it.
+fn is_below(face: Triangle, eye: Point) -> Bool {
+  face.a.z <= eye.z and face.b.z <= eye.z and face.c.z <= eye.z
+}
+
+// A solid as one point sees it. Rays only rise, so the faces below that point are left out.
 pub type Silhouette { low: Vector, high: Vector, cones: List<Cone> }
 
 pub fn Solid.seen_from(self, eye: Point) -> Silhouette {
   Silhouette {
     low: eye.toward(@bounds.low),
     high: eye.toward(@bounds.high),
-    cones: @faces.filter_map(face => face.seen_from(eye)),
+    cones: @faces.filter_map(face => if is_below(face, eye) { none } else { face.seen_from(eye) }),
   }
 }
 
@@ -78,7 +82,7 @@ pub fn Silhouette.contains(self, direction: Vector) -> Bool {
   may_touch(@low, @high, direction) and @cones.any(cone => cone.contains(direction))
 }
 
-// The box is only a shortcut, and never changes the answer.
+// The box, and leaving out low faces, are only shortcuts, and never change the answer.
 pub proof fn box_loses_nothing(solid: Solid, eye: Point, direction: Vector) {
   require direction.z > 0
 
@@ -87,7 +91,8 @@ pub proof fn box_loses_nothing(solid: Solid, eye: Point, direction: Vector) {
 
   prove every face in solid.faces {
     if face.blocks(eye, direction) {
-      may_touch(eye.toward(solid.bounds.low), eye.toward(solid.bounds.high), direction)
+      not is_below(face, eye)
+        and may_touch(eye.toward(solid.bounds.low), eye.toward(solid.bounds.high), direction)
     }
   } by {
     blocked_ray_touches_box(solid.bounds, face, eye, direction)
@@ -95,12 +100,15 @@ pub proof fn box_loses_nothing(solid: Solid, eye: Point, direction: Vector) {
 }
 
 // The ray meets the face at an average of its corners, and that's in the box along each axis.
+// It's above the eye too, so one of the corners is.
 proof fn blocked_ray_touches_box(bounds: Bounds, face: Triangle, eye: Point, direction: Vector) {
   require direction.z > 0, encloses(bounds, face)
 
   claim if face.blocks(eye, direction) {
     may_touch(eye.toward(bounds.low), eye.toward(bounds.high), direction)
   }
+
+  claim if face.blocks(eye, direction) { not is_below(face, eye) }
 
   if face.blocks(eye, direction) and face.seen_from(eye) is some(cone) {
     geometry.no_shadow_without_a_face(face, eye, direction)
@@ -126,6 +134,7 @@ proof fn weighted_ray_touches_box(
   require geometry.passes_through(face, eye, direction, u, v, w, reach)
 
   claim may_touch(eye.toward(bounds.low), eye.toward(bounds.high), direction)
+  claim not is_below(face, eye)
 
   low = eye.toward(bounds.low)
   high = eye.toward(bounds.high)
