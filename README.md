@@ -79,6 +79,9 @@ start from the study as it was read, and stop at the counts of rays, before anyt
 - **Blame.** A ray counts as lost just when it reaches the front of the window past all of the
   study's walls and buildings, and the addition blocks it. The counts for each hour and for the
   season are of exactly those rays.
+- **The ground.** A ray that crosses under a wall, or under any side of a building, at or below its
+  base, is shade that's there already, however far down it is, unless that one is raised. So the
+  addition isn't blamed for it. A ray in the very plane of a side doesn't cross that side.
 - **Copies.** An addition that's the same as an existing building takes nothing. Its corners may go
   either way around, and its wall 1 may be the building's wall 1, or wall 3 if the roof is a gable
   or a hip, or any wall if it's flat.
@@ -104,6 +107,8 @@ the sun has unit length. Otherwise the program stops.
 - Where the sun is at a given time, against published figures and a second formula.
 - Where a block's corners, ridge and folds are, where a wall's two triangles are, where a window's
   points are, and which way it faces.
+- That light passes under what's raised and under the addition, and that the ground stops no more
+  than it should.
 - That a square's hip roof is the same from wall 2 or 4, even if it's turned on the plan and its
   corners are rounded to the centimeter.
 - All that's shown. The tables, every cell of the calendars, the choice of the worst day and sampled

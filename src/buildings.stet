@@ -4,7 +4,7 @@
 part proofs/buildings
 
 import json { Json }
-import ./geometry { Point, Triangle }
+import ./geometry { Point, Triangle, Vector }
 import ./seams { along, is_closed, unmatched }
 
 // To the millimeter. The range keeps all that's built from these well inside geometry's.
@@ -200,6 +200,8 @@ pub fn Block.ground(self) -> List<Triangle> {
 
 // All that stops light: the wall itself, and any ground that it stands on.
 pub fn Wall.obstacle(self) -> List<Triangle> {
+  claim every face in @triangles() { result.has(face) }
+
   if @raised { @triangles() } else { @triangles() + ground_below(@from, @to, @base) }
 }
 
@@ -229,4 +231,50 @@ pub proof fn a_copy_has_the_same_faces(block: Block, original: Block) {
   [a, b, c, d] = original.corners
   orders_agree(a, b, c, d, original.roof)
   prove standard_order(block.corners, block.roof) == standard_order([a, b, c, d], original.roof)
+}
+
+// Whether a ray crosses the line between two spots on the plan, at or below `height`. It crosses at
+// the average of the two with the weights u and v. A ray that runs along the line doesn't cross it.
+pub spec fn passes_under(from: Spot, to: Spot, height: Position, ray: Crossing) -> Bool {
+  Crossing { eye, direction, u, v, reach } = ray
+  (from_x, from_y) = (from[0].units - eye.x, from[1].units - eye.y)
+  (to_x, to_y) = (to[0].units - eye.x, to[1].units - eye.y)
+  u >= 0
+    and v >= 0
+    and reach > 0
+    and reach * direction.x == u * from_x + v * to_x
+    and reach * direction.y == u * from_y + v * to_y
+    and reach * direction.z <= (u + v) * (height.units - eye.z)
+    and from_x * to_y != from_y * to_x
+}
+
+pub spec data Crossing { eye: Point, direction: Vector, u: Int, v: Int, reach: Int }
+
+// The same, for any of a block's four sides, at or below its base.
+pub spec fn passes_under_a_side(block: Block, ray: Crossing) -> Bool {
+  [a, b, c, d] = block.corners
+  passes_under(a, b, block.base, ray)
+    or passes_under(b, c, block.base, ray)
+    or passes_under(c, d, block.base, ray)
+    or passes_under(d, a, block.base, ray)
+}
+
+pub proof fn nothing_passes_under_a_block(block: Block, ray: Crossing) {
+  require ray.direction.z > 0, passes_under_a_side(block, ray)
+
+  claim any face in block.ground() { face.blocks(ray.eye, ray.direction) }
+
+  [a, b, c, d] = block.corners
+  ground_stops(a, b, block.base, ray)
+  ground_stops(b, c, block.base, ray)
+  ground_stops(c, d, block.base, ray)
+  ground_stops(d, a, block.base, ray)
+}
+
+pub proof fn nothing_passes_under_a_wall(wall: Wall, ray: Crossing) {
+  require ray.direction.z > 0, not wall.raised, passes_under(wall.from, wall.to, wall.base, ray)
+
+  claim any face in wall.obstacle() { face.blocks(ray.eye, ray.direction) }
+
+  ground_stops(wall.from, wall.to, wall.base, ray)
 }

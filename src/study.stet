@@ -54,6 +54,13 @@ pub fn Building.block(self) -> Block {
 
 // All that stops light: the building itself, and any ground that it stands on.
 pub fn Building.obstacle(self) -> List<Triangle> {
+  claim every face in @block().triangles() { result.has(face) }
+  claim if @raised {
+    result == @block().triangles()
+  } else {
+    every face in @block().ground() { result.has(face) }
+  }
+
   block = @block()
   if @raised { block.triangles() } else { block.triangles() + block.ground() }
 }

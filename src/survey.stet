@@ -1,7 +1,7 @@
 // A study made ready for tracing, and the result of tracing it with the addition at one height.
 
 import parallel
-import ./buildings { Block, Position }
+import ./buildings { Block, Crossing, Position }
 import ./facades { Facade, GridSize, Window }
 import ./geometry { Normal, Point }
 import ./limit { Limit }
@@ -165,15 +165,17 @@ pub proof fn no_existing_shadow_is_blamed(
   require View.new(scene, probe.eye, outward).light(sun) != :shaded
 
   claim every wall in study.walls {
-    every face in wall.triangles() { not face.blocks(probe.eye, sun.direction) }
+    every face in wall.obstacle() { not face.blocks(probe.eye, sun.direction) }
   }
 
   claim every building in study.buildings {
-    every face in building.block().triangles() { not face.blocks(probe.eye, sun.direction) }
+    every face in building.obstacle() { not face.blocks(probe.eye, sun.direction) }
   }
 
   claim every building in study.buildings {
-    not seams.starts_inside(probe, building.block().triangles())
+    if building.obstacle() returns _ {
+      not seams.starts_inside(probe, building.block().triangles())
+    }
   } by {
     if seams.starts_inside(probe, building.block().triangles()) {
       seams.no_light_gets_through(building.block().triangles(), probe)
@@ -183,7 +185,40 @@ pub proof fn no_existing_shadow_is_blamed(
   tracing.blame_is_fair(scene, probe.eye, outward, sun)
 }
 
-// Nor does a ray that the addition is said to spare pass through its inside.
+// A ray that passes under a wall or a building that isn't raised, however far down, is shade that's
+// there already. So it isn't counted as sun, and the addition isn't blamed for it.
+pub proof fn no_light_passes_under(
+  study: Study,
+  scene: Scene,
+  outward: Normal,
+  sun: Sun,
+  ray: Crossing,
+) {
+  require is_the_street(scene.existing, study), ray.direction == sun.direction
+  require View.new(scene, ray.eye, outward).light(sun) != :shaded
+
+  claim every wall in study.walls {
+    wall.raised or not buildings.passes_under(wall.from, wall.to, wall.base, ray)
+  } by {
+    if not wall.raised and buildings.passes_under(wall.from, wall.to, wall.base, ray) {
+      buildings.nothing_passes_under_a_wall(wall, ray)
+    }
+  }
+
+  claim every building in study.buildings {
+    if not building.raised and building.obstacle() returns _ {
+      not buildings.passes_under_a_side(building.block(), ray)
+    }
+  } by {
+    if buildings.passes_under_a_side(building.block(), ray) {
+      buildings.nothing_passes_under_a_block(building.block(), ray)
+    }
+  }
+
+  tracing.blame_is_fair(scene, ray.eye, outward, sun)
+}
+
+// No ray that the addition is said to spare passes through its inside.
 pub proof fn no_light_gets_through_the_addition(
   survey: Survey,
   eaves: Position,
@@ -225,5 +260,7 @@ pub proof fn a_copy_takes_nothing(
   claim View.new(scene, eye, outward).light(sun) != :lost
 
   buildings.a_copy_has_the_same_faces(addition, original.block())
+  prove every face in scene.addition.faces { original.obstacle().has(face) }
+  prove any solid in scene.existing { solid.faces == original.obstacle() }
   tracing.blame_is_fair(scene, eye, outward, sun)
 }

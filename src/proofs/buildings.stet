@@ -24,3 +24,34 @@ proof fn turns_back(a: Spot, b: Spot, c: Spot) {
   claim turn(c, b, a) == -turn(a, b, c)
   claim if turn(a, b, c) != 0 { a != b and b != c and a != c }
 }
+
+proof fn ground_stops(from: Spot, to: Spot, base: Position, ray: Crossing) {
+  require ray.direction.z > 0
+
+  claim if passes_under(from, to, base, ray) {
+    any face in ground_below(from, to, base) { face.blocks(ray.eye, ray.direction) }
+  }
+
+  if passes_under(from, to, base, ray) {
+    Crossing { eye, direction, u, v, reach } = ray
+    (lower, upper) = (ground_below(from, to, base)[0], ground_below(from, to, base)[1])
+    depth = base.units - bedrock.units
+
+    // Neither triangle is seen edge-on.
+    area = (from[0].units - eye.x) * (to[1].units - eye.y)
+      - (from[1].units - eye.y) * (to[0].units - eye.x)
+    prove geometry.volume_from(lower, eye) == depth * area
+    prove geometry.volume_from(upper, eye) == depth * area
+    prove depth * area != 0
+
+    // The ray crosses `lift / (u + v)` above bedrock, which is on one side of the diagonal.
+    lift = reach * direction.z + (u + v) * (eye.z - bedrock.units)
+    over = lift - v * depth
+    if over <= 0 {
+      geometry.no_light_slips_through(lower, eye, direction, u * depth, -over, lift, reach * depth)
+    } else {
+      rest = u * depth - over
+      geometry.no_light_slips_through(upper, eye, direction, rest, v * depth, over, reach * depth)
+    }
+  }
+}
