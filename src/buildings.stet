@@ -218,8 +218,8 @@ pub spec fn is_copy(block: Block, original: Block) -> Bool {
     and block.roof == original.roof
     and match original.roof {
       :shed(_) => has_same_wall_1
-      :gable(_) | :hip(_) => has_same_wall_1 or starts_at_wall_3
-      :flat => has_same_wall_1 or starts_at_wall_3 or starts_at_wall_2 or starts_at_wall_4
+      :gable(_) => has_same_wall_1 or starts_at_wall_3
+      :flat | :hip(_) => has_same_wall_1 or starts_at_wall_3 or starts_at_wall_2 or starts_at_wall_4
     }
 }
 

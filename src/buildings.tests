@@ -49,10 +49,16 @@ test "a hip roof's ends are set back by half of its average width" {
   expect tapered.ridge() == (Point { x: 3000, y: 0, z: 7777 }, Point { x: 17_000, y: 0, z: 7777 })
 }
 
-test "a hip roof with no room for a ridge is a pyramid" {
+test "a hip roof with no room for a ridge along wall 1 has it along wall 2" {
   deep = Block { ..crooked_house([0; 4], :hip), corners: [[0, 0], [4, 0], [4, 9], [0, 9]] }
-  apex = Point { x: 2000, y: 4500, z: 7777 }
-  expect deep.ridge() == (apex, apex)
+  expect deep.ridge() == (Point { x: 2000, y: 7000, z: 7777 }, Point { x: 2000, y: 2000, z: 7777 })
+}
+
+// Its parallel sides are 2 m and 14 m, 8 m apart, and the other two are 10 m.
+test "a hip roof with no room for a ridge either way is a pyramid" {
+  wedge = Block { ..crooked_house([0; 4], :hip), corners: [[0, 0], [14, 0], [8, 8], [6, 8]] }
+  apex = Point { x: 7000, y: 4000, z: 7777 }
+  expect wedge.ridge() == (apex, apex)
 }
 
 test "a hip roof's ridge is at least 5 cm long" {
@@ -62,6 +68,12 @@ test "a hip roof's ridge is at least 5 cm long" {
 
   apex = Point { x: 4024, y: 4000, z: 7777 }
   expect Block { ..house, corners: [[0, 0], [8.049, 0], [8.049, 8], [0, 8]] }.ridge()
+    == (apex, apex)
+
+  // The same two, with the longer side as wall 2.
+  expect Block { ..house, corners: [[8.05, 8], [8.05, 0], [0, 0], [0, 8]] }.ridge()
+    == (Point { x: 4000, y: 4000, z: 7777 }, Point { x: 4050, y: 4000, z: 7777 })
+  expect Block { ..house, corners: [[8.049, 8], [8.049, 0], [0, 0], [0, 8]] }.ridge()
     == (apex, apex)
 }
 
@@ -89,8 +101,8 @@ test "a block has the same faces from whichever corner it's described" (
   for (corners, is_same) in [
     ([a, b, c, d], true),
     ([c, d, a, b], shape != :shed),
-    ([b, c, d, a], shape == :flat),
-    ([d, a, b, c], shape == :flat),
+    ([b, c, d, a], shape is :flat | :hip),
+    ([d, a, b, c], shape is :flat | :hip),
   ] {
     turned = Block { ..house, corners }
     expect (turned.triangles() == house.triangles()) == is_same
@@ -127,6 +139,45 @@ test "a square has one hip roof from every wall, however it's turned and its cor
     turned = Block { ..house, corners }
     expect turned.points() == house.points()
     expect turned.other_way_around().points() == house.points()
+  }
+}
+
+// The length of a ridge that runs the same way as wall 1, if its ends slope as its sides do.
+fn room_for_ridge(corners: [Point; 4]) -> F64 {
+  [a, b, c, d] = corners
+  F64(b.x + c.x - a.x - d.x).hypot(F64(b.y + c.y - a.y - d.y)) / 2.0
+    - (span(a, d) + span(b, c)) / 2.0
+}
+
+type Extent = Int where 5000 <= it <= 12_000
+
+// Rounding may change a ridge's length by 3 mm, and so decide whether it reaches 5 cm.
+test "a crooked hip has one roof from every corner, with a ridge whichever way has room" (
+  width: Extent,
+  depth: Extent,
+  nudges: [Nudge; 4],
+) {
+  [p, q, r, s] = nudges.map(nudge => Meters.units(nudge)) else panic("there are four")
+  (x, y) = (Meters.units(width), Meters.units(depth))
+  [a, b, c, d]: [Spot; 4] = [[p, 0], [x, q], [x + r, y], [0, y + s]]
+  house = Block { ..crooked_house([0; 4], :hip), corners: [a, b, c, d] }
+  room = max(
+    room_for_ridge(house.corners_at(0)),
+    room_for_ridge(Block { ..house, corners: [b, c, d, a] }.corners_at(0)),
+  )
+
+  (start, end) = house.ridge()
+  expect if start == end {
+    room < 53.0
+  } else {
+    room > 47.0 and span(start, end).is_near(room, 3.0)
+  }
+
+  expect house.points().filter(point => point.z == 7777).all(top => top == start or top == end)
+  for corners in [[a, b, c, d], [b, c, d, a], [c, d, a, b], [d, a, b, c]] {
+    for block in [Block { ..house, corners }, Block { ..house, corners }.other_way_around()] {
+      expect block.ridge() == house.ridge() and block.triangles() == house.triangles()
+    }
   }
 }
 

@@ -96,3 +96,14 @@ test "a gable end is drawn from its base to its ridge, with no paint above its s
     }
   }
 }
+
+// The hut is 4 m by 3 m, with eaves at 3 m and a ridge 1 m long at 4 m. A cell is 2 cm.
+test "a hip is drawn with its ridge over the long wall, when a short wall is first" {
+  hipped = pole
+    .replace(`"eaves": 3`, `"eaves": 3, "roof": { "shape": "hip", "rise": 1 }`)
+    .replace("[[-2, 0], [2, 0], [2, 3], [-2, 3]]", "[[-2, 3], [-2, 0], [2, 0], [2, 3]]")
+  (wall, outline) = each((1, "0,50 75,0 75,0 150,50"), (2, "0,50 75,0 125,0 200,50"))
+  source = hipped.replace(`"wall": 1`, `"wall": ` + "{wall}")
+  opening = Survey.new(study.parse(source)).openings[0]
+  expect roof(opening, Frame.of(opening)).text().contains("points='{outline}'")
+}

@@ -35,3 +35,15 @@ test "each thing on the plan is where the study puts it" {
     expect svg.contains(shape)
   }
 }
+
+// The hip runs from x = 0 to 4 and from y = 0 to 9, and a meter is 10 pixels.
+test "a hip's ridge is drawn the long way, and joined to the corners at each end" {
+  frame = Frame { left: 0, top: 9000, scale: 0.01, width: 160.0, height: 210.0 }
+  [a, b, c, d]: [buildings.Spot; 4] = [[0, 0], [4, 0], [4, 9], [0, 9]]
+  corners = each([a, b, c, d], [b, c, d, a], [c, b, a, d], [d, c, b, a])
+  block = Block { corners, base: 0, eaves: 5, roof: :hip(buildings.Pitch { rise: 2 }) }
+  svg = Html.join(frame.block(block, "#000")).into_text()
+  for line in ["80,80 80,130", "60,60 80,80 100,60", "60,150 80,130 100,150"] {
+    expect svg.contains("<polyline points='{line}'")
+  }
+}

@@ -9,10 +9,10 @@ proof fn orders_agree(a: Spot, b: Spot, c: Spot, d: Spot, roof: Roof) {
   claim standard_order([b, a, d, c], roof) == standard
   claim roof is :shed(_) or standard_order([c, d, a, b], roof) == standard
   claim roof is :shed(_) or standard_order([d, c, b, a], roof) == standard
-  claim if roof is :flat { standard_order([b, c, d, a], roof) == standard }
-  claim if roof is :flat { standard_order([c, b, a, d], roof) == standard }
-  claim if roof is :flat { standard_order([d, a, b, c], roof) == standard }
-  claim if roof is :flat { standard_order([a, d, c, b], roof) == standard }
+  claim if roof is :flat | :hip(_) { standard_order([b, c, d, a], roof) == standard }
+  claim if roof is :flat | :hip(_) { standard_order([c, b, a, d], roof) == standard }
+  claim if roof is :flat | :hip(_) { standard_order([d, a, b, c], roof) == standard }
+  claim if roof is :flat | :hip(_) { standard_order([a, d, c, b], roof) == standard }
 
   turns_back(a, b, c)
   turns_back(b, c, d)
