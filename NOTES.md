@@ -1,9 +1,7 @@
 # Notes
 
 ## Open questions
-- **Should a hip's ridge follow the longer side?** Here it follows wall 1, so an oblong that starts
-  from a short wall gets a pyramid, which casts less shadow. The alternative would make the order of
-  its corners harmless, but would leave no way to describe an oblong pyramid.
+There are none.
 
 ## Rules that must always hold
 1. The addition is never blamed for a shadow that an existing building already casts. So a copy of
@@ -17,6 +15,8 @@
 8. The tables, calendars and elevations show what was traced.
 9. No light passes under an existing building or wall that isn't raised, and the addition is never
    blamed for such light.
+10. A hip-roofed block casts the same shadow from whichever corner it's described, and either way
+    around. So a copy of one takes nothing.
 
 ## Other rules that a user would notice
 - Hours and percentages are rounded up to a tenth. So a loss never shows as zero, and a window is
@@ -31,8 +31,8 @@
   diagonal. So every block is convex, to the millimeter.
 - Windows are in the upright walls of existing buildings, with no reveal: rays start 5 mm outside
   the wall. Roofs have no overhang.
-- A hip roof's ends slope as its sides do. If that leaves less than 5 cm of ridge along wall 1, the
-  roof is a pyramid. So a square has one from every wall, even with its corners rounded to 1 cm.
+- A hip roof's ends slope as its sides do, so each is set back by half of the roof's average width.
+  A square is a pyramid even with its corners rounded to 1 cm.
 - A wall is drawn once in each hour in which the sun is in front of it: at half past, or else on the
   hour, or else at the first sample that has it there. A brief shadow may fall between two pictures.
 - The year has no 29 February. The equator counts as north.

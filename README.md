@@ -42,8 +42,9 @@ heights, including sills, are above one datum of your choice.
 A **block** has four `corners` that go either way around a convex shape, a `base` (0 if a building
 leaves it out), `eaves` and a `roof`. Wall 1 runs from the first corner to the second, and so on. A
 roof is flat if it's left out, or else as in `{"shape": "gable", "rise": 3}`. The ridge of a `gable`
-or a `hip` runs the same way as wall 1, and a `shed` rises from wall 1 to wall 3. Make wall 1 one of
-a hip's long sides, or the roof will be a pyramid. Overlap blocks for wings and chimneys.
+runs the same way as wall 1, and a `shed` rises from wall 1 to wall 3. The ridge of a `hip` runs
+whichever way leaves room for 5 cm of it, whichever wall comes first. If neither way does, the roof
+is a pyramid. Overlap blocks for wings and chimneys.
 
 Every existing building and wall **stands on solid ground.** Whatever is straight below it stops
 light, however far down, and counts as shade that's there already. Its `base` says where its walls
@@ -83,8 +84,8 @@ start from the study as it was read, and stop at the counts of rays, before anyt
   base, is shade that's there already, however far down it is, unless that one is raised. So the
   addition isn't blamed for it. A ray in the very plane of a side doesn't cross that side.
 - **Copies.** An addition that's the same as an existing building takes nothing. Its corners may go
-  either way around, and its wall 1 may be the building's wall 1, or wall 3 if the roof is a gable
-  or a hip, or any wall if it's flat.
+  either way around, and its wall 1 may be the building's wall 1, or wall 3 if the roof is a gable,
+  or any wall if it's a hip or flat. In all of those orders a block has exactly the same faces.
 - **Seams.** Every block is closed: each edge of a face is matched exactly by an edge that runs
   back. A block stops every ray that passes through its inside, whichever seams the ray meets and
   whichever faces it sees edge-on. A point is inside if a line from it crosses one face and touches
@@ -109,8 +110,7 @@ the sun has unit length. Otherwise the program stops.
   points are, and which way it faces.
 - That light passes under what's raised and under the addition, and that the ground stops no more
   than it should.
-- That a square's hip roof is the same from wall 2 or 4, even if it's turned on the plan and its
-  corners are rounded to the centimeter.
+- That a hip's ridge runs the way that has room for it, on generated crooked footprints.
 - All that's shown. The tables, every cell of the calendars, the choice of the worst day and sampled
   rows of the elevations are read back from one small study's output, and compared with a slow,
   plain tracer. The plan, the outlines and the verdict's wording are compared with cases worked out

@@ -22,7 +22,8 @@ pub type Footprint = [Spot; 4]
 // How far the top of a roof is above its eaves.
 pub data Pitch { rise: Length }
 
-// A ridge runs the same way as wall 1. A shed roof rises from wall 1 to wall 3.
+// A gable's ridge runs the same way as wall 1, and a hip's whichever way has room for one. A shed
+// roof rises from wall 1 to wall 3.
 pub type Roof = flat | gable(Pitch) | hip(Pitch) | shed(Pitch)
 
 pub Roof is Json { tag = :member("shape") }
@@ -79,27 +80,31 @@ pub fn Block.corners_at(self, height: Meters) -> [Point; 4] {
 }
 
 // In millimeters. A turned square's sides differ by up to 30 mm once its corners are rounded to the
-// centimeter. That mustn't give it a ridge, which it would have from only two of its walls.
+// centimeter. That mustn't give it a ridge.
 const shortest_ridge = 50.0
 
-// The ends of the roof's highest line, first the one by wall 4 and then the one by wall 2.
-pub fn Block.ridge(self) -> (Point, Point) {
+// The ridge of a hip roof, if it ran the same way as wall 1. The ends slope as the sides do, and
+// it's none if that leaves no room. No footprint has room both ways.
+fn Block.hip_ridge(self) -> (Point, Point)? {
   [a, b, c, d] = @corners_at(@top())
   start = between(a, d, 0.5)
   end = between(b, c, 0.5)
+  half_width = (span(a, d) + span(b, c)) / 4.0
+  if span(start, end) - 2.0 * half_width < shortest_ridge { return none }
+  inset = half_width / span(start, end)
+  (between(start, end, inset), between(start, end, 1.0 - inset))
+}
+
+// The ends of the roof's highest line, first the one by wall 4 and then the one by wall 2. For a
+// hip, those are the walls of `in_standard_order`.
+pub fn Block.ridge(self) -> (Point, Point) {
+  [a, b, c, d] = @corners_at(@top())
   match @roof {
-    :flat | :gable(_) => (start, end)
+    :flat | :gable(_) => (between(a, d, 0.5), between(b, c, 0.5))
     :shed(_) => (d, c)
     :hip(_) => {
-      // The ends slope as the sides do, unless that leaves no room for a ridge.
-      half_width = (span(a, d) + span(b, c)) / 4.0
-      if span(start, end) - 2.0 * half_width < shortest_ridge {
-        apex = Point { x: (a.x + b.x + c.x + d.x) / 4, y: (a.y + b.y + c.y + d.y) / 4, z: a.z }
-        return (apex, apex)
-      }
-
-      inset = half_width / span(start, end)
-      (between(start, end, inset), between(start, end, 1.0 - inset))
+      apex = Point { x: (a.x + b.x + c.x + d.x) / 4, y: (a.y + b.y + c.y + d.y) / 4, z: a.z }
+      @in_standard_order().hip_ridge() else (apex, apex)
     }
   }
 }
@@ -143,17 +148,26 @@ fn standard_order(corners: [Spot; 4], roof: Roof) -> [Spot; 4] {
   [a, b, c, d] = if turn(p, q, r) > 0 { corners } else { [q, p, s, r] }
   match roof {
     :shed(_) => [a, b, c, d]
-    :gable(_) | :hip(_) => leftmost([a, b, c, d], [c, d, a, b])
-    :flat => leftmost(leftmost([a, b, c, d], [c, d, a, b]), leftmost([b, c, d, a], [d, a, b, c]))
+    :gable(_) => leftmost([a, b, c, d], [c, d, a, b])
+    :flat | :hip(_) =>
+      leftmost(leftmost([a, b, c, d], [c, d, a, b]), leftmost([b, c, d, a], [d, a, b, c]))
   }
 }
 
-// A block can be described from several corners, and either way around. Its faces are built from
-// just one of those orders, so that they're rounded alike for all.
+// A block can be described from several corners, and either way around. This is the same for all of
+// those orders, and has any ridge running the same way as its wall 1.
+pub fn Block.in_standard_order(self) -> Block {
+  [a, b, c, d] = standard_order(@corners, @roof)
+  turned = Block { ..self, corners: leftmost([b, c, d, a], [d, a, b, c]) }
+  if @roof is :hip(_) and turned.hip_ridge() is not none { return turned }
+  Block { ..self, corners: [a, b, c, d] }
+}
+
+// The faces are built from just one order of the corners, so that they're rounded alike for all.
 pub fn Block.triangles(self) -> List<Triangle> {
   claim is_closed(result)
 
-  Block { ..self, corners: standard_order(@corners, @roof) }.faces_in_order()
+  @in_standard_order().faces_in_order()
 }
 
 // Every shape of roof is the same four faces around a ridge. Each of the ten points is rounded

@@ -41,8 +41,9 @@ fn Frame.block(self, block: Block, color: Str) -> List<Html> {
   (start, end) = block.ridge()
   if block.roof is :gable(_) | :hip(_) { shapes.push(@line([start, end], "#fff", 2)) }
   if block.roof is :hip(_) {
-    shapes.push(@line([corners[0], start, corners[3]], "#fff", 2))
-    shapes.push(@line([corners[1], end, corners[2]], "#fff", 2))
+    [a, b, c, d] = block.in_standard_order().corners_at(block.base)
+    shapes.push(@line([a, start, d], "#fff", 2))
+    shapes.push(@line([b, end, c], "#fff", 2))
   }
 
   shapes
