@@ -157,10 +157,13 @@ fn standard_order(corners: [Spot; 4], roof: Roof) -> [Spot; 4] {
 // A block can be described from several corners, and either way around. This is the same for all of
 // those orders, and has any ridge running the same way as its wall 1.
 pub fn Block.in_standard_order(self) -> Block {
-  [a, b, c, d] = standard_order(@corners, @roof)
+  Block { ..self, corners: standard_order(@corners, @roof) }.turned_to_its_ridge()
+}
+
+fn Block.turned_to_its_ridge(self) -> Block {
+  [a, b, c, d] = @corners
   turned = Block { ..self, corners: leftmost([b, c, d, a], [d, a, b, c]) }
-  if @roof is :hip(_) and turned.hip_ridge() is not none { return turned }
-  Block { ..self, corners: [a, b, c, d] }
+  if @roof is :hip(_) and turned.hip_ridge() is not none { turned } else { self }
 }
 
 // The faces are built from just one order of the corners, so that they're rounded alike for all.

@@ -260,7 +260,9 @@ pub proof fn a_copy_takes_nothing(
   claim View.new(scene, eye, outward).light(sun) != :lost
 
   buildings.a_copy_has_the_same_faces(addition, original.block())
-  prove every face in scene.addition.faces { original.obstacle().has(face) }
-  prove any solid in scene.existing { solid.faces == original.obstacle() }
+  own = original.block().triangles()
+  obstacle = original.obstacle()
+  prove every face in own { obstacle.has(face) }
+  prove any solid in scene.existing { solid.faces == obstacle }
   tracing.blame_is_fair(scene, eye, outward, sun)
 }
