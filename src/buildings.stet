@@ -281,6 +281,7 @@ pub proof fn nothing_passes_under_a_block(block: Block, ray: Crossing) {
 
   claim any face in block.ground() { face.blocks(ray.eye, ray.direction) }
 
+  // Each side is the same as the ground under a wall.
   [a, b, c, d] = block.corners
   ground_stops(a, b, block.base, ray)
   ground_stops(b, c, block.base, ray)

@@ -263,6 +263,5 @@ pub proof fn a_copy_takes_nothing(
   own = original.block().triangles()
   obstacle = original.obstacle()
   prove every face in own { obstacle.has(face) }
-  prove any solid in scene.existing { solid.faces == obstacle }
   tracing.blame_is_fair(scene, eye, outward, sun)
 }

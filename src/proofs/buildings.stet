@@ -18,6 +18,20 @@ proof fn orders_agree(a: Spot, b: Spot, c: Spot, d: Spot, roof: Roof) {
   turns_back(b, c, d)
   turns_back(c, d, a)
   turns_back(d, a, b)
+
+  // No two orders start from one corner, so it doesn't matter which is compared first.
+  either_first([a, b, c, d], [c, d, a, b])
+  either_first([b, c, d, a], [d, a, b, c])
+  either_first([b, a, d, c], [d, c, b, a])
+  either_first([a, d, c, b], [c, b, a, d])
+  either_first(leftmost([a, b, c, d], [c, d, a, b]), leftmost([b, c, d, a], [d, a, b, c]))
+  either_first(leftmost([b, a, d, c], [d, c, b, a]), leftmost([a, d, c, b], [c, b, a, d]))
+}
+
+proof fn either_first(first: [Spot; 4], second: [Spot; 4]) {
+  require first[0] != second[0]
+
+  claim leftmost(first, second) == leftmost(second, first)
 }
 
 proof fn turns_back(a: Spot, b: Spot, c: Spot) {
