@@ -85,7 +85,8 @@ start from the study as it was read, and stop at the counts of rays, before anyt
   addition isn't blamed for it. A ray in the very plane of a side doesn't cross that side.
 - **Copies.** An addition that's the same as an existing building takes nothing. Its corners may go
   either way around, and its wall 1 may be the building's wall 1, or wall 3 if the roof is a gable,
-  or any wall if it's a hip or flat. In all of those orders a block has exactly the same faces.
+  or any wall if it's a hip or flat. In all of those orders a block has exactly the same faces,
+  from its base up.
 - **Seams.** Every block is closed: each edge of a face is matched exactly by an edge that runs
   back. A block stops every ray that passes through its inside, whichever seams the ray meets and
   whichever faces it sees edge-on. A point is inside if a line from it crosses one face and touches
@@ -110,7 +111,8 @@ the sun has unit length. Otherwise the program stops.
   points are, and which way it faces.
 - That light passes under what's raised and under the addition, and that the ground stops no more
   than it should.
-- That a hip's ridge runs the way that has room for it, on generated crooked footprints.
+- That a hip's ridge runs the way that has room for it, on generated crooked footprints, and that a
+  square has a pyramid, even if it's turned and its corners are rounded to the centimeter.
 - All that's shown. The tables, every cell of the calendars, the choice of the worst day and sampled
   rows of the elevations are read back from one small study's output, and compared with a slow,
   plain tracer. The plan, the outlines and the verdict's wording are compared with cases worked out

@@ -135,6 +135,8 @@ test "a square has one hip roof from every wall, however it's turned and its cor
     ((across, up)) => [rounded(F64(x) + across, precision), rounded(F64(y) + up, precision)]
   ) else panic("there are four")
   house = Block { ..crooked_house([0; 4], :hip), corners: [a, b, c, d] }
+  (start, end) = house.ridge()
+  expect start == end
   for corners in [[b, c, d, a], [c, d, a, b], [d, a, b, c]] {
     turned = Block { ..house, corners }
     expect turned.points() == house.points()
