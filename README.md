@@ -82,7 +82,7 @@ start from the study as it was read, and stop at the counts of rays, before anyt
   season are of exactly those rays.
 - **The ground.** A ray that crosses under a wall, or under any side of a building, at or below its
   base, is shade that's there already, however far down it is, unless that one is raised. So the
-  addition isn't blamed for it. A ray in the very plane of a side doesn't cross that side.
+  addition isn't blamed for it. A ray that starts in the very plane of a side doesn't cross it.
 - **Copies.** An addition that's the same as an existing building takes nothing. Its corners may go
   either way around, and its wall 1 may be the building's wall 1, or wall 3 if the roof is a gable,
   or any wall if it's a hip or flat. In all of those orders a block has exactly the same faces,
