@@ -1,14 +1,18 @@
 # Notes
 
 ## Open questions
-There are none.
+- Rounding a corner can push a long wall out by half a millimeter, so a setback of a millimeter or
+  two can show more floor than the proposal has. Such a footprint is offered, as any other is. But
+  if the proposal meets the limit nothing is searched, so rule 12 then leaves it out. Should it not
+  be offered at all?
 
 ## Rules that must always hold
 1. The addition is never blamed for a shadow that an existing building already casts. So a copy of
    one takes nothing, with its corners in any order that leaves its roof facing the same way.
 2. Light never slips through the seam between two roof faces.
 3. Light never arrives from below the horizon.
-4. Any height that's recommended has been traced in full, and meets the limit at every window.
+4. Any height that's recommended, and every choice, has been traced in full and meets the limit at
+   every window.
 5. No taller height among those on offer would have met the limit.
 6. No direction is traced unless it has unit length, whatever the C library answers.
 7. Every wall, building and window of the study is traced, at every sample of the season.
@@ -17,6 +21,12 @@ There are none.
    blamed for such light.
 10. A hip-roofed block casts the same shadow from whichever corner it's described, and either way
     around. So a copy of one takes nothing.
+11. Proposing a choice outright, by its corners, eaves and rise, gives the same figures.
+12. For every offered design that meets the limit, some choice, or the proposal if that will do, is
+    at least as tall at the eaves and has at least as much floor.
+13. No design is taller than the proposal, or more than a millimeter outside its footprint.
+14. All the sun that the recommended design takes is shown as lost, even any that the proposal
+    spares.
 
 ## Other rules that a user would notice
 - Hours and percentages are rounded up to a tenth. So a loss never shows as zero, and a window is
@@ -26,7 +36,17 @@ There are none.
   against the loss.
 - No roof taller than the proposed one is tried. `lowest_eaves` is tried even if the steps miss it.
 - Every height above the recommended one is traced, with no bound on how many.
-- A lower roof has lower eaves, and the same shape and pitch. Setbacks aren't searched.
+- A lower roof has lower eaves, and the same shape and pitch. Only the walls in `setbacks` move.
+- A moved corner or a rise that's halfway between two millimeters goes to the greater. A roof's
+  width is measured between the rounded corners.
+- A wall has also vanished if it's so short that the rounded corners aren't a convex shape.
+- The 5,000 combinations include those that aren't offered. `least_floor` is checked even if no
+  setbacks are listed.
+- If no design meets the limit, the reason is for the lowest eaves on the footprint with least
+  floor, with ties broken as for a choice. Its window is the first that loses most, before rounding,
+  of those that are over the limit.
+- A wall is drawn on the day on which its windows lose most as proposed. If they lose nothing, it's
+  the day on which they lose most to the recommended design.
 - A slope whose eaves aren't parallel to its ridge is two flat halves, folded upward along a
   diagonal. So every block is convex, to the millimeter.
 - Windows are in the upright walls of existing buildings, with no reveal: rays start 5 mm outside
