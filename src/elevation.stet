@@ -3,7 +3,7 @@
 
 import markup
 import parallel
-import ./buildings { Position }
+import ./designs { Design }
 import ./drawing { Area, Paint, ink, pixels }
 import ./facades { Facade, millimeters }
 import ./season { Day }
@@ -32,8 +32,8 @@ fn Frame.place(self, along: F64, height: F64) -> Text {
   "{pixels(along / @cell_size)},{pixels((@top - height) / @cell_size)}"
 }
 
-// `proposed` is a ray's fate with the addition as proposed, and `lowered` with the lower roof
-// alone.
+// `proposed` is a ray's fate with the addition as proposed, and `lowered` with the recommended
+// design alone.
 table paint_for(proposed: Light, lowered: Light) -> Paint {
   :shaded | _     => :shade
   _       | :lost => :lost
@@ -47,10 +47,10 @@ fn trace_cells(
   facade: Facade,
   frame: Frame,
   suns: [Sun],
-  lower_eaves: Position,
+  recommended: Design,
 ) -> List<List<Paint>> {
-  proposed = survey.scene(survey.addition.eaves)
-  lowered = Scene { ..survey.scene(lower_eaves), existing: [] }
+  proposed = survey.scene(survey.addition.proposal())
+  lowered = Scene { ..survey.scene(recommended), existing: [] }
   parallel.filled_by(frame.columns * frame.rows, index => {
     along = (F64(index % frame.columns) + 0.5) * frame.cell_size
     height = frame.top - (F64(index / frame.columns) + 0.5) * frame.cell_size
@@ -141,7 +141,7 @@ pub fn through_day(
   survey: Survey,
   openings: [Opening],
   day: Day,
-  lower_eaves: Position,
+  recommended: Design,
 ) -> List<Html> {
   facade = openings[0].facade
   var captions = List<Text>(), suns = List<Sun>()
@@ -160,7 +160,7 @@ pub fn through_day(
     return [figure(openings, frame, [], "No sun on this wall that day")]
   }
 
-  cells = trace_cells(survey, facade, frame, suns, lower_eaves)
+  cells = trace_cells(survey, facade, frame, suns, recommended)
   var figures = List<Html>()
   for moment, caption in captions {
     figures.push(figure(openings, frame, shadows(cells, frame, moment), caption))

@@ -1,4 +1,5 @@
-import ./samples { pole }
+import ./buildings { Position }
+import ./samples { pole, trial_at }
 import ./season { Season }
 import ./study
 import ./sun { Latitude, SamplesPerHour }
@@ -10,7 +11,8 @@ fn bands(source: Str, lower_eaves: Position) -> List<(Paint, Int)> {
 
   // This sun's rays rise 3 m in every 4.
   sun = Sun.toward(0.0, -0.8, 0.6) else panic("the sun is up")
-  cells = trace_cells(survey, survey.openings[0].facade, frame, [sun], lower_eaves)
+  cells =
+    trace_cells(survey, survey.openings[0].facade, frame, [sun], survey.addition.at(lower_eaves))
   cells.map(paints => paints[0]).group_by(paint => paint).map((paint, same) => (paint, same.size))
 }
 
@@ -34,7 +36,7 @@ test "neighboring cells with one paint become one rectangle" {
 
 test "a wall that the sun never reaches is still drawn" {
   survey = Survey.new(study.parse(pole))
-  figures = through_day(survey, survey.openings, Day { of_year: 354 }, 12)
+  figures = through_day(survey, survey.openings, Day { of_year: 354 }, survey.addition.proposal())
   expect figures.size == 1 and figures[0].text().contains("<title>Front</title>")
   expect figures[0].text().contains("<figcaption>No sun on this wall that day<")
 }
@@ -65,8 +67,8 @@ test "each hour in which a window is counted as having sun has one picture" (
     samples_per_hour,
   })
 
-  hourly = survey.trial(12).outcomes[0].hourly
-  figures = through_day(survey, survey.openings, day, 12)
+  hourly = trial_at(survey, 12).outcomes[0].hourly
+  figures = through_day(survey, survey.openings, day, survey.addition.proposal())
   for at, hour in survey.sky.hours {
     if hourly[at].now == 0 { continue }
     caption = "<figcaption>{hour.start.zero_pad(2)}:"
@@ -89,7 +91,7 @@ test "a gable end is drawn from its base to its ridge, with no paint above its s
   expect svg.contains(`points="20,175 20,125 120,125 120,175"`)     // The window.
 
   sun = Sun.toward(0.8, 0.0, 0.6) else panic("the sun is up")
-  cells = trace_cells(survey, opening.facade, frame, [sun], 12)
+  cells = trace_cells(survey, opening.facade, frame, [sun], survey.addition.proposal())
   for (row, first, end) in [(0, 0, 0), (50, 37, 113), (100, 0, 150), (199, 0, 150)] {
     for column in 0..150 {
       expect cells[row * 150 + column].is_empty() != (first <= column < end)

@@ -47,7 +47,7 @@ pub data Ray { day: Day, hour: Int, is_sunny: Bool, is_lost: Bool }
 // Every ray from one window of the first building, with the addition's eaves at this height.
 pub fn Model.rays(self, window: Window, eaves: Position) -> List<Ray> {
   facade = Facade.of(@study.buildings[0].block(), window.wall)
-  addition = @study.addition.block(eaves).triangles()
+  addition = @study.addition.at(eaves).block().triangles()
   facade.sample_points(window, @study.window_grid).flat_map(eye => @suns.map(((day, hour, sun)) => {
     is_sunny = @is_sunny(facade, eye, sun)
     Ray { day, hour, is_sunny, is_lost: is_sunny and is_blocked(addition, eye, sun) }

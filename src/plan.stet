@@ -69,11 +69,12 @@ fn north_arrow(site: sun.Site) -> Html {
 }
 
 pub fn draw(study: Study, survey: Survey) -> Html {
-  scene = survey.scene(study.addition.eaves)
+  proposal = study.addition.proposal()
+  scene = survey.scene(proposal)
   faces = scene.existing.flat_map(solid => solid.faces) + scene.addition.faces
   frame = Frame.around(faces.flat_map(face => [face.a, face.b, face.c]))
   var shapes = study.buildings.flat_map(building => frame.block(building.block(), "#d5dae2"))
-  shapes += frame.block(study.addition.block(study.addition.eaves), Paint.regained.color)
+  shapes += frame.block(proposal.block(), Paint.regained.color)
   for wall in study.walls {
     ends = [buildings.point_at(wall.from, wall.base), buildings.point_at(wall.to, wall.base)]
     shapes.push(frame.line(ends, ink, 3))

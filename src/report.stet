@@ -50,7 +50,7 @@ fn loss_table(heading: Str, study: Study, survey: Survey, trial: Trial) -> Html 
     rows.push(if is_over { "<tr class='over'>{cells}</tr>" } else { "<tr>{cells}</tr>" })
   }
 
-  "<h3>{heading}, {summary.heights_label(study, trial.eaves)}</h3><table>{rows}</table>"
+  "<h3>{heading}, {summary.design_label(trial.design)}</h3><table>{rows}</table>"
 }
 
 // `members` are the positions in the survey's list of the windows in one wall.
@@ -61,8 +61,7 @@ fn wall_section(study: Study, survey: Survey, findings: Findings, members: [Int]
   worst = worst_day(survey, findings.proposed, members)
   day = worst else days[days.size / 2]
   lower = summary.lower_roof(findings)
-  lower_eaves = lower?.eaves else findings.proposed.eaves
-  figures = elevation.through_day(survey, openings, day, lower_eaves)
+  figures = elevation.through_day(survey, openings, day, (lower else findings.proposed).design)
   caption = if worst is none {
     "These windows lose nothing. This is the wall on {day.label()}, in the middle of the season."
   } else {

@@ -139,8 +139,8 @@ test "each cell of an elevation shows the fate of its ray, on that day and at th
   (described, lower_eaves) = each_verdict()
   plain = Model.new(described)
   facade = Facade.of(described.buildings[0].block(), 1)
-  proposed = described.addition.block(6).triangles()
-  lowered = described.addition.block(lower_eaves).triangles()
+  proposed = described.addition.at(6).block().triangles()
+  lowered = described.addition.at(lower_eaves).block().triangles()
   south = pieces(page_of(described), "<h2>", "</html>")[0]
   var seen = Set<Paint>()
   for figure in pieces(south, "<figure>", "</figure>") {

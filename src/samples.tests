@@ -1,5 +1,13 @@
 // Studies that several modules' tests share.
 
+import ./buildings { Position }
+import ./survey { Survey, Trial }
+
+// Traces the proposed footprint, with its eaves at this height.
+pub fn trial_at(survey: Survey, eaves: Position) -> Trial {
+  survey.trial(survey.addition.at(eaves))
+}
+
 pub const street: Str = embed "../examples/street.json"
 
 // Simple enough to work out by hand. At the pole the midsummer sun circles all day at 23.4 degrees,

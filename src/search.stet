@@ -1,12 +1,13 @@
 // Tries lower roofs, to find the tallest that meets the limit at every window.
 
 import ./buildings { Meters, Position }
+import ./designs { Design }
 import ./study { Addition }
 import ./survey { Survey, Trial, is_total, meets_limit }
 import ./tracing { Scene, Tally }
 
-// A height that won't do, and a window that shows it. `opening` is a position in the survey's list.
-pub data Refusal { eaves: Position, opening: Size, total: Tally }
+// A design that won't do, and a window that shows it. `opening` is a position in the survey's list.
+pub data Refusal { design: Design, opening: Size, total: Tally }
 
 // `refusal` is for the lowest height that was refused, and is none if the proposal itself will do.
 pub data Findings { proposed: Trial, recommended: Trial?, refusal: Refusal? }
@@ -36,18 +37,19 @@ spec fn suits_every_window(survey: Survey, scene: Scene) -> Bool {
   every opening in survey.openings { meets_limit(survey, scene, opening) }
 }
 
-// Whether the window that a refusal names is over the limit at that height, by the tally it gives.
+// Whether the window that a refusal names is over the limit with that design, by the tally it
+// gives.
 spec fn is_justified(refusal: Refusal, survey: Survey) -> Bool {
   survey.openings.get(refusal.opening) is some(opening)
-    and not meets_limit(survey, survey.scene(refusal.eaves), opening)
-    and is_total(refusal.total, survey, survey.scene(refusal.eaves), opening)
+    and not meets_limit(survey, survey.scene(refusal.design), opening)
+    and is_total(refusal.total, survey, survey.scene(refusal.design), opening)
 }
 
 // Of the windows that are over the limit, the one that loses most.
 fn refusal_of(trial: Trial) -> Refusal? {
   claim (result is none) == every outcome in trial.outcomes { outcome.is_allowed }
   claim if result is some(refusal) {
-    refusal.eaves == trial.eaves
+    refusal.design == trial.design
       and trial.outcomes.get(refusal.opening) is some(outcome)
       and not outcome.is_allowed
       and refusal.total == outcome.total
@@ -55,50 +57,61 @@ fn refusal_of(trial: Trial) -> Refusal? {
 
   opening = try trial.outcomes.find_max_by(outcome => (not outcome.is_allowed, outcome.total.lost))
   worst = trial.outcomes[opening]
-  if worst.is_allowed { none } else { Refusal { eaves: trial.eaves, opening, total: worst.total } }
+  if worst.is_allowed {
+    none
+  } else {
+    Refusal { design: trial.design, opening, total: worst.total }
+  }
 }
 
 // It goes down a step at a time, and so needn't assume that a lower roof always loses less.
 pub fn find_tallest(survey: Survey) -> Findings {
   // A height that's recommended has been traced in full, and meets the limit at every window.
   claim if result.recommended is some(trial) {
-    heights(survey.addition).has(trial.eaves)
-      and identical(trial, survey.trial(trial.eaves))
-      and suits_every_window(survey, survey.scene(trial.eaves))
+    heights(survey.addition).has(trial.design.eaves)
+      and trial.design == survey.addition.at(trial.design.eaves)
+      and identical(trial, survey.trial(trial.design))
+      and suits_every_window(survey, survey.scene(trial.design))
   }
 
   // No taller one would have done. If none is recommended, none would have done.
   claim every eaves in heights(survey.addition) {
-    if (if result.recommended is some(trial) { eaves > trial.eaves } else { true }) {
-      not suits_every_window(survey, survey.scene(eaves))
+    if (if result.recommended is some(trial) { eaves > trial.design.eaves } else { true }) {
+      not suits_every_window(survey, survey.scene(survey.addition.at(eaves)))
     }
   }
 
-  claim result.proposed == survey.trial(survey.addition.eaves)
+  claim result.proposed == survey.trial(survey.addition.proposal())
 
   // A reason is given just when the proposal won't do. It's true, and is about the lowest height
   // that was refused.
-  claim (result.refusal is none) == (result.recommended?.eaves == survey.addition.eaves)
+  claim (result.refusal is none) == (result.recommended?.design.eaves == survey.addition.eaves)
   claim if result.refusal is some(reason) { is_justified(reason, survey) }
   claim if result.refusal is some(reason) {
     any at, eaves in heights(survey.addition) {
-      eaves == reason.eaves and heights(survey.addition).get(at + 1) == result.recommended?.eaves
+      reason.design == survey.addition.at(eaves)
+        and heights(survey.addition).get(at + 1) == result.recommended?.design.eaves
     }
   }
 
-  proposed = survey.trial(survey.addition.eaves)
+  proposed = survey.trial(survey.addition.proposal())
   var refusal: Refusal? = none
   offered = heights(survey.addition)
   for at, eaves in offered {
-    invariant every taller in offered[..at] { not suits_every_window(survey, survey.scene(taller)) }
-    invariant refusal?.eaves == offered.get(at - 1)
+    invariant every taller in offered[..at] {
+      not suits_every_window(survey, survey.scene(survey.addition.at(taller)))
+    }
+
+    invariant refusal?.design == offered.get(at - 1).map(last => survey.addition.at(last))
     invariant if refusal is some(last) { is_justified(last, survey) }
+
+    design = survey.addition.at(eaves)
 
     // One window is enough to refuse a height, and it's usually the one that refused the last.
     if refusal is some(last) {
-      outcome = survey.outcome(survey.scene(eaves), survey.openings[last.opening])
+      outcome = survey.outcome(survey.scene(design), survey.openings[last.opening])
       if not outcome.is_allowed {
-        refusal = Refusal { eaves, opening: last.opening, total: outcome.total }
+        refusal = Refusal { design, opening: last.opening, total: outcome.total }
         continue
       }
     }
@@ -108,7 +121,7 @@ pub fn find_tallest(survey: Survey) -> Findings {
       if other > eaves { offered[..at].has(other) }
     }
 
-    trial = if eaves == proposed.eaves { proposed } else { survey.trial(eaves) }
+    trial = if design == proposed.design { proposed } else { survey.trial(design) }
     refusal = refusal_of(trial) else return Findings { proposed, recommended: trial, refusal }
   }
 

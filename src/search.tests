@@ -1,4 +1,4 @@
-import ./samples { pole, street }
+import ./samples { pole, street, trial_at }
 import ./season
 import ./limit
 
@@ -15,11 +15,12 @@ test "the lowest height is on offer even if the steps miss it" {
 // survey.tests works out that two more hours go at 5.37, 5.69, 6.46, 8.12 and 12.32 m.
 test "it finds the tallest roof that meets the limit" {
   found = at_the_pole(`"hours": 6`)
-  expect found.recommended?.eaves == 8
-  expect found.refusal == Refusal { eaves: 8.5, opening: 0, total: Tally { now: 12, lost: 8 } }
-  expect at_the_pole(`"hours": 5.9`).recommended?.eaves == 6
-  expect at_the_pole(`"percent": 20`).recommended?.eaves == 5.5
-  expect at_the_pole(`"hours": 0`).recommended?.eaves == 5
+  expect found.recommended?.design.eaves == 8
+  design = study.parse(pole).addition.at(8.5)
+  expect found.refusal == Refusal { design, opening: 0, total: Tally { now: 12, lost: 8 } }
+  expect at_the_pole(`"hours": 5.9`).recommended?.design.eaves == 6
+  expect at_the_pole(`"percent": 20`).recommended?.design.eaves == 5.5
+  expect at_the_pole(`"hours": 0`).recommended?.design.eaves == 5
 }
 
 test "a proposal that meets the limit is kept" {
@@ -30,7 +31,7 @@ test "a proposal that meets the limit is kept" {
 test "nothing is recommended if even the lowest roof takes too much" {
   described = study.parse(pole.replace(`"lowest_eaves": 5`, `"lowest_eaves": 9`))
   found = find_tallest(Survey.new(described))
-  expect found.recommended is none and found.refusal?.eaves == 9
+  expect found.recommended is none and found.refusal?.design.eaves == 9
 }
 
 type Allowance = Int where 0 <= it <= 300
@@ -49,9 +50,9 @@ test "on the sample street it agrees with tracing every height in full" (permill
   var tallest: Position? = none
   for decimeters in 70..=96 {
     eaves = Meters.units(decimeters * 100)
-    totals = survey.trial(eaves).outcomes.map(outcome => outcome.total)
+    totals = trial_at(survey, eaves).outcomes.map(outcome => outcome.total)
     if totals.all(total => total.lost * 1000 <= total.now * permille) { tallest = eaves }
   }
 
-  expect find_tallest(survey).recommended?.eaves == tallest
+  expect find_tallest(survey).recommended?.design.eaves == tallest
 }

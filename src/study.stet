@@ -2,6 +2,7 @@
 
 import json { Json }
 import ./buildings { Block, Footprint, Length, Position, Roof, Wall }
+import ./designs { Design }
 import ./facades { Facade, GridSize, Window }
 import ./geometry { Triangle }
 import ./limit { Limit }
@@ -66,12 +67,14 @@ pub fn Building.obstacle(self) -> List<Triangle> {
 }
 
 // The addition with its eaves at another height. Its roof keeps its shape.
-pub fn Addition.block(self, eaves: Position) -> Block {
+pub fn Addition.at(self, eaves: Position) -> Design {
   claim result.corners == @corners and result.roof == @roof
   claim result.base == @base and result.eaves == eaves
 
-  Block { corners: @corners, base: @base, eaves, roof: @roof }
+  Design { corners: @corners, base: @base, eaves, roof: @roof, moves: designs.unmoved }
 }
+
+pub fn Addition.proposal(self) -> Design { @at(@eaves) }
 
 pub fn Study.period(self) -> Season { @season else season.winter(@latitude) }
 

@@ -2,6 +2,7 @@
 
 import printf
 import unicode
+import ./designs { Design }
 import ./limit { hours_of, percent_lost }
 import ./search { Findings }
 import ./study { Study }
@@ -18,8 +19,8 @@ pub fn conditions(study: Study) -> Text {
 }
 
 // As in "eaves at 8.4 m, top at 10.4 m".
-pub fn heights_label(study: Study, eaves: buildings.Position) -> Text {
-  "eaves at {meters(eaves)}, top at {meters(study.addition.block(eaves).top())}"
+pub fn design_label(design: Design) -> Text {
+  "eaves at {meters(design.eaves)}, top at {meters(design.block().top())}"
 }
 
 // A heading, and then a row for each window.
@@ -51,7 +52,7 @@ pub fn loss_rows(study: Study, survey: Survey, trial: Trial) -> List<List<Text>>
 
 fn loss_table(study: Study, survey: Survey, trial: Trial) -> Text {
   rows = loss_rows(study, survey, trial)
-  "{heights_label(study, trial.eaves)}:\n"
+  "{design_label(trial.design)}:\n"
     + unicode.format_table(rows, [:left, :left, :right, :right, :right, :right])
 }
 
@@ -65,10 +66,12 @@ pub fn verdict(survey: Survey, findings: Findings) -> Text {
   refusal = findings.refusal else return "The addition meets the limit at every window as proposed."
   opening = survey.openings[refusal.opening]
   hours = hours_of(refusal.total.lost, survey.rays_per_hour(opening))
-  reason = "With the eaves at {meters(refusal.eaves)}, {opening.label()} would lose {hours} h "
-    + "({percent_lost(refusal.total)}%)."
+  reason =
+    "With the eaves at {meters(refusal.design.eaves)}, {opening.label()} would lose {hours} h "
+      + "({percent_lost(refusal.total)}%)."
   trial = findings.recommended else return "No height that was tried meets the limit. {reason}"
-  "Lower the eaves by {meters(findings.proposed.eaves - trial.eaves)}, to {meters(trial.eaves)}, "
+  eaves = trial.design.eaves
+  "Lower the eaves by {meters(survey.addition.eaves - eaves)}, to {meters(eaves)}, "
     + "to meet the limit at every window. {reason}"
 }
 

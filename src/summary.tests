@@ -1,5 +1,5 @@
 import ./model { Model }
-import ./samples { pole, yard }
+import ./samples { pole, trial_at, yard }
 
 // The window loses the four hours on each side of the time at which it faces the sun. Each turn of
 // 15 degrees makes that an hour later.
@@ -8,7 +8,7 @@ test "before noon counts the hours from midnight to 12:00" {
   for turns, hours in by_turns {
     described = study.parse(pole.replace(`"orientation": 0`, `"orientation": ` + "{turns * 15}"))
     survey = Survey.new(described)
-    rows = loss_rows(described, survey, survey.trial(12))
+    rows = loss_rows(described, survey, trial_at(survey, 12))
     expect rows[0][5] == "Before noon" and rows[1][5] == "{hours}.0 h" and rows[1][3] == "8.0 h"
   }
 }

@@ -1,7 +1,8 @@
-// A study made ready for tracing, and the result of tracing it with the addition at one height.
+// A study made ready for tracing, and the result of tracing it with one design of the addition.
 
 import parallel
-import ./buildings { Block, Crossing, Position }
+import ./buildings { Block, Crossing }
+import ./designs { Design }
 import ./facades { Facade, GridSize, Window }
 import ./geometry { Normal, Point }
 import ./limit { Limit }
@@ -28,7 +29,7 @@ pub type Survey {
 pub data Outcome { hourly: List<Tally>, total: Tally, is_allowed: Bool }
 
 // There's an outcome for each of the survey's openings.
-pub data Trial { eaves: Position, outcomes: List<Outcome> }
+pub data Trial { design: Design, outcomes: List<Outcome> }
 
 // Whether these are the study's walls and buildings, with none left out or added.
 pub spec fn is_the_street(solids: [Solid], study: Study) -> Bool {
@@ -98,11 +99,11 @@ pub fn Survey.rays_per_hour(self, opening: Opening) -> Int {
   opening.glass.points.size * @sky.samples_per_hour
 }
 
-pub fn Survey.scene(self, eaves: Position) -> Scene {
+pub fn Survey.scene(self, design: Design) -> Scene {
   claim identical(result.existing, @existing)
-  claim result.addition.faces == @addition.block(eaves).triangles()
+  claim result.addition.faces == design.block().triangles()
 
-  Scene { existing: @existing, addition: Solid.new(@addition.block(eaves).triangles()) }
+  Scene { existing: @existing, addition: Solid.new(design.block().triangles()) }
 }
 
 // Whether a window keeps enough sun, counting every ray from each of its points in every hour.
@@ -137,19 +138,19 @@ pub fn Survey.outcome(self, scene: Scene, opening: Opening) -> Outcome {
 }
 
 // Traces every window for the whole season.
-pub fn Survey.trial(self, eaves: Position) -> Trial {
-  claim result.eaves == eaves and result.outcomes.size == @openings.size
+pub fn Survey.trial(self, design: Design) -> Trial {
+  claim result.design == design and result.outcomes.size == @openings.size
   claim every at, opening in @openings {
-    result.outcomes[at].is_allowed == meets_limit(self, @scene(eaves), opening)
+    result.outcomes[at].is_allowed == meets_limit(self, @scene(design), opening)
   }
 
-  claim every at, opening in @openings { result.outcomes[at] == @outcome(@scene(eaves), opening) }
+  claim every at, opening in @openings { result.outcomes[at] == @outcome(@scene(design), opening) }
   claim every at, opening in @openings {
-    is_total(result.outcomes[at].total, self, @scene(eaves), opening)
+    is_total(result.outcomes[at].total, self, @scene(design), opening)
   }
 
-  scene = @scene(eaves)
-  Trial { eaves, outcomes: parallel.map(@openings, opening => @outcome(scene, opening)) }
+  scene = @scene(design)
+  Trial { design, outcomes: parallel.map(@openings, opening => @outcome(scene, opening)) }
 }
 
 // A ray that's counted as sun, whether or not the addition takes it, is stopped by none of the
@@ -221,20 +222,20 @@ pub proof fn no_light_passes_under(
 // No ray that the addition is said to spare passes through its inside.
 pub proof fn no_light_gets_through_the_addition(
   survey: Survey,
-  eaves: Position,
+  design: Design,
   outward: Normal,
   sun: Sun,
   probe: Probe,
 ) {
   require probe.direction == sun.direction
 
-  claim if survey.scene(eaves) returns scene {
+  claim if survey.scene(design) returns scene {
     if seams.starts_inside(probe, scene.addition.faces) {
       View.new(scene, probe.eye, outward).light(sun) != :sunlit
     }
   }
 
-  if survey.scene(eaves) returns scene {
+  if survey.scene(design) returns scene {
     tracing.blame_is_fair(scene, probe.eye, outward, sun)
     if seams.starts_inside(probe, scene.addition.faces) {
       seams.no_light_gets_through(scene.addition.faces, probe)

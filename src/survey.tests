@@ -1,6 +1,6 @@
-import ./buildings { Meters, Pitch, Roof, Wall }
+import ./buildings { Meters, Pitch, Position, Roof, Wall }
 import ./model { Model }
-import ./samples { pole }
+import ./samples { pole, trial_at }
 
 // The slab rises `eaves` - 1 m above the window's middle, and is 9.995 m away. At an angle h from
 // noon, the sun clears it if tan(23.44°) * 9.995 / cos(h) is more than that. For h = 7.5°, 22.5°
@@ -10,7 +10,7 @@ test "the hours lost at the pole are those worked out by hand" {
   survey = Survey.new(study.parse(pole))
   cases: [(Position, Int); 6] = [(5.3, 0), (5.4, 2), (6, 4), (8, 6), (12, 8), (12.4, 10)]
   for (eaves, lost) in cases {
-    outcome = survey.trial(eaves).outcomes[0]
+    outcome = trial_at(survey, eaves).outcomes[0]
     expect outcome.total == Tally { now: 12, lost }
     expect outcome.is_allowed == (lost <= 6)
   }
@@ -19,12 +19,12 @@ test "the hours lost at the pole are those worked out by hand" {
 test "a garden wall's shadow is taken off both counts" {
   wall = `"walls": [{ "from": [-1000, -5], "to": [1000, -5], "top": 3.5 }], "limit"`
   survey = Survey.new(study.parse(pole.replace(`"limit"`, wall)))
-  expect survey.trial(12).outcomes[0].total == Tally { now: 8, lost: 4 }
+  expect trial_at(survey, 12).outcomes[0].total == Tally { now: 8, lost: 4 }
 }
 
 test "turning the plan moves the loss to other hours" {
   survey = Survey.new(study.parse(pole.replace(`"orientation": 0`, `"orientation": -90`)))
-  hourly = survey.trial(6).outcomes[0].hourly
+  hourly = trial_at(survey, 6).outcomes[0].hourly
 
   // The window now faces east.
   expect List.filled_by(24, hour => hour).filter(hour => hourly[hour].lost > 0) == [4, 5, 6, 7]
@@ -32,7 +32,8 @@ test "turning the plan moves the loss to other hours" {
 
 test "a polar night has nothing to lose" {
   survey = Survey.new(study.parse(pole.replace("06-21", "12-21")))
-  expect survey.trial(12).outcomes == [Outcome { hourly: [], total: Tally {}, is_allowed: true }]
+  expect trial_at(survey, 12).outcomes
+    == [Outcome { hourly: [], total: Tally {}, is_allowed: true }]
 }
 
 // Walls 1 and 3 aren't parallel to the ridge, so both slopes of this roof are twisted.
@@ -54,7 +55,7 @@ test "a crooked building's copy takes nothing, with its corners the other way ar
       }]
     }
     """
-  total = Survey.new(study.parse(source)).trial(6).outcomes[0].total
+  total = trial_at(Survey.new(study.parse(source)), 6).outcomes[0].total
   expect total.now > 0 and total.lost == 0
 }
 
@@ -67,7 +68,7 @@ test "a building that has windows casts its shadow like any other" {
     """
   survey = Survey.new(study.parse(pole.replace(`"buildings": [`, shed)))
   expect survey.openings.map(opening => opening.label()) == ["Shed, Back", "Hut, Front"]
-  expect survey.trial(12).outcomes[1].total == Tally { now: 8, lost: 4 }
+  expect trial_at(survey, 12).outcomes[1].total == Tally { now: 8, lost: 4 }
 }
 
 test "light passes under a raised wall, a raised building or an addition" {
@@ -82,12 +83,14 @@ test "light passes under a raised wall, a raised building or an addition" {
     },
     """
   source = each(pole.replace(`"limit"`, wall), pole.replace(`"buildings": [`, bridge))
-  expect Survey.new(study.parse(source)).trial(12).outcomes[0].total == Tally { now: 4, lost: 4 }
+  expect trial_at(Survey.new(study.parse(source)), 12).outcomes[0].total
+    == Tally { now: 4, lost: 4 }
 
   // At the slab's far side the four lowest rays are 9.7 and 10.4 m up, and the next two are 11.9.
   raised =
     pole.replace(`"base": 0`, `"base": 11`).replace(`"lowest_eaves": 5`, `"lowest_eaves": 11`)
-  expect Survey.new(study.parse(raised)).trial(12).outcomes[0].total == Tally { now: 12, lost: 4 }
+  expect trial_at(Survey.new(study.parse(raised)), 12).outcomes[0].total
+    == Tally { now: 12, lost: 4 }
 }
 
 // This is an 8 m square that's turned by 15 degrees, with its corners rounded to the millimeter.
@@ -108,7 +111,7 @@ test "a turned pyramid's copy takes nothing, with its corners starting from wall
       }]
     }
     """
-  total = Survey.new(study.parse(source)).trial(5).outcomes[0].total
+  total = trial_at(Survey.new(study.parse(source)), 5).outcomes[0].total
   expect total.now > 0 and total.lost == 0
 }
 
@@ -170,7 +173,7 @@ test "on any hillside, a window's sun and its loss are a plain tracer's" (
   }
 
   rays = Model.new(hillside).rays(window, 12)
-  expect Survey.new(hillside).trial(12).outcomes[0].total
+  expect trial_at(Survey.new(hillside), 12).outcomes[0].total
     == Tally { now: rays.count(ray => ray.is_sunny), lost: rays.count(ray => ray.is_lost) }
 }
 
@@ -181,6 +184,6 @@ test "the ground stops light however far down the window is" {
     .replace(`"sill": 0.5`, `"sill": -100000`)
     .replace(`"height": 1`, `"height": 0.001`)
   open = study.parse(deep)
-  expect Survey.new(open).trial(12).outcomes[0].total == Tally { now: 12, lost: 0 }
-  expect Survey.new(Study { ..open, walls: [wall] }).trial(12).outcomes[0].total == Tally {}
+  expect trial_at(Survey.new(open), 12).outcomes[0].total == Tally { now: 12, lost: 0 }
+  expect trial_at(Survey.new(Study { ..open, walls: [wall] }), 12).outcomes[0].total == Tally {}
 }
