@@ -2,6 +2,7 @@
 
 import ./buildings { Block, Footprint, Meters, Pitch, Position, Roof, Spot, point_at, span }
 import ./facades { Offset }
+import ./limit { Tenths }
 
 // How far each wall is set back, from wall 1 to wall 4.
 pub type Moves = [Offset; 4]
@@ -9,7 +10,7 @@ pub type Moves = [Offset; 4]
 pub const unmoved: Moves = [0, 0, 0, 0]
 
 // In square meters.
-pub type Floor = Decimal(1)
+pub type Floor = Tenths where 0 <= it, "can't be negative"
 
 // The addition at one height, with the corners and the roof that its `moves` give it.
 pub data Design { corners: Footprint, base: Position, eaves: Position, roof: Roof, moves: Moves }
@@ -21,12 +22,14 @@ pub fn Design.block(self) -> Block {
   Block { corners: @corners, base: @base, eaves: @eaves, roof: @roof }
 }
 
-// The footprint's area to the nearest tenth, halves up. A tenth is 100,000 square millimeters.
-pub fn Design.floor(self) -> Floor {
-  [a, b, c, d] = @corners
+// A footprint's area to the nearest tenth, halves up. A tenth is 100,000 square millimeters.
+pub fn floor_of(corners: Footprint) -> Floor {
+  [a, b, c, d] = corners
   twice_area = (buildings.turn(a, b, c) + buildings.turn(c, d, a)).abs()
-  Floor.units((twice_area + 100_000) / 200_000)
+  Tenths.units((twice_area + 100_000) / 200_000)
 }
+
+pub fn Design.floor(self) -> Floor { floor_of(@corners) }
 
 // A wall's length is the one thing here that isn't a whole number of millimeters. It's counted in
 // parts that are this small, so that the rest is exact, even where two walls are nearly in line.

@@ -2,11 +2,12 @@
 
 import json { Json }
 import ./buildings { Block, Footprint, Length, Position, Roof, Wall }
-import ./designs { Design }
+import ./designs { Design, Floor }
 import ./facades { Facade, GridSize, Window }
 import ./geometry { Triangle }
 import ./limit { Limit }
 import ./season { Season }
+import ./setbacks { Setbacks }
 import ./sun { Latitude, Orientation, SamplesPerHour }
 
 pub data Building {
@@ -27,7 +28,11 @@ pub data Addition {
   roof: Roof = :flat,
   lowest_eaves: Position,
   step: Length = 0.1,
-} where base <= lowest_eaves <= eaves, "must have lowest_eaves between base and eaves"
+  setbacks: Setbacks = [],
+  least_floor: Floor = 0,
+}
+  where base <= lowest_eaves <= eaves, "must have lowest_eaves between base and eaves",
+    least_floor <= designs.floor_of(corners), "can't have least_floor above its proposed floor"
 
 pub data Study {
   title: Text = "Lost winter sun",
@@ -75,6 +80,13 @@ pub fn Addition.at(self, eaves: Position) -> Design {
 }
 
 pub fn Addition.proposal(self) -> Design { @at(@eaves) }
+
+// The footprints on offer, each at the proposed height.
+pub fn Addition.footprints(self) -> List<Design> {
+  setbacks.combinations(@setbacks)
+    .filter_map(moves => designs.set_back(@proposal(), moves))
+    .filter(design => design.floor() >= @least_floor)
+}
 
 pub fn Study.period(self) -> Season { @season else season.winter(@latitude) }
 

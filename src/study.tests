@@ -66,3 +66,53 @@ test "raised is true or false, and isn't for the addition" {
     .starts_with(`"buildings[0].raised"`)
   expect refusal(`"limit"`, wall.replace("VALUE", value)).starts_with(`"walls[0].raised"`)
 }
+
+// The pole's slab is 2,000 m by 10 m, and its walls 1 and 3 are the long ones.
+fn refusal_with(fields: Str) -> Text { refusal(`"step": 0.5`, fields) }
+
+test "a mistake in the setbacks is refused, by name" {
+  for (listed, reason) in [
+    (`{ "wall": 3, "most": 5 }, { "wall": 3, "most": 2 }`, `": can't list a wall twice`),
+    (`{ "wall": 0, "most": 5 }`, `[0].wall": must be 1 to 4`),
+    (`{ "wall": 5, "most": 5 }`, `[0].wall": must be 1 to 4`),
+    (`{ "wall": 3 }`, `[0].most": is needed`),
+    (`{ "wall": 3, "most": 0 }`, `[0].most": must be above 0, and at most 100 km`),
+    (`{ "wall": 3, "most": 5, "step": -1 }`, `[0].step": must be above 0, and at most 100 km`),
+  ] {
+    expect refusal_with(`"setbacks": [` + listed + "]") == `"addition.setbacks` + reason
+  }
+}
+
+test "there may be 5,000 combinations and no more, counting those that aren't offered" {
+  too_many = `"addition.setbacks": can't have over 5,000 combinations`
+  listed = `"setbacks": [{ "wall": 1, "most": 24.5 }, { "wall": 2, "most": 49.5 }]`
+  expect refusal_with(listed) == "accepted"
+  expect refusal_with(listed.replace("49.5", "49.501")) == too_many
+  expect refusal_with(`"setbacks": [{ "wall": 1, "most": 5, "step": 0.001 }]`) == too_many
+
+  finest = [1, 2, 3, 4].map(wall => "\{ \"wall\": {wall}, \"most\": 100000, \"step\": 0.001 }")
+  expect refusal_with(`"setbacks": [` + finest.join(", ") + "]") == too_many
+}
+
+test "least_floor is in tenths, from 0 to the proposed floor" {
+  expect refusal_with(each(`"least_floor": 0`, `"least_floor": 20000`)) == "accepted"
+  expect refusal_with(`"least_floor": 20000.1`)
+    == `"addition": can't have least_floor above its proposed floor`
+  expect refusal_with(`"least_floor": -0.1`) == `"addition.least_floor": can't be negative`
+  expect refusal_with(`"least_floor": 0.05`).starts_with(`"addition.least_floor": must have`)
+}
+
+test "a footprint isn't offered if a wall would vanish, or it has too little floor" {
+  listed = `"setbacks": [{ "wall": 3, "most": 12, "step": 2.5 }], "least_floor": `
+  for (least, count) in [("0", 4), ("10000", 3), ("10000.1", 2), ("20000", 1)] {
+    offered = parse(pole.replace(`"step": 0.5`, listed + least)).addition.footprints()
+    floors: List<Floor> = [20_000, 15_000, 10_000, 5000]
+    expect offered.map(design => design.floor()) == floors[..count]
+  }
+}
+
+test "floor is compared with least_floor as it's shown" {
+  listed = `"setbacks": [{ "wall": 2, "most": 0.006, "step": 0.005 }], "least_floor": 20000`
+  offered = parse(pole.replace(`"step": 0.5`, listed)).addition.footprints()
+  expect offered.map(design => design.moves[1]) == [0, 0.005]
+}
