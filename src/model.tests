@@ -2,6 +2,7 @@
 // and shares only the sun's position, the faces and the windows' points with the program.
 
 import ./buildings { Block, Position, Wall }
+import ./designs { Design }
 import ./facades { Facade, Window }
 import ./geometry { Point, Triangle }
 import ./season { Day }
@@ -44,10 +45,10 @@ pub fn Model.is_sunny(self, facade: Facade, eye: Point, sun: Sun) -> Bool {
 
 pub data Ray { day: Day, hour: Int, is_sunny: Bool, is_lost: Bool }
 
-// Every ray from one window of the first building, with the addition's eaves at this height.
-pub fn Model.rays(self, window: Window, eaves: Position) -> List<Ray> {
+// Every ray from one window of the first building, with this design of the addition.
+pub fn Model.rays(self, window: Window, design: Design) -> List<Ray> {
   facade = Facade.of(@study.buildings[0].block(), window.wall)
-  addition = @study.addition.at(eaves).block().triangles()
+  addition = design.block().triangles()
   facade.sample_points(window, @study.window_grid).flat_map(eye => @suns.map(((day, hour, sun)) => {
     is_sunny = @is_sunny(facade, eye, sun)
     Ray { day, hour, is_sunny, is_lost: is_sunny and is_blocked(addition, eye, sun) }
@@ -66,8 +67,8 @@ pub fn tenths_above(top: Int, bottom: Int) -> Text {
 }
 
 // A window's figures in a table, from "Sun now" to "Before noon".
-pub fn Model.figures(self, window: Window, eaves: Position) -> List<Text> {
-  rays = @rays(window, eaves)
+pub fn Model.figures(self, window: Window, design: Design) -> List<Text> {
+  rays = @rays(window, design)
   (now, lost) = (rays.count(ray => ray.is_sunny), rays.count(ray => ray.is_lost))
   mornings = rays.count(ray => ray.is_lost and ray.hour is 0..=11)
   [@hours(now), @hours(lost), "{tenths_above(lost * 100, now)}%", @hours(mornings)]

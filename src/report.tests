@@ -66,7 +66,8 @@ test "the page's tables have a plain tracer's figures, and mark the windows that
     for at, window in described.buildings[0].windows {
       cells = pieces(rows[at + 1], "<td>", "</td>")
       is_over = eaves == 6 and window.name != "Side"
-      expect cells[0] == "Barn, {window.name}" and cells[2..6] == plain.figures(window, eaves)
+      expect cells[0] == "Barn, {window.name}"
+        and cells[2..6] == plain.figures(window, described.addition.at(eaves))
       expect rows[at + 1].starts_with(" class='over'") == is_over
         and (cells[6] == "OVER") == is_over
     }
@@ -81,7 +82,10 @@ test "each cell of each calendar shows the fates of that hour's rays" {
   for window in described.buildings[0].windows {
     [svg] = pieces(html, "<h3>{window.name}</h3>", "</svg>") else panic("it has one calendar")
     picture = patches(svg)
-    (proposed, lowered) = (plain.rays(window, 6), plain.rays(window, lower_eaves))
+    (proposed, lowered) = (
+      plain.rays(window, described.addition.at(6)),
+      plain.rays(window, described.addition.at(lower_eaves)),
+    )
     var expected = Map<(Day, Int, Paint), Int>()
     for at, ray in proposed {
       paint = paint_of(ray.is_sunny, ray.is_lost, lowered[at].is_lost)
@@ -115,7 +119,7 @@ test "each wall has its own windows, and is drawn on the day on which they lose 
   described = study.parse(yard)
   plain = Model.new(described)
   [stall, _, dairy] = described.buildings[0].windows else panic("the barn has three windows")
-  rays = plain.rays(stall, 6) + plain.rays(dairy, 6)
+  rays = plain.rays(stall, described.addition.at(6)) + plain.rays(dairy, described.addition.at(6))
   worst = described.period().days().max_by(day => rays.count(ray => ray.day == day and ray.is_lost))
   expect worst?.label() == "1 Dec"
 

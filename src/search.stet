@@ -9,8 +9,15 @@ import ./tracing { Scene, Tally }
 // A design that won't do, and a window that shows it. `opening` is a position in the survey's list.
 pub data Refusal { design: Design, opening: Size, total: Tally }
 
-// `refusal` is for the lowest height that was refused, and is none if the proposal itself will do.
-pub data Findings { proposed: Trial, recommended: Trial?, refusal: Refusal? }
+// `refusal` is none if the proposal itself will do. With no setbacks it's for the lowest height
+// that was refused. With them it's for the proposal, or for the smallest design if there are no
+// choices.
+pub data Findings {
+  proposed: Trial,
+  recommended: Trial?,
+  refusal: Refusal?,
+  choices: List<Design> = [],  // From the tallest down. There are none unless walls may move.
+}
 
 // The heights on offer: the proposed one, each step below it, and the lowest.
 pub fn heights(addition: Addition) -> List<Position> {
@@ -45,8 +52,8 @@ spec fn is_justified(refusal: Refusal, survey: Survey) -> Bool {
     and is_total(refusal.total, survey, survey.scene(refusal.design), opening)
 }
 
-// Of the windows that are over the limit, the one that loses most.
-fn refusal_of(trial: Trial) -> Refusal? {
+// Of the windows that are over the limit, the first that loses most.
+pub fn refusal_of(trial: Trial) -> Refusal? {
   claim (result is none) == every outcome in trial.outcomes { outcome.is_allowed }
   claim if result is some(refusal) {
     refusal.design == trial.design

@@ -40,11 +40,11 @@ test "both tables and the verdict have a plain tracer's figures" {
     for at, window in described.buildings[0].windows {
       faces = if window.wall == 1 { "SSW" } else { "WNW" }
       expect lines[at + 2].words().list().join(" ")
-        == "Barn, {window.name} {faces} {plain.figures(window, eaves).join(" ")} {marks[at]}"
+        == "Barn, {window.name} {faces} {plain.figures(window, described.addition.at(eaves)).join(" ")} {marks[at]}"
     }
   }
 
-  dairy = plain.figures(described.buildings[0].windows[2], 3.5)
+  dairy = plain.figures(described.buildings[0].windows[2], described.addition.at(3.5))
   expect last
     == "Lower the eaves by 3 m, to 3 m, to meet the limit at every window. "
       + "With the eaves at 3.5 m, Barn, Dairy would lose {dairy[1]} ({dairy[2]}).\n"

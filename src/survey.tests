@@ -172,7 +172,7 @@ test "on any hillside, a window's sun and its loss are a plain tracer's" (
     walls: [fence.wall()],
   }
 
-  rays = Model.new(hillside).rays(window, 12)
+  rays = Model.new(hillside).rays(window, hillside.addition.proposal())
   expect trial_at(Survey.new(hillside), 12).outcomes[0].total
     == Tally { now: rays.count(ray => ray.is_sunny), lost: rays.count(ray => ray.is_lost) }
 }

@@ -1,0 +1,147 @@
+import ./buildings { Meters, Pitch, Roof }
+import ./limit { Limit, Tenths }
+import ./model { Model }
+import ./samples { pole, yard }
+import ./season { Day, Season }
+import ./setbacks { Setback }
+import ./study { Addition, Study }
+
+fn findings_of(source: Str) -> Findings { find(Survey.new(study.parse(source))) }
+
+fn pole_with(listed: Str) -> Text {
+  pole.replace(`"step": 0.5`, `"step": 1, "setbacks": [` + listed + "]")
+}
+
+// survey.tests works out that the slab may be 0.712 m above the window's middle for each meter that
+// it's away. So eaves at 12, 11, 10 and 9 m need it to be 15.5, 14.1, 12.7 and 11.3 m away.
+test "each lower height that keeps more floor is a choice, and the tallest is recommended" {
+  found = findings_of(pole_with(`{ "wall": 3, "most": 5, "step": 2.5 }`))
+  expect found.choices.map(choice => "{choice.eaves} {choice.moves[2]} {choice.floor()}")
+    == ["11.000 5.000 10000.0", "9.000 2.500 15000.0", "8.000 0.000 20000.0"]
+  expect found.recommended?.design == found.choices[0]
+}
+
+test "nothing is searched if the proposal meets the limit" {
+  found = findings_of(pole_with(`{ "wall": 3, "most": 5 }`).replace(`"hours": 6`, `"hours": 8`))
+  expect found.recommended == found.proposed and found.refusal is none and found.choices.is_empty()
+}
+
+test "a footprint whose floor shows as zero can be a choice" {
+  source = pole_with(`{ "wall": 3, "most": 9.999, "step": 10 }`).replace("1000", "20")
+  found = findings_of(source)
+  expect found.choices[0].eaves == 12 and found.choices[0].floor() == 0
+}
+
+// This slab is 40 m long, and the window is opposite its middle. Taking 15 m off either end spares
+// the same two hours.
+test "if floor and sun are the same, the wall with the lower number stays" {
+  ends = `{ "wall": 2, "most": 15, "step": 15 }, { "wall": 4, "most": 15, "step": 15 }`
+  found = findings_of(pole_with(ends).replace("1000", "20"))
+  expect found.recommended?.design.moves == [0, 0, 0, 15]
+}
+
+// What a plain tracer makes of one design. `worst` is the first of the windows that lose most, of
+// those that are over the limit.
+data Traced { design: Design, lost: Int, worst: Int? }
+
+fn traced(plain: Model, design: Design, permille: Int) -> Traced {
+  var total = 0, worst: Int? = none, most = 0
+  for at, window in plain.study.buildings[0].windows {
+    rays = plain.rays(window, design)
+    lost = rays.count(ray => ray.is_lost)
+    total += lost
+    if lost * 1000 > rays.count(ray => ray.is_sunny) * permille and lost > most {
+      (worst, most) = (at, lost)
+    }
+  }
+
+  Traced { design, lost: total, worst }
+}
+
+fn Traced.tie_break(self) -> (Int, Meters, Meters, Meters, Meters) {
+  [one, two, three, four] = @design.moves
+  (@lost, one, two, three, four)
+}
+
+type Allowance = Int where 0 <= it <= 400
+type Shape = flat | gable | hip | shed
+type Reach = Int where 0 <= it <= 6
+
+// The yard on one day. If its addition is square, then many footprints have the same floor.
+data Offer { is_square: Bool, shape: Shape, reaches: [Reach; 4] }
+
+fn Offer.study(self, permille: Allowance) -> Study {
+  described = study.parse(yard)
+  pitch = Pitch { rise: 1.5 }
+  roof: Roof = match @shape {
+    :flat => :flat
+    :gable => :gable(pitch)
+    :hip => :hip(pitch)
+    :shed => :shed(pitch)
+  }
+
+  listed = [4, 3, 2, 1].filter(wall => wall == 3 or @reaches[wall - 1] > 0).map(wall => {
+    Setback { wall, most: Meters.units(max(@reaches[wall - 1], 1) * 1000), step: 3 }
+  })
+
+  square: buildings.Footprint = [[9, -16], [18, -16], [18, -7], [9, -7]]
+  corners = if @is_square { square } else { described.addition.corners }
+  Study {
+    ..described,
+    addition: Addition {
+      ..described.addition,
+      corners,
+      roof,
+      lowest_eaves: 3,
+      step: 1,
+      setbacks: listed,
+    },
+    season: Season { from: Day { of_year: 334 }, to: Day { of_year: 334 } },
+    samples_per_hour: 6,
+    window_grid: 1,
+    limit: Limit { hours: none, percent: Tenths.units(permille) },
+  }
+}
+
+fn expect_plain_findings(offer: Offer, permille: Allowance) {
+  described = offer.study(permille)
+  plain = Model.new(described)
+  found = find(Survey.new(described))
+  if traced(plain, described.addition.proposal(), permille).worst is none {
+    expect found.refusal is none and found.choices.is_empty()
+    return
+  }
+
+  var expected = List<Design>(), tried = List<Traced>()
+  for eaves in [Meters(6), 5, 4, 3] {
+    tried = described.addition.footprints()
+      .map(footprint => traced(plain, Design { ..footprint, eaves }, permille))
+    allowed = tried.filter(one => one.worst is none)
+    most = allowed.map(one => one.design.floor()).max() else continue
+    best = allowed.filter(one => one.design.floor() == most).sorted_by(one => one.tie_break())[0]
+    if expected.all(taller => taller.floor() < most) { expected.push(best.design) }
+  }
+
+  expect found.choices == expected and found.recommended?.design == expected.first()
+  if expected.is_empty() {
+    smallest = tried.sorted_by(one => (one.design.floor(), one.tie_break()))[0]
+    expect found.refusal?.design == smallest.design and found.refusal?.opening == smallest.worst
+  }
+}
+
+test "the findings are those of a plain tracer that tries every design in full" (
+  offer: Offer,
+  permille: Allowance,
+) {
+  set_time_limit(120s)
+  expect_plain_findings(offer, permille)
+}
+
+// Generated offers seldom have a tie that matters.
+test "ties in floor are broken as a plain tracer breaks them, at any limit" {
+  set_time_limit(120s)
+  reaches: [Reach; 4] = each([3, 3, 3, 3], [0, 6, 6, 6], [1, 1, 1, 1])
+  for permille in 0..=400 by 20 {
+    expect_plain_findings(Offer { is_square: true, shape: :gable, reaches }, permille)
+  }
+}
