@@ -1,12 +1,12 @@
 // lost-winter-sun STUDY [--report FILE]
 //
 // Prints how many hours of sun each window loses to a proposed addition, and the tallest roof that
-// meets the architect's limit.
+// meets the architect's limit, with any walls that she offers to set back.
 import cli
 import io
 import system
+import ./choices
 import ./report
-import ./search
 import ./study
 import ./summary
 import ./survey { Survey }
@@ -48,7 +48,7 @@ fn run(options: Options) {
   }
 
   survey = Survey.new(described)
-  findings = search.find_tallest(survey)
+  findings = choices.find(survey)
   if options.report is some(file) {
     page = report.page(described, survey, findings)
     io.save(file.path(), page.text()) catch e {

@@ -17,7 +17,7 @@ const style: Html = embed "style.html"
 
 pub fn page(study: Study, survey: Survey, findings: Findings) -> Html {
   var tables: List<Html> = [loss_table("As proposed", study, survey, findings.proposed)]
-  if summary.lower_roof(findings) is some(trial) {
+  if summary.remedy(findings) is some(trial) {
     tables.push(loss_table("Recommended", study, survey, trial))
   }
 
@@ -60,7 +60,7 @@ fn wall_section(study: Study, survey: Survey, findings: Findings, members: [Int]
   days = study.period().days()
   worst = worst_day(survey, findings.proposed, members)
   day = worst else days[days.size / 2]
-  lower = summary.lower_roof(findings)
+  lower = summary.remedy(findings)
   figures = elevation.through_day(survey, openings, day, (lower else findings.proposed).design)
   caption = if worst is none {
     "These windows lose nothing. This is the wall on {day.label()}, in the middle of the season."
@@ -92,7 +92,7 @@ fn worst_day(survey: Survey, trial: Trial, members: [Int]) -> Day? {
 fn window_section(study: Study, survey: Survey, findings: Findings, at: Int) -> Html {
   opening = survey.openings[at]
   proposed = findings.proposed.outcomes[at]
-  lowered = (summary.lower_roof(findings) else findings.proposed).outcomes[at]
+  lowered = (summary.remedy(findings) else findings.proposed).outcomes[at]
   var cells = List<Cell>()
   for index, hour in survey.sky.hours {
     cells.push(Cell {

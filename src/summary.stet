@@ -4,13 +4,16 @@ import printf
 import unicode
 import ./designs { Design }
 import ./limit { hours_of, percent_lost }
-import ./search { Findings }
+import ./search { Findings, Refusal }
+import ./setbacks
 import ./study { Study }
 import ./survey { Survey, Trial }
 import ./buildings
 
+fn number(length: buildings.Meters) -> Text { length.text().without_trailing_zeros() }
+
 // A length as the architect would write it, such as "8.4 m".
-pub fn meters(length: buildings.Meters) -> Text { "{length.text().without_trailing_zeros()} m" }
+pub fn meters(length: buildings.Meters) -> Text { "{number(length)} m" }
 
 pub fn conditions(study: Study) -> Text {
   hemisphere = if study.latitude < 0.0 { "S" } else { "N" }
@@ -18,9 +21,19 @@ pub fn conditions(study: Study) -> Text {
     + "Each window may lose up to {study.limit.label()}."
 }
 
-// As in "eaves at 8.4 m, top at 10.4 m".
+fn moved_walls(design: Design) -> List<Text> {
+  var phrases = List<Text>()
+  for at, move in design.moves {
+    if move > 0 { phrases.push("wall {at + 1} back {meters(move)}") }
+  }
+
+  phrases
+}
+
+// As in "eaves at 8.4 m, top at 10.4 m, wall 3 back 2 m".
 pub fn design_label(design: Design) -> Text {
-  "eaves at {meters(design.eaves)}, top at {meters(design.block().top())}"
+  heights: List<Text> = ["eaves at {meters(design.eaves)}", "top at {meters(design.block().top())}"]
+  (heights + moved_walls(design)).join(", ")
 }
 
 // A heading, and then a row for each window.
@@ -56,23 +69,69 @@ fn loss_table(study: Study, survey: Survey, trial: Trial) -> Text {
     + unicode.format_table(rows, [:left, :left, :right, :right, :right, :right])
 }
 
-// The recommended roof, if it isn't just the proposed one.
-pub fn lower_roof(findings: Findings) -> read Trial? {
+// As a study would give them, so that a choice can be proposed outright.
+fn corners_label(design: Design) -> Text {
+  spots = design.corners.map(spot => "[{number(spot[0])}, {number(spot[1])}]")
+  "[{spots.join(", ")}]"
+}
+
+// A heading, and then a row for each choice.
+pub fn choice_rows(study: Study, choices: [Design]) -> List<List<Text>> {
+  walls = setbacks.walls(study.addition.setbacks)
+  var rows: List<List<Text>> = [
+    ["Eaves", "Top"] + walls.map(wall => "Wall {wall}") + ["Floor", "Corners"],
+  ]
+  for choice in choices {
+    var row: List<Text> = [meters(choice.eaves), meters(choice.block().top())]
+    row += walls.map(wall => meters(choice.moves[wall - 1]))
+    rows.push(row + ["{choice.floor()} m²", corners_label(choice)])
+  }
+
+  rows
+}
+
+fn choice_table(study: Study, choices: [Design]) -> Text {
+  rows = choice_rows(study, choices)
+  "Choices that meet the limit:\n"
+    + unicode.format_table(rows, List.filled(rows[0].size - 1, unicode.Align.right))
+}
+
+// The recommended design, if it isn't just the proposed one.
+pub fn remedy(findings: Findings) -> read Trial? {
   if findings.refusal is none { return none }
   if findings.recommended is some(trial) { trial } else { none }
 }
 
-pub fn verdict(survey: Survey, findings: Findings) -> Text {
-  refusal = findings.refusal else return "The addition meets the limit at every window as proposed."
+// As in "the eaves at 6 m, wall 1 back 3.3 m and wall 2 back 2 m".
+fn design_phrase(design: Design) -> Text {
+  var parts: List<Text> = ["the eaves at {meters(design.eaves)}"] + moved_walls(design)
+  last = parts.pop() else panic("the eaves are always there")
+  if parts.is_empty() { last } else { "{parts.join(", ")} and {last}" }
+}
+
+fn reason(survey: Survey, refusal: Refusal) -> Text {
   opening = survey.openings[refusal.opening]
   hours = hours_of(refusal.total.lost, survey.rays_per_hour(opening))
-  reason =
-    "With the eaves at {meters(refusal.design.eaves)}, {opening.label()} would lose {hours} h "
-      + "({percent_lost(refusal.total)}%)."
-  trial = findings.recommended else return "No height that was tried meets the limit. {reason}"
-  eaves = trial.design.eaves
-  "Lower the eaves by {meters(survey.addition.eaves - eaves)}, to {meters(eaves)}, "
-    + "to meet the limit at every window. {reason}"
+  "With {design_phrase(refusal.design)}, {opening.label()} would lose {hours} h "
+    + "({percent_lost(refusal.total)}%)."
+}
+
+pub fn verdict(survey: Survey, findings: Findings) -> Text {
+  refusal = findings.refusal else return "The addition meets the limit at every window as proposed."
+  proposal = findings.proposed.design
+  has_setbacks = not survey.addition.setbacks.is_empty()
+  design = findings.recommended?.design else {
+    tried = if has_setbacks { "design" } else { "height" }
+    return "No {tried} that was tried meets the limit. {reason(survey, refusal)}"
+  }
+
+  if has_setbacks {
+    "Build with {design_phrase(design)} to meet the limit at every window. "
+      + "That keeps {design.floor()} m² of {proposal.floor()} m²."
+  } else {
+    "Lower the eaves by {meters(proposal.eaves - design.eaves)}, to {meters(design.eaves)}, "
+      + "to meet the limit at every window. {reason(survey, refusal)}"
+  }
 }
 
 pub fn text(study: Study, survey: Survey, findings: Findings) -> Text {
@@ -80,10 +139,11 @@ pub fn text(study: Study, survey: Survey, findings: Findings) -> Text {
     "{printf.replace_control_chars(study.title)}\n{conditions(study)}\n",
     "As proposed, {loss_table(study, survey, findings.proposed)}",
   ]
-  if lower_roof(findings) is some(trial) {
+  if remedy(findings) is some(trial) {
     sections.push("Recommended, {loss_table(study, survey, trial)}")
   }
 
+  if not findings.choices.is_empty() { sections.push(choice_table(study, findings.choices)) }
   sections.push("{printf.replace_control_chars(verdict(survey, findings))}\n")
   sections.join("\n")
 }

@@ -1,3 +1,4 @@
+import ./choices
 import ./model { Model }
 import ./samples { pole, trial_at, yard }
 
@@ -54,4 +55,29 @@ test "a southern study says so, and has the southern winter" {
   southern = Study { ..study.parse(yard), latitude: -33.9, season: none }
   expect conditions(southern)
     == "Direct sun from 1 Jun to 31 Aug at 33.9° S. Each window may lose up to 20.0%."
+}
+
+test "each choice, proposed outright from its row, meets the limit with the same figures" {
+  shape = each("gable", "hip", "shed")
+  listed =
+    `"setbacks": [{ "wall": 4, "most": 7, "step": 3.333 }, { "wall": 3, "most": 3, "step": 1.7 }]`
+  source = yard.replace("gable", shape)
+  described = study.parse(source.replace(`"step": 0.5`, `"step": 1, ` + listed))
+  survey = Survey.new(described)
+  found = choices.find(survey)
+  expect found.choices.size >= 2
+  for at, row in choice_rows(described, found.choices)[1..] {
+    [eaves, top] = row[..2].filter_map(cell => buildings.Meters.read(cell.trim_suffix(" m")))
+      else panic("a row starts with two heights")
+    outright = study.parse(
+      source
+        .replace("[[9, -14], [24, -13], [23, -7], [9, -8]]", row[5])
+        .replace(`"rise": 1`, `"rise": ` + "{top - eaves}")
+        .replace(`"eaves": 6`, `"eaves": ` + "{eaves}")
+    )
+
+    again = choices.find(Survey.new(outright))
+    expect again.refusal is none and "{again.proposed.design.floor()} m²" == row[4]
+    expect again.proposed.outcomes == survey.trial(found.choices[at]).outcomes
+  }
 }
