@@ -2,11 +2,11 @@
 
 import markup
 
-// `regained` is sun that the proposal takes and the recommended roof gives back.
+// `regained` is sun that the proposal takes and the recommended design gives back.
 pub table Paint | color: Str | meaning: Str {
   shade         | "#aab4c4"  | "in shade already"
   sun           | "#ffe08a"  | "still in sun"
-  regained      | "#f08a3c"  | "lost as proposed, and given back by the lower roof"
+  regained      | "#f08a3c"  | "lost as proposed, and given back"
   lost          | "#8e1f3d"  | "lost to the addition"
 }
 
@@ -29,13 +29,15 @@ pub fn Area.svg(self) -> Html {
   "<path fill='{@paint.color}' d='{@outline}'/>"
 }
 
-pub fn legend(has_lower_roof: Bool) -> Html {
+// `remedy` names what's recommended in place of the proposal, if anything is.
+pub fn legend(remedy: Str?) -> Html {
   var items = List<Html>()
   for paint in Paint.all {
-    if paint == :regained and not has_lower_roof { continue }
+    var meaning = "{paint.meaning}"
+    if paint == :regained { meaning += " by {remedy else continue}" }
     items.push("""
       <li><svg width="14" height="14"><rect width="14" height="14" fill="{paint.color}"/></svg>
-      {paint.meaning}</li>
+      {meaning}</li>
       """)
   }
 

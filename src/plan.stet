@@ -2,8 +2,9 @@
 
 import markup
 import ./buildings { Block }
+import ./designs { Design }
 import ./drawing { Paint, ink, pixels }
-import ./facades { millimeters }
+import ./facades { Facade, WallNumber, millimeters }
 import ./geometry { Point }
 import ./study { Study }
 import ./survey { Survey }
@@ -56,6 +57,23 @@ fn Frame.name(self, block: Block, name: Str) -> Html {
   "<text x='{@x(middle)}' y='{@y(middle)}' dy='-5' text-anchor='middle'>{name}</text>"
 }
 
+// The number is just outside the middle of its wall.
+fn Frame.number(self, block: Block, wall: WallNumber) -> Html {
+  facade = Facade.of(block, wall)
+  middle = facade.point(facade.width() / 2.0, 0.0)
+  outward = facade.outward()
+  dx = pixels(9.0 * F64(outward.x) / facade.width())
+  dy = pixels(4.0 - 9.0 * F64(outward.y) / facade.width())
+  "<text x='{@x(middle)}' y='{@y(middle)}' dx='{dx}' dy='{dy}' text-anchor='middle'>{wall}</text>"
+}
+
+fn Frame.outline(self, block: Block) -> Html {
+  """
+    <polygon points='{@places(block.corners_at(block.base))}' fill='none' stroke='{ink}'
+    stroke-width='2.5' stroke-dasharray='6 3'/>
+    """
+}
+
 // A needle in the top left corner, from the plan's y axis back around to true north.
 fn north_arrow(site: sun.Site) -> Html {
   (x, y) = (-site.orientation.sin, -site.orientation.cos)
@@ -68,7 +86,8 @@ fn north_arrow(site: sun.Site) -> Html {
     """
 }
 
-pub fn draw(study: Study, survey: Survey) -> Html {
+// `choice` is the design that's recommended, if it came from setting walls back.
+pub fn draw(study: Study, survey: Survey, choice: Design?) -> Html {
   proposal = study.addition.proposal()
   scene = survey.scene(proposal)
   faces = scene.existing.flat_map(solid => solid.faces) + scene.addition.faces
@@ -88,9 +107,20 @@ pub fn draw(study: Study, survey: Survey) -> Html {
 
   for building in study.buildings { shapes.push(frame.name(building.block(), building.name)) }
 
+  var caption = "The addition is orange, and the windows are blue."
+  if not study.addition.setbacks.is_empty() {
+    for wall in 1..=4 { shapes.push(frame.number(proposal.block(), wall)) }
+    caption += " The addition's walls are numbered."
+  }
+
+  if choice is some(design) {
+    shapes.push(frame.outline(design.block()))
+    caption += " The dashed line is the recommended footprint."
+  }
+
   """
     <figure><svg class="plan" viewBox="0 0 {pixels(frame.width)} {pixels(frame.height)}">
     {shapes}{north_arrow(survey.site)}</svg>
-    <figcaption>The addition is orange, and the windows are blue.</figcaption></figure>
+    <figcaption>{caption}</figcaption></figure>
     """
 }

@@ -3,7 +3,7 @@ import ./sun
 
 test "the plan has every building, the addition and every window" {
   described = study.parse(street)
-  svg = draw(described, Survey.new(described)).into_text()
+  svg = draw(described, Survey.new(described), none).into_text()
   for building in described.buildings { expect svg.contains(">{building.name}</text>") }
   expect svg.count(Paint.regained.color) == 1 and svg.count("#1f6fd0") == 6
 }
@@ -24,7 +24,7 @@ test "if the y axis points south, north is down the page" {
 // The yard runs from x = -3 to 24 and from y = 16 to -14, so a meter is 17.33 pixels.
 test "each thing on the plan is where the study puts it" {
   described = study.parse(yard)
-  svg = draw(described, Survey.new(described)).into_text()
+  svg = draw(described, Survey.new(described), none).into_text()
   for shape in [
     "points='112,337.33 458.67,337.33 458.67,60 112,60' fill='#d5dae2'",
     "points='268,580 528,562.67 510.67,458.67 268,476' fill='{Paint.regained.color}'",
@@ -46,4 +46,38 @@ test "a hip's ridge is drawn the long way, and joined to the corners at each end
   for line in ["80,80 80,130", "60,60 80,80 100,60", "60,150 80,130 100,150"] {
     expect svg.contains("<polyline points='{line}'")
   }
+}
+
+// The addition is 15 m by 6 m, and a meter is 17.33 pixels again.
+test "with setbacks listed, each wall's number is outside it, and a choice is outlined" {
+  (corners, order) = each(
+    ("[[9, -14], [24, -14], [24, -8], [9, -8]]", [1, 2, 3, 4]),
+    ("[[9, -8], [24, -8], [24, -14], [9, -14]]", [3, 2, 1, 4]),
+  )
+  source = yard.replace("[[9, -14], [24, -13], [23, -7], [9, -8]]", corners)
+  fixed = study.parse(source)
+  expect not draw(fixed, Survey.new(fixed), none).text().contains(" dx=")
+
+  described =
+    study.parse(source.replace(`"step"`, `"setbacks": [{ "wall": 2, "most": 3 }], "step"`))
+  survey = Survey.new(described)
+  numbered = draw(described, survey, none).into_text()
+  for at, place in [
+    "x='398' y='580.09' dx='0' dy='13'",
+    "x='528.09' y='528' dx='9' dy='4'",
+    "x='398' y='475.91' dx='0' dy='-5'",
+    "x='267.91' y='528' dx='-9' dy='4'",
+  ] {
+    expect numbered.contains("<text {place} text-anchor='middle'>{order[at]}</text>")
+  }
+
+  expect not numbered.contains("dash")
+  outlined = draw(described, survey, described.addition.footprints().last()).into_text()
+  points = if order[0] == 1 {
+    "268,580 476,580 476,476 268,476"
+  } else {
+    "268,476 476,476 476,580 268,580"
+  }
+
+  expect outlined.contains("<polygon points='{points}' fill='none'") and outlined.contains("dashed")
 }

@@ -3,6 +3,7 @@
 import markup
 import ./buildings { Block }
 import ./calendar { Cell }
+import ./designs { Design }
 import ./drawing
 import ./elevation
 import ./facades { WallNumber }
@@ -21,6 +22,8 @@ pub fn page(study: Study, survey: Survey, findings: Findings) -> Html {
     tables.push(loss_table("Recommended", study, survey, trial))
   }
 
+  if not findings.choices.is_empty() { tables.push(choice_table(study, findings.choices)) }
+
   var walls = Map<(Text, WallNumber, Block), List<Int>>()
   for at, opening in survey.openings {
     walls.get_or_insert((opening.building, opening.window.wall, opening.block), []).push(at)
@@ -33,24 +36,38 @@ pub fn page(study: Study, survey: Survey, findings: Findings) -> Html {
     <h1>{study.title}</h1>
     <p>{summary.conditions(study)} Times are solar time, with the sun highest at 12:00.</p>
     <p class="verdict">{summary.verdict(survey, findings)}</p>
-    {plan.draw(study, survey)}{tables}{sections}
+    {plan.draw(study, survey, findings.choices.first())}{tables}{sections}
     </html>
     """
+}
+
+fn table_cells(row: [Text], is_heading: Bool) -> List<Html> {
+  var cells = List<Html>()
+  for cell in row {
+    cells.push(if is_heading { "<th>{cell}</th>" } else { "<td>{cell}</td>" })
+  }
+
+  cells
 }
 
 fn loss_table(heading: Str, study: Study, survey: Survey, trial: Trial) -> Html {
   var rows = List<Html>()
   for index, row in summary.loss_rows(study, survey, trial) {
-    var cells = List<Html>()
-    for cell in row {
-      cells.push(if index == 0 { "<th>{cell}</th>" } else { "<td>{cell}</td>" })
-    }
-
+    cells = table_cells(row, is_heading: index == 0)
     is_over = index > 0 and not trial.outcomes[index - 1].is_allowed
     rows.push(if is_over { "<tr class='over'>{cells}</tr>" } else { "<tr>{cells}</tr>" })
   }
 
   "<h3>{heading}, {summary.design_label(trial.design)}</h3><table>{rows}</table>"
+}
+
+fn choice_table(study: Study, choices: [Design]) -> Html {
+  var rows = List<Html>()
+  for index, row in summary.choice_rows(study, choices) {
+    rows.push("<tr>{table_cells(row, is_heading: index == 0)}</tr>")
+  }
+
+  "<h3>Choices that meet the limit</h3><table>{rows}</table>"
 }
 
 // `members` are the positions in the survey's list of the windows in one wall.
@@ -60,8 +77,15 @@ fn wall_section(study: Study, survey: Survey, findings: Findings, members: [Int]
   days = study.period().days()
   worst = worst_day(survey, findings.proposed, members)
   day = worst else days[days.size / 2]
-  lower = summary.remedy(findings)
-  figures = elevation.through_day(survey, openings, day, (lower else findings.proposed).design)
+  remedy = summary.remedy(findings)
+  remedy_name: Str = if findings.choices.is_empty() {
+    "the lower roof"
+  } else {
+    "the recommended design"
+  }
+
+  legend = drawing.legend(if remedy is none { none } else { remedy_name })
+  figures = elevation.through_day(survey, openings, day, (remedy else findings.proposed).design)
   caption = if worst is none {
     "These windows lose nothing. This is the wall on {day.label()}, in the middle of the season."
   } else {
@@ -70,7 +94,7 @@ fn wall_section(study: Study, survey: Survey, findings: Findings, members: [Int]
 
   """
     <h2>{first.building}, facing {first.facade.compass_point(study.orientation)}</h2>
-    <p>{caption}</p>{drawing.legend(lower is not none)}<div class="elevations">{figures}</div>
+    <p>{caption}</p>{legend}<div class="elevations">{figures}</div>
     <p>In each calendar a column is a day and a row is an hour, and a cell's colors show how that
     hour's daylight is shared out. Point at a day to see its figures.</p>
     {members.map(at => window_section(study, survey, findings, at))}

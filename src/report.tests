@@ -1,5 +1,7 @@
 // These tests read the finished page back, and compare what it shows with a plain tracer.
 
+import ./choices
+import ./designs { Design }
 import ./drawing { Paint }
 import ./facades { Facade }
 import ./geometry
@@ -9,7 +11,7 @@ import ./sun { Site }
 
 fn page_of(described: Study) -> Text {
   survey = Survey.new(described)
-  page(described, survey, search.find_tallest(survey)).into_text()
+  page(described, survey, choices.find(survey)).into_text()
 }
 
 // Each piece of text that's between `start` and the next `end`.
@@ -43,14 +45,24 @@ fn paint_of(is_sunny_now: Bool, is_lost_as_proposed: Bool, is_still_lost: Bool) 
   if is_still_lost { :lost } else if is_lost_as_proposed { :regained } else { :sun }
 }
 
+fn yard_with_setbacks() -> Text {
+  yard.replace(`"step": 0.5`, `"step": 1, "setbacks": [{ "wall": 3, "most": 4, "step": 2 }]`)
+}
+
 // The yard's roof has to come down to 3 m. It may stay at 6 m with a limit of 70%, and no height
-// will do if it can't go below 4 m. The second item is the height that's shown as the lower roof.
-fn each_verdict() -> (Study, buildings.Position) {
-  match each(0..3) {
-    0 => (study.parse(yard), 3)
-    1 => (study.parse(yard.replace(`"percent": 20`, `"percent": 70`)), 6)
-    else => (study.parse(yard.replace(`"lowest_eaves": 2`, `"lowest_eaves": 4`)), 6)
+// will do if it can't go below 4 m. With wall 3 back 4 m, it may be at 4 m. The second item is the
+// design that's shown as recommended.
+fn each_verdict() -> (Study, Design) {
+  (source, eaves): (Text, buildings.Position) = match each(0..4) {
+    0 => (yard, 3)
+    1 => (yard.replace(`"percent": 20`, `"percent": 70`), 6)
+    2 => (yard.replace(`"lowest_eaves": 2`, `"lowest_eaves": 4`), 6)
+    else => (yard_with_setbacks(), 4)
   }
+
+  described = study.parse(source)
+  smallest = described.addition.footprints().last() else panic("there's always a footprint")
+  (described, Design { ..smallest, eaves })
 }
 
 test "the page's tables have a plain tracer's figures, and mark the windows that are over" {
@@ -75,17 +87,15 @@ test "the page's tables have a plain tracer's figures, and mark the windows that
 }
 
 test "each cell of each calendar shows the fates of that hour's rays" {
-  (described, lower_eaves) = each_verdict()
+  (described, recommended) = each_verdict()
   plain = Model.new(described)
   html = page_of(described)
   days = described.period().days()
   for window in described.buildings[0].windows {
     [svg] = pieces(html, "<h3>{window.name}</h3>", "</svg>") else panic("it has one calendar")
     picture = patches(svg)
-    (proposed, lowered) = (
-      plain.rays(window, described.addition.at(6)),
-      plain.rays(window, described.addition.at(lower_eaves)),
-    )
+    (proposed, lowered) =
+      (plain.rays(window, described.addition.at(6)), plain.rays(window, recommended))
     var expected = Map<(Day, Int, Paint), Int>()
     for at, ray in proposed {
       paint = paint_of(ray.is_sunny, ray.is_lost, lowered[at].is_lost)
@@ -140,11 +150,11 @@ test "each wall has its own windows, and is drawn on the day on which they lose 
 }
 
 test "each cell of an elevation shows the fate of its ray, on that day and at that time" {
-  (described, lower_eaves) = each_verdict()
+  (described, recommended) = each_verdict()
   plain = Model.new(described)
   facade = Facade.of(described.buildings[0].block(), 1)
   proposed = described.addition.at(6).block().triangles()
-  lowered = described.addition.at(lower_eaves).block().triangles()
+  lowered = recommended.block().triangles()
   south = pieces(page_of(described), "<h2>", "</html>")[0]
   var seen = Set<Paint>()
   for figure in pieces(south, "<figure>", "</figure>") {
@@ -170,7 +180,7 @@ test "each cell of an elevation shows the fate of its ray, on that day and at th
   }
 
   // All the paints were tried, and the legend explains just those.
-  expect seen.size == if lower_eaves == 6 { 3 } else { 4 }
+  expect seen.size == if recommended.eaves == 6 { 3 } else { 4 }
   expect pieces(south, "<li>", "</li>").map(item => pieces(item, `fill="`, `"`)[0])
     == Paint.all.filter(paint => seen.has(paint)).map(paint => copy paint.color)
 }
@@ -185,7 +195,7 @@ test "two buildings with one name have an elevation each" {
 }
 
 test "the legend says what each color means" {
-  items = pieces(drawing.legend(true).text(), "<li>", "</li>")
+  items = pieces(drawing.legend("the lower roof").text(), "<li>", "</li>")
   for at, (paint, meaning) in [
     (Paint.shade, "in shade already"),
     (Paint.sun, "still in sun"),
@@ -216,4 +226,31 @@ test "a wall whose only sun is a few minutes at dawn is drawn with the shadow th
   expect wall.contains("This is the wall on 15 Dec, the day on which its windows lose most.")
   expect pieces(wall, "<figcaption>", "<") == ["08:15"]
   expect paint_at(patches(pieces(wall, "<figure>", "</figure>")[0]), 80.5, 25.5) == :lost
+}
+
+test "with setbacks, the page has the printed tables and verdict, and names the design" {
+  described = study.parse(yard_with_setbacks())
+  survey = Survey.new(described)
+  printed = summary.text(described, survey, choices.find(survey)).split_text("\n\n").list()
+  html = page_of(described)
+  tables = pieces(html, "<table>", "</table>")
+  expect printed.size == 5 and tables.size == 3
+  for at, table in tables {
+    lines = printed[at + 1].lines()
+    expect pieces(html, "<h3>", "</h3>")[at] + ":" == lines[0]
+    rows = pieces(table.replace("th>", "td>"), "<tr", "</tr>")
+    expect rows.map(row => pieces(row, "<td>", "</td>").join(" "))
+      == lines[1..].map(line => line.words().list().join(" "))
+  }
+
+  expect pieces(html, `"verdict">`, "</p>") == [printed[4].trim()]
+  expect html.contains("given back by the recommended design") and not html.contains("lower roof")
+  expect page_of(study.parse(yard)).contains("given back by the lower roof")
+}
+
+test "the plan outlines a footprint only if one is recommended" {
+  (percent, outlines) = each(("20", 1), ("70", 0), ("0", 0))
+  source = yard_with_setbacks().replace(`"lowest_eaves": 2`, `"lowest_eaves": 4`)
+  html = page_of(study.parse(source.replace(`"percent": 20`, `"percent": ` + percent)))
+  expect html.count("stroke-dasharray") == outlines and html.contains("walls are numbered")
 }
