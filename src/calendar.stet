@@ -8,8 +8,16 @@ import ./season { Day }
 import ./tracing { Tally }
 
 // One hour at one window, in rays. `daylight` is how many are cast while the sun is up.
-// `still_lost` is with the recommended roof, or as proposed if there's none.
-pub data Cell { day: Day, start: Int, daylight: Int, proposed: Tally, still_lost: Int }
+// `still_lost` is with the recommended design, or as proposed if there's none. `lost_to_either` is
+// what that design or the proposal takes.
+pub data Cell {
+  day: Day,
+  start: Int,
+  daylight: Int,
+  proposed: Tally,
+  lost_to_either: Int,
+  still_lost: Int,
+}
 
 const left_margin = 44.0
 const top_margin = 22.0
@@ -33,7 +41,7 @@ pub fn draw(days: [Day], cells: [Cell], rays_per_hour: Int) -> Html {
 
       // Each bar is painted over the one before. They grow from the side that's nearer noon, so
       // that sunrise and sunset show as curves.
-      for paint, rays in [cell.daylight, cell.proposed.now, cell.proposed.lost, cell.still_lost] {
+      for paint, rays in [cell.daylight, cell.proposed.now, cell.lost_to_either, cell.still_lost] {
         bar = (row_height - 1.0) * F64(rays) / F64(rays_per_hour)
         y = if cell.start < 12 { top + row_height - bar } else { top + 1.0 }
         areas[paint].add(x, y, column_width * 0.9, bar)

@@ -6,6 +6,7 @@ test "a cell's bars are in proportion to its rays" {
     start: 9,
     daylight: 17,
     proposed: Tally { now: 12, lost: 5 },
+    lost_to_either: 5,
     still_lost: 2,
   }
 
@@ -23,14 +24,31 @@ test "a cell's bars are in proportion to its rays" {
 test "an hour that's in shade already is painted as nothing else" {
   svg = draw(
     [solstice],
-    [Cell { day: solstice, start: 9, daylight: 17, proposed: Tally {}, still_lost: 0 }],
+    [
+      Cell {
+        day: solstice,
+        start: 9,
+        daylight: 17,
+        proposed: Tally {},
+        lost_to_either: 0,
+        still_lost: 0,
+      },
+    ],
     17,
   ).into_text()
   expect Paint.all.filter(paint => svg.contains(paint.color)) == [:shade]
 }
 
 test "the part of an hour that's after sunset is left blank" {
-  cell = Cell { day: solstice, start: 15, daylight: 10, proposed: Tally {}, still_lost: 0 }
+  cell = Cell {
+    day: solstice,
+    start: 15,
+    daylight: 10,
+    proposed: Tally {},
+    lost_to_either: 0,
+    still_lost: 0,
+  }
+
   expect draw([solstice], [cell], 17).text().contains("d='M44 23h54v10h-54z'")
 }
 

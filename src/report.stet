@@ -10,9 +10,11 @@ import ./facades { WallNumber }
 import ./plan
 import ./season { Day }
 import ./search { Findings }
+import ./solids { Solid }
 import ./study { Study }
 import ./summary
 import ./survey { Survey, Trial }
+import ./tracing { Scene }
 
 const style: Html = embed "style.html"
 
@@ -75,9 +77,11 @@ fn wall_section(study: Study, survey: Survey, findings: Findings, members: [Int]
   openings = members.map(at => survey.openings[at])
   first = openings[0]
   days = study.period().days()
-  worst = worst_day(survey, findings.proposed, members)
-  day = worst else days[days.size / 2]
   remedy = summary.remedy(findings)
+  shown = remedy else findings.proposed
+  worst = worst_day(survey, findings.proposed, members)
+  worst_as_shown = worst_day(survey, shown, members)
+  day = worst else worst_as_shown else days[days.size / 2]
   remedy_name: Str = if findings.choices.is_empty() {
     "the lower roof"
   } else {
@@ -85,11 +89,14 @@ fn wall_section(study: Study, survey: Survey, findings: Findings, members: [Int]
   }
 
   legend = drawing.legend(if remedy is none { none } else { remedy_name })
-  figures = elevation.through_day(survey, openings, day, (remedy else findings.proposed).design)
-  caption = if worst is none {
-    "These windows lose nothing. This is the wall on {day.label()}, in the middle of the season."
-  } else {
+  figures = elevation.through_day(survey, openings, day, shown.design)
+  caption = if worst is not none {
     "This is the wall on {day.label()}, the day on which its windows lose most."
+  } else if worst_as_shown is not none {
+    "These windows lose nothing as proposed. "
+      + "This is the wall on {day.label()}, the day on which they lose most to {remedy_name}."
+  } else {
+    "These windows lose nothing. This is the wall on {day.label()}, in the middle of the season."
   }
 
   """
@@ -116,7 +123,17 @@ fn worst_day(survey: Survey, trial: Trial, members: [Int]) -> Day? {
 fn window_section(study: Study, survey: Survey, findings: Findings, at: Int) -> Html {
   opening = survey.openings[at]
   proposed = findings.proposed.outcomes[at]
-  lowered = (summary.remedy(findings) else findings.proposed).outcomes[at]
+  shown = summary.remedy(findings) else findings.proposed
+
+  // Lower eaves alone stay inside the proposal. But once a wall moves, the roof may stick out of it
+  // and take other rays in the same hour, so the two are traced together.
+  either = if shown.design.moves == designs.unmoved {
+    proposed
+  } else {
+    faces = findings.proposed.design.block().triangles() + shown.design.block().triangles()
+    survey.outcome(Scene { existing: survey.existing, addition: Solid.new(faces) }, opening)
+  }
+
   var cells = List<Cell>()
   for index, hour in survey.sky.hours {
     cells.push(Cell {
@@ -124,7 +141,8 @@ fn window_section(study: Study, survey: Survey, findings: Findings, at: Int) -> 
       start: hour.start,
       daylight: hour.suns.size * opening.glass.points.size,
       proposed: proposed.hourly[index],
-      still_lost: lowered.hourly[index].lost,
+      lost_to_either: either.hourly[index].lost,
+      still_lost: shown.outcomes[at].hourly[index].lost,
     })
   }
 

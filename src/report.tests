@@ -6,8 +6,10 @@ import ./drawing { Paint }
 import ./facades { Facade }
 import ./geometry
 import ./model { Model, is_blocked }
-import ./samples { yard }
+import ./samples { pole, yard }
+import ./setbacks { Setback }
 import ./sun { Site }
+import ./tracing
 
 fn page_of(described: Study) -> Text {
   survey = Survey.new(described)
@@ -86,16 +88,14 @@ test "the page's tables have a plain tracer's figures, and mark the windows that
   }
 }
 
-test "each cell of each calendar shows the fates of that hour's rays" {
-  (described, recommended) = each_verdict()
+fn expect_plain_calendars(html: Str, described: Study, recommended: Design) {
   plain = Model.new(described)
-  html = page_of(described)
   days = described.period().days()
   for window in described.buildings[0].windows {
     [svg] = pieces(html, "<h3>{window.name}</h3>", "</svg>") else panic("it has one calendar")
     picture = patches(svg)
     (proposed, lowered) =
-      (plain.rays(window, described.addition.at(6)), plain.rays(window, recommended))
+      (plain.rays(window, described.addition.proposal()), plain.rays(window, recommended))
     var expected = Map<(Day, Int, Paint), Int>()
     for at, ray in proposed {
       paint = paint_of(ray.is_sunny, ray.is_lost, lowered[at].is_lost)
@@ -123,6 +123,71 @@ test "each cell of each calendar shows the fates of that hour's rays" {
       "{day.label()}: {now} of sun now, {lost} lost as proposed"
     })
   }
+}
+
+test "each cell of each calendar shows the fates of that hour's rays" {
+  (described, recommended) = each_verdict()
+  expect_plain_calendars(page_of(described), described, recommended)
+}
+
+// Gives a study a wedge-shaped addition, and recommends a design whose roof sticks out of it.
+// Moving wall 2 in makes the wedge wider on average, so its ridge stays as high when wall 1 pushes
+// it north.
+fn with_shifted_ridge(source: Str, rise: buildings.Length) -> (Study, Design, Text) {
+  plain = study.parse(source)
+  addition = study.Addition {
+    corners: [[-5, -26], [15, -19], [15, -17], [-5, -10]],
+    base: 0,
+    eaves: 3,
+    roof: :gable(buildings.Pitch { rise }),
+    lowest_eaves: 3,
+    setbacks: [Setback { wall: 1, most: 3, step: 3 }, Setback { wall: 2, most: 11, step: 11 }],
+  }
+
+  described = Study { ..plain, addition, walls: [] }
+  survey = Survey.new(described)
+  design = addition.footprints().last() else panic("there's always a footprint")
+  findings = Findings {
+    proposed: survey.trial(addition.proposal()),
+    recommended: survey.trial(design),
+    refusal: search.Refusal { design: addition.proposal(), opening: 0, total: tracing.Tally {} },
+    choices: [design],
+  }
+
+  (described, design, page(described, survey, findings).into_text())
+}
+
+test "a calendar shows sun that only the design takes, beside the sun that it gives back" {
+  (described, design, html) = with_shifted_ridge(yard, rise: 4)
+  plain = Model.new(described)
+  stall = described.buildings[0].windows[0]
+  (before, after) = (plain.rays(stall, described.addition.proposal()), plain.rays(stall, design))
+  var taken = Set<(Day, Int)>(), given_back = Set<(Day, Int)>()
+  for at, ray in before {
+    if after[at].is_lost and not ray.is_lost { taken.add((ray.day, ray.hour)) }
+    if ray.is_lost and not after[at].is_lost { given_back.add((ray.day, ray.hour)) }
+  }
+
+  // Some hour has rays of both kinds, which the two counts of lost rays can't show.
+  expect taken.has_any(given_back)
+  expect_plain_calendars(html, described, design)
+}
+
+// The rays on each side of noon clear the proposed ridge by 0.3 m, and are 0.3 m under the
+// design's.
+test "a wall that loses sun only to the design isn't said to lose nothing" {
+  (_, _, html) = with_shifted_ridge(pole.replace(`"sill": 0.5`, `"sill": 1`), rise: 6)
+  expect html.contains("12.0 h of sun now, 0.0 h lost as proposed")
+  expect html.contains(
+    "<p>These windows lose nothing as proposed. "
+      + "This is the wall on 21 Jun, the day on which they lose most to the recommended design.</p>"
+  )
+
+  noon = pieces(html, "<figure>", "</figure>").first_where(figure => figure.contains(">12:30<"))
+    else panic("the sun is in front of the wall")
+  expect paint_at(patches(noon), 100.5, 75.5) == :lost
+  calendar_patches = patches(pieces(html, "<h3>Front</h3>", "</svg>")[0])
+  expect calendar_patches.count(patch => patch.paint == :lost) == 2
 }
 
 test "each wall has its own windows, and is drawn on the day on which they lose most" {
