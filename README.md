@@ -1,8 +1,9 @@
 # Lost Winter Sun
 
 Shows how many winter hours of direct sun each window loses to a proposed addition, and finds the
-tallest roof that meets your limit. It needs Linux and a C compiler, since its sines and cosines
-come from the GNU C library's `sincos`.
+tallest roof that meets your limit. If you offer to set walls back, it shows how much floor each
+height can keep. It needs Linux and a C compiler, since its sines and cosines come from the GNU C
+library's `sincos`.
 
     stet build
     tmp/main examples/street.json --report tmp/street.html
@@ -13,7 +14,7 @@ It prints a table of the windows as proposed, another with the recommended roof,
 
 The report is one HTML page, with a plan of the street, shaded elevations of each wall through its
 worst day, and a calendar for every window. Its colors tell apart the shade that's there already,
-the sun that's lost, and the sun that the lower roof gives back.
+the sun that's lost, and the sun that the recommended design gives back.
 
 It exits with 0 whatever the verdict, 2 for a mistake in the study or the options, 3 if output
 couldn't be written, and 1 if the C library gave a bad direction. Keep the folder main.foreign
@@ -31,6 +32,8 @@ heights, including sills, are above one datum of your choice.
 | `orientation` | The bearing of the plan's y axis, in degrees clockwise from true north | |
 | `limit` | `hours`, `percent` of its present sun, or both, to one decimal place: the most that any one window may lose over the season | |
 | `addition` | A block, with `lowest_eaves` and `step`. The eaves are lowered a step at a time, and the roof keeps its shape | a step of 0.1 |
+| `setbacks`, in the addition | Walls that may move inward, as in `[{"wall": 3, "most": 4, "step": 0.5}]` | none, and a step of 0.5 |
+| `least_floor`, in the addition | The least floor that setbacks may leave, in square meters to one decimal place | 0 |
 | `buildings` | Blocks, each with a `name` and any `windows`, and perhaps `raised`. Include the one that's being added to | |
 | `walls` | Free-standing walls, as in `{"from": [5, 13], "to": [5, 20], "base": 0, "top": 2.2}`, and perhaps `raised` | none |
 | `raised`, in a building or a wall | `true` if it has open air below it, or `false` | `false` |
@@ -68,6 +71,57 @@ is a point in a cloudless sky, placed by Spencer's series with no refraction.
 
 The heights are traced one after another, so a `step` of a millimeter down a tall building takes
 minutes. Find the height with a coarse step first, and then narrow `eaves` and `lowest_eaves`.
+
+## Setting walls back
+
+[examples/setbacks.json](examples/setbacks.json) is the same street, with two walls on offer:
+
+    "setbacks": [{ "wall": 3, "most": 3 }, { "wall": 4, "most": 3 }]
+
+    tmp/main examples/setbacks.json --report tmp/setbacks.html
+
+After the two tables of windows, it prints:
+
+    Choices that meet the limit:
+    Eaves       Top  Wall 3  Wall 4    Floor  Corners
+    9.6 m    11.6 m     0 m     3 m  72.0 m²  [[11, -8], [20, -8], [20, 0], [11, 0]]
+    9.3 m    11.3 m     0 m   2.5 m  76.0 m²  [[10.5, -8], [20, -8], [20, 0], [10.5, 0]]
+    8.9 m  10.775 m   0.5 m   1.5 m  78.8 m²  [[9.5, -8], [20, -8], [20, -0.5], [9.5, -0.5]]
+    8.8 m    10.8 m     0 m     2 m  80.0 m²  [[10, -8], [20, -8], [20, 0], [10, 0]]
+    8.6 m    10.6 m     0 m   1.5 m  84.0 m²  [[9.5, -8], [20, -8], [20, 0], [9.5, 0]]
+    8.3 m    10.3 m     0 m     1 m  88.0 m²  [[9, -8], [20, -8], [20, 0], [9, 0]]
+    8.1 m   9.975 m   0.5 m     0 m  90.0 m²  [[8, -8], [20, -8], [20, -0.5], [8, -0.5]]
+    7.9 m     9.9 m     0 m   0.5 m  92.0 m²  [[8.5, -8], [20, -8], [20, 0], [8.5, 0]]
+    7.8 m     9.8 m     0 m     0 m  96.0 m²  [[8, -8], [20, -8], [20, 0], [8, 0]]
+
+    Build with the eaves at 9.6 m and wall 4 back 3 m to meet the limit at every window. That keeps 72.0 m² of 96.0 m².
+
+A listed wall may move inward, parallel to itself, by 0, by each multiple of its `step` below
+`most`, and by `most`. Every combination is a **footprint**, and there may be up to 5,000. Its
+corners are where the walls now meet, to the millimeter, and its **floor** is its area, to the
+nearest 0.1 m². It isn't offered if a wall would vanish, or its floor is under `least_floor`.
+
+The roof keeps its pitch, so its rise shrinks with its width, but it never grows or falls below
+1 mm. Width is the average length of walls 2 and 4. For a hip it's that or the average of walls 1
+and 3, whichever is less.
+
+A **design** is a footprint at one of the heights on offer. The best at each height is the one with
+most floor that meets the limit. Ties go to the least sun lost at all windows together, and then to
+the smaller setback of wall 1, of wall 2, and so on. It's a **choice** if it has more floor than
+every taller choice, and the tallest choice is recommended. To study another, propose it outright
+with its corners and eaves, and a `rise` of its top less its eaves. Nothing is searched if the
+proposal meets the limit.
+
+The report has the same tables. Its plan numbers the addition's walls and outlines the recommended
+footprint. A crooked roof can shift as its walls move, and take sun that the proposal spares. That's
+shown as lost too.
+
+**What makes a search slow.** A smaller design doesn't always lose less, so at each height every
+footprint with more floor than the choices so far may be traced, at one window or more. The time
+grows with combinations × heights × the rays of a window (days × `samples_per_hour` ×
+`window_grid`²), and with the number of buildings. It's longest when few designs meet the limit. On
+four cores the sample's 49 combinations take under a second, and 5,000 can take two or three
+minutes. Start with coarse steps and few walls, and then narrow the heights, or raise `least_floor`.
 
 ## What's proved
 

@@ -24,6 +24,15 @@ for file in out street.html; do
   expect_text $file 'Lower the eaves by 1.8 m, to 7.8 m, to meet the limit at every window.'
 done
 
+# The second sample is the same street, with setbacks.
+setbacks="$(dirname "$0")/../examples/setbacks.json"
+expect_exit 0 "$PROGRAM" "$setbacks" --report setbacks.html
+for file in out setbacks.html; do
+  expect_text $file 'Build with the eaves at 9.6 m and wall 4 back 3 m to meet the limit'
+  expect_text $file 'That keeps 72.0 m² of 96.0 m².'
+  expect_text $file '[[9.5, -8], [20, -8], [20, -0.5], [9.5, -0.5]]'
+done
+
 expect_exit 2 "$PROGRAM" missing
 expect_text err 'no such file or folder'
 
