@@ -2,8 +2,26 @@
 
 import ./buildings { Position }
 import ./designs { Design, Floor, Moves }
-import ./search { Findings, heights, refusal_of }
-import ./survey { Survey }
+import ./search { Findings, heights, is_justified, refusal_of, suits_every_window }
+import ./survey { Survey, meets_limit }
+
+// Whether a design is one of these footprints, at one of these heights.
+spec fn is_among(design: Design, footprints: [Design], levels: [Position]) -> Bool {
+  levels.has(design.eaves)
+    and any footprint in footprints { design == Design { ..footprint, eaves: design.eaves } }
+}
+
+// Whether some choice is at least this tall, and has at least this much floor.
+spec fn is_matched(choices: [Design], eaves: Position, floor: Floor) -> Bool {
+  any choice in choices { choice.eaves >= eaves and choice.floor() >= floor }
+}
+
+// Whether each choice is lower than the one before it, and has more floor.
+spec fn trades_height_for_floor(choices: [Design]) -> Bool {
+  every at in 1..choices.size {
+    choices[at].eaves < choices[at - 1].eaves and choices[at].floor() > choices[at - 1].floor()
+  }
+}
 
 // Of two designs at one height, the one that's preferred has the lower rank. `lost` is in rays, at
 // all of the windows together.
@@ -18,10 +36,14 @@ fn Rank.new(design: Design, lost: Int) -> Rank {
 // Returns the rays that are lost at all of the windows together, or none if one is over the limit.
 // One window is enough to refuse a design, and it's usually `suspect`, which refused the last.
 fn loss_if_allowed(survey: Survey, design: Design, edit suspect: Size) -> Int? {
+  claim (result is not none) == suits_every_window(survey, survey.scene(design))
+
   scene = survey.scene(design)
   if not survey.outcome(scene, survey.openings[suspect]).is_allowed { return none }
   var lost = 0
   for at, opening in survey.openings {
+    invariant every done in survey.openings[..at] { meets_limit(survey, scene, done) }
+
     outcome = survey.outcome(scene, opening)
     if not outcome.is_allowed {
       suspect = at
@@ -37,8 +59,31 @@ fn loss_if_allowed(survey: Survey, design: Design, edit suspect: Size) -> Int? {
 // The best design at one height, or none if none meets the limit. It's quickest if the footprints
 // with most floor come first.
 fn best_at(survey: Survey, footprints: [Design], eaves: Position, edit suspect: Size) -> Design? {
+  claim if result is some(design) {
+    suits_every_window(survey, survey.scene(design))
+      and any footprint in footprints { design == Design { ..footprint, eaves } }
+  }
+
+  claim every footprint in footprints {
+    if suits_every_window(survey, survey.scene(Design { ..footprint, eaves })) {
+      result is some(design) and design.floor() >= footprint.floor()
+    }
+  }
+
   var best: (Design, Rank)? = none
-  for footprint in footprints {
+  for at, footprint in footprints {
+    invariant if best is some((leader, leading)) {
+      suits_every_window(survey, survey.scene(leader))
+        and leading.less_floor == -leader.floor().units
+        and any done in footprints { leader == Design { ..done, eaves } }
+    }
+
+    invariant every done in footprints[..at] {
+      if suits_every_window(survey, survey.scene(Design { ..done, eaves })) {
+        best is some((leader, _)) and leader.floor() >= done.floor()
+      }
+    }
+
     design = Design { ..footprint, eaves }
     if best is some((leader, _)) and design.floor() < leader.floor() { continue }
     rank = Rank(design, loss_if_allowed(survey, design, edit suspect) else continue)
@@ -51,10 +96,53 @@ fn best_at(survey: Survey, footprints: [Design], eaves: Position, edit suspect: 
 
 // Each height's best design, from the tallest down, if it has more floor than those above it. This
 // needn't assume that a smaller design always loses less, and a crooked one's roof may not.
-fn find_choices(survey: Survey) -> List<Design> {
+fn find_choices(survey: Survey, footprints: [Design], levels: [Position]) -> List<Design> {
+  proved require every at, eaves in levels {
+    every lower in levels[at + 1..] { lower < eaves }
+  }
+
+  claim every choice in result {
+    is_among(choice, footprints, levels) and suits_every_window(survey, survey.scene(choice))
+  }
+
+  claim trades_height_for_floor(result)
+  claim every eaves in levels {
+    every footprint in footprints {
+      if suits_every_window(survey, survey.scene(Design { ..footprint, eaves })) {
+        is_matched(result, eaves, footprint.floor())
+      }
+    }
+  }
+
   var choices = List<Design>(), suspect: Size = 0
-  var roomier = survey.addition.footprints().sorted_by(footprint => -footprint.floor().units)
-  for eaves in heights(survey.addition) {
+  var roomier = footprints.sorted_by(footprint => -footprint.floor().units)
+  for at, eaves in levels {
+    invariant every choice in choices {
+      is_among(choice, footprints, levels) and suits_every_window(survey, survey.scene(choice))
+    }
+
+    invariant trades_height_for_floor(choices)
+    invariant if choices.last() is some(last) {
+      every lower in levels[at..] { lower < last.eaves }
+    }
+
+    invariant every footprint in roomier {
+      footprints.has(footprint)
+        and if choices.last() is some(last) { footprint.floor() > last.floor() }
+    }
+
+    invariant every footprint in footprints {
+      roomier.has(footprint) or (choices.last() is some(last) and footprint.floor() <= last.floor())
+    }
+
+    invariant every taller in levels[..at] {
+      every footprint in footprints {
+        if suits_every_window(survey, survey.scene(Design { ..footprint, eaves: taller })) {
+          is_matched(choices, taller, footprint.floor())
+        }
+      }
+    }
+
     choice = best_at(survey, roomier, eaves, edit suspect) else continue
     roomier.retain(footprint => footprint.floor() > choice.floor())
     choices.push(choice)
@@ -65,6 +153,10 @@ fn find_choices(survey: Survey) -> List<Design> {
 
 // The lowest eaves on the footprint with least floor, with ties broken as for a choice.
 fn smallest_design(survey: Survey) -> Design {
+  claim is_among(result, survey.addition.footprints(), heights(survey.addition))
+  claim result.eaves == survey.addition.lowest_eaves
+  claim every footprint in survey.addition.footprints() { result.floor() <= footprint.floor() }
+
   footprints = survey.addition.footprints()
   least = footprints.map(footprint => footprint.floor()).min()
   footprints
@@ -76,20 +168,56 @@ fn smallest_design(survey: Survey) -> Design {
     else panic("the proposed footprint is always on offer")
 }
 
-// All that there is to report, whether or not any walls may move.
-pub fn find(survey: Survey) -> Findings {
-  if survey.addition.setbacks.is_empty() { return search.find_tallest(survey) }
+fn find_with_setbacks(survey: Survey) -> Findings {
+  spec footprints = survey.addition.footprints()
+  spec levels = heights(survey.addition)
+
+  // Every choice is on offer, and meets the limit at every window. The tallest is recommended.
+  claim every choice in result.choices {
+    is_among(choice, footprints, levels) and suits_every_window(survey, survey.scene(choice))
+  }
+
+  claim trades_height_for_floor(result.choices)
+  claim result.proposed == survey.trial(survey.addition.proposal())
+  claim if suits_every_window(survey, survey.scene(survey.addition.proposal())) {
+    result.recommended == result.proposed and result.refusal is none and result.choices.is_empty()
+  } else {
+    result.recommended == result.choices.first().map(tallest => survey.trial(tallest))
+      and result.refusal is some(reason)
+      and is_justified(reason, survey)
+  }
+
+  // Unless the proposal will do, every design that meets the limit is matched by a choice.
+  claim if result.refusal is not none {
+    every eaves in levels {
+      every footprint in footprints {
+        if survey.scene(Design { ..footprint, eaves }) returns scene {
+          if suits_every_window(survey, scene) {
+            is_matched(result.choices, eaves, footprint.floor())
+          }
+        }
+      }
+    }
+  }
+
   proposed = survey.trial(survey.addition.proposal())
   refusal = refusal_of(proposed)
     else return Findings { proposed, recommended: proposed, refusal: none }
-  choices = find_choices(survey)
+  choices = find_choices(survey, survey.addition.footprints(), heights(survey.addition))
   if choices.first() is some(tallest) {
     return Findings { proposed, recommended: survey.trial(tallest), refusal, choices }
   }
 
-  Findings {
-    proposed,
-    recommended: none,
-    refusal: refusal_of(survey.trial(smallest_design(survey))),
+  smallest = survey.trial(smallest_design(survey))
+  prove not suits_every_window(survey, survey.scene(smallest.design))
+  Findings { proposed, recommended: none, refusal: refusal_of(smallest) }
+}
+
+// All that there is to report, whether or not any walls may move.
+pub fn find(survey: Survey) -> Findings {
+  if survey.addition.setbacks.is_empty() {
+    search.find_tallest(survey)
+  } else {
+    find_with_setbacks(survey)
   }
 }

@@ -40,13 +40,14 @@ pub fn heights(addition: Addition) -> List<Position> {
   offered
 }
 
-spec fn suits_every_window(survey: Survey, scene: Scene) -> Bool {
+pub spec fn suits_every_window(survey: Survey, scene: Scene) -> Bool {
+  opaque
   every opening in survey.openings { meets_limit(survey, scene, opening) }
 }
 
 // Whether the window that a refusal names is over the limit with that design, by the tally it
 // gives.
-spec fn is_justified(refusal: Refusal, survey: Survey) -> Bool {
+pub spec fn is_justified(refusal: Refusal, survey: Survey) -> Bool {
   survey.openings.get(refusal.opening) is some(opening)
     and not meets_limit(survey, survey.scene(refusal.design), opening)
     and is_total(refusal.total, survey, survey.scene(refusal.design), opening)
@@ -88,7 +89,7 @@ pub fn find_tallest(survey: Survey) -> Findings {
     }
   }
 
-  claim result.proposed == survey.trial(survey.addition.proposal())
+  claim result.proposed == survey.trial(survey.addition.proposal()) and result.choices.is_empty()
 
   // A reason is given just when the proposal won't do. It's true, and is about the lowest height
   // that was refused.
