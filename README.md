@@ -149,10 +149,19 @@ start from the study as it was read, and stop at the counts of rays, before anyt
   seen exactly edge-on. It stops no others. So a ray may skim along the outside of a block, or along
   a free-standing wall, in the very plane of a face. The arithmetic is in whole numbers.
 - **The horizon.** Rays are cast only toward a sun that's above the level horizon.
-- **The verdict.** A recommended height has been traced at every window, from every point and in
-  every hour, and meets the limit at each. No taller height on offer does, and if none is
-  recommended, none does. The window that's given as the reason is over the limit at the lowest
-  height that was refused, and its counts are that height's.
+- **The verdict, with no setbacks.** A recommended height has been traced at every window, from
+  every point and in every hour, and meets the limit at each. No taller height on offer does, and if
+  none is recommended, none does. The window that's given as the reason is over the limit at the
+  lowest height that was refused, and its counts are that height's.
+- **The choices.** Each is on offer, and meets the limit at every window, counting every ray. Each
+  is lower than the one before and has more floor, and the first is recommended. Unless the proposal
+  meets the limit, every offered design that does is matched by a choice that's at least as tall at
+  the eaves and has at least as much floor. The window that's given as a reason is over the limit,
+  and its counts are that design's.
+- **Designs.** No choice is taller than the proposal, at its eaves or its top, or has less floor
+  than `least_floor`. Each of its corners is a point of the proposed footprint, rounded to the
+  millimeter, and so is under a millimeter outside it. (The ends of a ridge are rounded again for
+  tracing, as any block's are.) Floor is the area to the nearest 0.1 m², halves up.
 - **Rounding.** A count of rays becomes hours or a percentage by rounding up to the next tenth.
 
 **Checked on every call:** each sine and cosine from C is on the unit circle, and each direction to
@@ -167,6 +176,10 @@ the sun has unit length. Otherwise the program stops.
   than it should.
 - That a hip's ridge runs the way that has room for it, on generated crooked footprints, and that a
   square has a pyramid, even if it's turned and its corners are rounded to the centimeter.
+- Which footprints are on offer, that their walls move by just the setbacks, and how far a roof's
+  rise shrinks. How ties are broken, and which design and window are the reason if nothing will do,
+  are compared with a plain tracer that tries every design, and with worked cases.
+- That a choice, proposed outright from its printed row, gives the same figures.
 - All that's shown. The tables, every cell of the calendars, the choice of the worst day and sampled
   rows of the elevations are read back from one small study's output, and compared with a slow,
   plain tracer. The plan, the outlines and the verdict's wording are compared with cases worked out

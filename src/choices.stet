@@ -177,6 +177,11 @@ fn find_with_setbacks(survey: Survey) -> Findings {
     is_among(choice, footprints, levels) and suits_every_window(survey, survey.scene(choice))
   }
 
+  claim every choice in result.choices {
+    designs.stays_within(choice, survey.addition.proposal())
+      and choice.floor() >= survey.addition.least_floor
+  }
+
   claim trades_height_for_floor(result.choices)
   claim result.proposed == survey.trial(survey.addition.proposal())
   claim if suits_every_window(survey, survey.scene(survey.addition.proposal())) {

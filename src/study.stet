@@ -83,6 +83,12 @@ pub fn Addition.proposal(self) -> Design { @at(@eaves) }
 
 // The footprints on offer, each at the proposed height.
 pub fn Addition.footprints(self) -> List<Design> {
+  claim every design in result {
+    designs.stays_within(design, @proposal())
+      and design.eaves == @eaves
+      and design.floor() >= @least_floor
+  }
+
   setbacks.combinations(@setbacks)
     .filter_map(moves => designs.set_back(@proposal(), moves))
     .filter(design => design.floor() >= @least_floor)
