@@ -284,9 +284,9 @@ pub proof fn nothing_passes_under_a_block(block: Block, ray: Crossing) {
   // Each side is the same as the ground under a wall.
   [a, b, c, d] = block.corners
   ground_stops(a, b, block.base, ray)
-  ground_stops(b, c, block.base, ray)
-  ground_stops(c, d, block.base, ray)
-  ground_stops(d, a, block.base, ray)
+  ground_stops(b, c, block.base, ray)  // Wall 2.
+  ground_stops(c, d, block.base, ray)  // Wall 3.
+  ground_stops(d, a, block.base, ray)  // Wall 4.
 }
 
 pub proof fn nothing_passes_under_a_wall(wall: Wall, ray: Crossing) {

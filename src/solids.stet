@@ -144,7 +144,7 @@ proof fn weighted_ray_touches_box(
 
   // The moment at which the ray meets the face is in all three passages, so each pair overlaps.
   passages_overlap(y, z, reach, u + v + w)
-  passages_overlap(x, y, reach, u + v + w)
+  passages_overlap(x, y, reach, u + v + w)  // Kept for the reader, as the second pair.
   passages_overlap(x, z, reach, u + v + w)  // Kept for the reader, as the third pair.
 }
 

@@ -70,23 +70,14 @@ proof fn ends_stay_inside(before: Side, wall: Side, after: Side, start: Spot, en
     - after.sweep * first
     + wall.sweep * way * cross(before, after)
   prove p.scale == parts_per_millimeter * first and q.scale == parts_per_millimeter * second
-  prove q.x * p.scale - p.x * q.scale == parts_per_millimeter * left * run(wall, 0) by {
-    cases way == 1
-  }
-
-  prove q.y * p.scale - p.y * q.scale == parts_per_millimeter * left * run(wall, 1) by {
-    cases way == 1
-  }
 
   rounding_keeps_order(start[0].units, p.x, p.scale, end[0].units, q.x, q.scale)
   rounding_keeps_order(start[1].units, p.y, p.scale, end[1].units, q.y, q.scale)
   goes_forward(q.x * p.scale - p.x * q.scale, end[0].units - start[0].units, left, run(wall, 0))
   goes_forward(q.y * p.scale - p.y * q.scale, end[1].units - start[1].units, left, run(wall, 1))
   prove left > 0
-  prove way * leftness(before.from, before.to, p) == before.sweep * first by { cases way == 1 }
-  prove way * leftness(wall.from, wall.to, p) == wall.sweep * first by { cases way == 1 }
-  prove way * leftness(after.from, after.to, p) == left + after.sweep * first by { cases way == 1 }
-  prove way * leftness(before.from, before.to, q) == left + before.sweep * second by {
-    cases way == 1
-  }
+  prove way * leftness(before.from, before.to, p) == before.sweep * first
+  prove way * leftness(wall.from, wall.to, p) == wall.sweep * first
+  prove way * leftness(after.from, after.to, p) == left + after.sweep * first
+  prove way * leftness(before.from, before.to, q) == left + before.sweep * second
 }
