@@ -1,10 +1,12 @@
 # Notes
 
 ## Open questions
-- Rounding a corner can push a long wall out by half a millimeter, so a setback of a millimeter or
-  two can show more floor than the proposal has. Such a footprint is offered, as any other is. But
-  if the proposal meets the limit nothing is searched, so rule 12 then leaves it out. Should it not
-  be offered at all?
+- Should a neighbor's copy recommend what suits that neighbor alone? Its verdict is to be about
+  their windows alone, but a design that suits only them can put next door over the limit, against
+  rule 4 and SPEC.md. So every copy has the design and the choices that suit the whole street. A
+  neighbor whose own windows all meet the limit may then read that the roof must come down, or that
+  no height will do, with no reason given. Should their copy say that it's for another building's
+  sake?
 
 ## Rules that must always hold
 1. The addition is never blamed for a shadow that an existing building already casts. So a copy of
@@ -12,7 +14,7 @@
 2. Light never slips through the seam between two roof faces.
 3. Light never arrives from below the horizon.
 4. Any height that's recommended, and every choice, has been traced in full and meets the limit at
-   every window.
+   every window of the study, even in a neighbor's copy.
 5. No taller height among those on offer would have met the limit.
 6. No direction is traced unless it has unit length, whatever the C library answers.
 7. Every wall, building and window of the study is traced, at every sample of the season.
@@ -24,9 +26,12 @@
 11. Proposing a choice outright, by its corners, eaves and rise, gives the same figures.
 12. For every offered design that meets the limit, some choice, or the proposal if that will do, is
     at least as tall at the eaves and has at least as much floor.
-13. No design is taller than the proposal, or more than a millimeter outside its footprint.
+13. No design is taller than the proposal, or has a corner more than a millimeter outside its
+    footprint. The ends of a ridge aren't held to that millimeter.
 14. All the sun that the recommended design takes is shown as lost, even any that the proposal
     spares.
+15. A neighbor's copy, printed or drawn, never names another building's window or gives its figures.
+16. A window's figures for any one design are the same with `--neighbor` as without it.
 
 ## Other rules that a user would notice
 - Hours and percentages are rounded up to a tenth. So a loss never shows as zero, and a window is
@@ -40,11 +45,16 @@
 - A moved corner or a rise that's halfway between two millimeters goes to the greater. A roof's
   width is measured between the rounded corners.
 - A wall has also vanished if it's so short that the rounded corners aren't a convex shape.
+- A footprint with more floor than the proposal isn't offered. Floors are compared as they're shown,
+  to 0.1 m².
 - The 5,000 combinations include those that aren't offered. `least_floor` is checked even if no
   setbacks are listed.
 - If no design meets the limit, the reason is for the lowest eaves on the footprint with least
   floor, with ties broken as for a choice. Its window is the first that loses most, before rounding,
   of those that are over the limit.
+- In a neighbor's copy, a reason is for the same design as the architect's. Its window is the first
+  of the neighbor's that loses most, before rounding, of those that are over the limit. If none of
+  theirs is, the verdict gives no reason.
 - A wall is drawn on the day on which its windows lose most as proposed. If they lose nothing, it's
   the day on which they lose most to the recommended design.
 - A slope whose eaves aren't parallel to its ridge is two flat halves, folded upward along a
