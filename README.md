@@ -99,7 +99,8 @@ After the two tables of windows, it prints:
 A listed wall may move inward, parallel to itself, by 0, by each multiple of its `step` below
 `most`, and by `most`. Every combination is a **footprint**, and there may be up to 5,000. Its
 corners are where the walls now meet, to the millimeter, and its **floor** is its area, to the
-nearest 0.1 m². It isn't offered if a wall would vanish, or its floor is under `least_floor`.
+nearest 0.1 m². It isn't offered if a wall would vanish, or its floor is under `least_floor` or over
+the proposal's, as rounding can make it.
 
 The roof keeps its pitch, so its rise shrinks with its width, but it never grows or falls below
 1 mm. Width is the average length of walls 2 and 4. For a hip it's that or the average of walls 1

@@ -179,7 +179,7 @@ fn find_with_setbacks(survey: Survey) -> Findings {
 
   claim every choice in result.choices {
     designs.stays_within(choice, survey.addition.proposal())
-      and choice.floor() >= survey.addition.least_floor
+      and survey.addition.least_floor <= choice.floor() <= survey.addition.proposal().floor()
   }
 
   claim trades_height_for_floor(result.choices)
@@ -191,6 +191,10 @@ fn find_with_setbacks(survey: Survey) -> Findings {
       and result.refusal is some(reason)
       and is_justified(reason, survey)
   }
+
+  // No design offers more than the proposal, so nothing is missed by not searching if it will do.
+  claim every eaves in levels { eaves <= survey.addition.eaves }
+  claim every footprint in footprints { footprint.floor() <= survey.addition.proposal().floor() }
 
   // Unless the proposal will do, every design that meets the limit is matched by a choice.
   claim if result.refusal is not none {

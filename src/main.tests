@@ -503,3 +503,34 @@ test "with no setbacks listed, least_floor changes nothing" with scenarios {
     expect run_command("x") == run_command("pole.json")
   })
 }
+
+test "a verdict never keeps more floor than was proposed" with scenarios {
+  corners = "[[-7.1, -30.8], [15.3, -19.2], [15.0, -14.1], [-10.1, -24.1]]"
+  story = `"eaves": 6.5, "lowest_eaves": 5, "step": 0.5, "setbacks": [{ "wall": 2, "most": 0.001 }]`
+  study = shop_study(`"hours": 30`, story, corners)
+    .replace("01-31", "12-31")
+    .replace(`"left": 3, "sill": 1,`, `"left": 3.1, "sill": 1.1,`)
+  stdout = """
+    Lost winter sun
+    Direct sun from 1 Dec to 31 Dec at 51.5° N. Each window may lose up to 30.0 h.
+
+    As proposed, eaves at 6.5 m, top at 6.5 m:
+    Window            Faces  Sun now    Lost  Share  Before noon  Limit
+    Cottage, Kitchen  S      248.0 h  75.3 h  30.4%       68.9 h  OVER
+
+    Recommended, eaves at 5 m, top at 5 m:
+    Window            Faces  Sun now    Lost  Share  Before noon  Limit
+    Cottage, Kitchen  S      248.0 h  24.2 h   9.8%       24.2 h  met
+
+    Choices that meet the limit:
+    Eaves  Top  Wall 2     Floor  Corners
+      5 m  5 m     0 m  157.9 m²  [[-7.1, -30.8], [15.3, -19.2], [15, -14.1], [-10.1, -24.1]]
+
+    Build with the eaves at 5 m to meet the limit at every window. That keeps 157.9 m² of 157.9 m².
+
+    """
+  with_tool(() => {
+    write_file("study.json", study)
+    expect run_command("study.json") == CommandResult { stdout }
+  })
+}

@@ -81,17 +81,18 @@ pub fn Addition.at(self, eaves: Position) -> Design {
 
 pub fn Addition.proposal(self) -> Design { @at(@eaves) }
 
-// The footprints on offer, each at the proposed height.
+// The footprints on offer, each at the proposed height. Rounding a corner can push a long wall
+// outward, so a tiny setback may gain floor, and then it isn't offered.
 pub fn Addition.footprints(self) -> List<Design> {
   claim every design in result {
     designs.stays_within(design, @proposal())
       and design.eaves == @eaves
-      and design.floor() >= @least_floor
+      and @least_floor <= design.floor() <= @proposal().floor()
   }
 
   setbacks.combinations(@setbacks)
     .filter_map(moves => designs.set_back(@proposal(), moves))
-    .filter(design => design.floor() >= @least_floor)
+    .filter(design => @least_floor <= design.floor() <= @proposal().floor())
 }
 
 pub fn Study.period(self) -> Season { @season else season.winter(@latitude) }

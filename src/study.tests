@@ -116,3 +116,15 @@ test "floor is compared with least_floor as it's shown" {
   offered = parse(pole.replace(`"step": 0.5`, listed)).addition.footprints()
   expect offered.map(design => design.moves[1]) == [0, 0.005]
 }
+
+test "a footprint isn't offered if rounding gives it more floor than the proposal" {
+  addition = Addition {
+    ..parse(pole).addition,
+    corners: [[-7.1, -30.8], [15.3, -19.2], [15, -14.1], [-10.1, -24.1]],
+    setbacks: [setbacks.Setback { wall: 2, most: 0.001 }],
+  }
+
+  expect addition.proposal().floor() == 157.9
+  expect designs.set_back(addition.proposal(), [0, 0.001, 0, 0])?.floor() == 158
+  expect addition.footprints() == [addition.proposal()]
+}
