@@ -11,13 +11,16 @@ pub data Refusal { design: Design, opening: Size, total: Tally }
 
 // `refusal` is none if the proposal itself will do. With no setbacks it's for the lowest height
 // that was refused. With them it's for the proposal, or for the smallest design if there are no
-// choices.
+// choices. In a neighbor's copy it's also none if their own windows meet the limit with that
+// design.
 pub data Findings {
   proposed: Trial,
   recommended: Trial?,
   refusal: Refusal?,
   choices: List<Design> = [],  // From the tallest down. There are none unless walls may move.
 }
+
+pub fn Findings.keeps_proposal(self) -> Bool { @recommended?.design == @proposed.design }
 
 // The heights on offer: the proposed one, each step below it, and the lowest.
 pub fn heights(addition: Addition) -> List<Position> {

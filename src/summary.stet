@@ -4,7 +4,7 @@ import printf
 import unicode
 import ./designs { Design }
 import ./limit { hours_of, percent_lost }
-import ./search { Findings, Refusal }
+import ./search { Findings }
 import ./setbacks
 import ./study { Study }
 import ./survey { Survey, Trial }
@@ -98,7 +98,7 @@ fn choice_table(study: Study, choices: [Design]) -> Text {
 
 // The recommended design, if it isn't just the proposed one.
 pub fn remedy(findings: Findings) -> read Trial? {
-  if findings.refusal is none { return none }
+  if findings.keeps_proposal() { return none }
   if findings.recommended is some(trial) { trial } else { none }
 }
 
@@ -109,20 +109,25 @@ fn design_phrase(design: Design) -> Text {
   if parts.is_empty() { last } else { "{parts.join(", ")} and {last}" }
 }
 
-fn reason(survey: Survey, refusal: Refusal) -> Text {
+// The sentence that follows a verdict, with the space before it, if there's a window to name.
+fn reason(survey: Survey, findings: Findings) -> Text {
+  refusal = findings.refusal else return ""
   opening = survey.openings[refusal.opening]
   hours = hours_of(refusal.total.lost, survey.rays_per_hour(opening))
-  "With {design_phrase(refusal.design)}, {opening.label()} would lose {hours} h "
+  " With {design_phrase(refusal.design)}, {opening.label()} would lose {hours} h "
     + "({percent_lost(refusal.total)}%)."
 }
 
 pub fn verdict(survey: Survey, findings: Findings) -> Text {
-  refusal = findings.refusal else return "The addition meets the limit at every window as proposed."
+  if findings.keeps_proposal() {
+    return "The addition meets the limit at every window as proposed."
+  }
+
   proposal = findings.proposed.design
   has_setbacks = not survey.addition.setbacks.is_empty()
   design = findings.recommended?.design else {
     tried = if has_setbacks { "design" } else { "height" }
-    return "No {tried} that was tried meets the limit. {reason(survey, refusal)}"
+    return "No {tried} that was tried meets the limit.{reason(survey, findings)}"
   }
 
   if has_setbacks {
@@ -130,7 +135,7 @@ pub fn verdict(survey: Survey, findings: Findings) -> Text {
       + "That keeps {design.floor()} m² of {proposal.floor()} m²."
   } else {
     "Lower the eaves by {meters(proposal.eaves - design.eaves)}, to {meters(design.eaves)}, "
-      + "to meet the limit at every window. {reason(survey, refusal)}"
+      + "to meet the limit at every window.{reason(survey, findings)}"
   }
 }
 

@@ -15,7 +15,8 @@ import ./tracing { Glass, Scene, Tally, View }
 // A window in its place.
 pub data Opening { building: Text, block: Block, window: Window, facade: Facade, glass: Glass }
 
-// Only `Survey.new` makes one, so whatever is proved of a survey is proved of a whole study.
+// Only `Survey.new` makes one with no `neighbor`, so whatever is proved of that is proved of a
+// whole study. One with a neighbor has only the windows of the buildings that have that name.
 pub type Survey {
   pub readonly site: Site,
   pub readonly sky: Sky,
@@ -23,6 +24,7 @@ pub type Survey {
   pub readonly addition: Addition,
   pub readonly openings: List<Opening>,
   pub readonly limit: Limit,
+  pub readonly neighbor: Text? = none,
 }
 
 // What happens to one window: a tally for each of the sky's hours, and one for the season.
@@ -55,7 +57,7 @@ fn Opening.new(building: Building, window: Window, grid: GridSize) -> Opening {
 pub fn Survey.new(study: Study) -> Survey {
   claim if succeeds { is_the_street(result.existing, study) }
   claim if succeeds {
-    result.addition == study.addition and result.limit == study.limit
+    result.addition == study.addition and result.limit == study.limit and result.neighbor is none
   }
 
   // Every window is there, once.
@@ -90,6 +92,13 @@ pub fn Survey.new(study: Study) -> Survey {
   site = Site.new(study.latitude, study.orientation)
   sky = site.sky(study.period(), study.samples_per_hour)
   Survey { site, sky, existing, addition: study.addition, openings, limit: study.limit }
+}
+
+// Leaves out the other buildings' windows, but not their shadows. Returns none if no window is
+// left.
+pub fn Survey.for_neighbor(self, name: Str) -> Survey? {
+  openings = @openings.filter(opening => opening.building == name)
+  if openings.is_empty() { none } else { Survey { ..self, openings, neighbor: name } }
 }
 
 pub fn Opening.label(self) -> Text { "{@building}, {@window.name}" }

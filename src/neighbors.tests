@@ -1,0 +1,116 @@
+import ./buildings { Meters }
+import ./designs { Design }
+import ./limit { Limit, Tenths }
+import ./model { Model }
+import ./samples { farm, pole }
+import ./setbacks { Setback }
+import ./study { Addition, Study }
+import ./summary
+import ./tracing { Tally }
+
+fn street_of(source: Str) -> Survey { Survey.new(study.parse(source)) }
+
+fn copy_for(street: Survey, name: Str) -> (Survey, Findings) {
+  find(street, name) else panic("that neighbor has a window")
+}
+
+test "a name is matched exactly, and takes every block that has it" {
+  street = street_of(farm)
+  expect copy_for(street, "Barn").0.openings.map(opening => opening.label())
+    == ["Barn, Stall", "Barn, Manger", "Barn, Forge"]
+  expect copy_for(street, "Barn End").0.openings.map(opening => opening.label())
+    == ["Barn End, Dairy", "Barn End, Pantry"]
+  expect find(street, each("barn", "Barn ", "Bar", "End", "Stall", "Barn, Stall", "")) is none
+}
+
+// The hut and a kennel beside it, whose two windows are so high that the slab takes nothing.
+fn pole_with_kennel(sill: Str) -> Text {
+  window = """
+    "wall": 1, "left": 1, "sill": {sill}, "width": 2, "height": 1
+    """
+  kennel = """
+    \{
+      "name": "Kennel", "corners": [[2, 0], [6, 0], [6, 3], [2, 3]], "eaves": 20,
+      "windows": [\{ "name": "First", {window} }, \{ "name": "Second", {window} }]
+    },
+    """
+  pole.replace(`"buildings": [`, `"buildings": [` + kennel)
+}
+
+fn verdict_for(source: Str, name: Str) -> Text {
+  (own, findings) = copy_for(street_of(source), name)
+  summary.verdict(own, findings)
+}
+
+test "a neighbor who loses nothing isn't told of a height that takes too much next door" {
+  source = pole_with_kennel(sill: "15")
+  expect verdict_for(source, "Kennel")
+    == "Lower the eaves by 4 m, to 8 m, to meet the limit at every window."
+  expect verdict_for(source.replace(`"lowest_eaves": 5`, `"lowest_eaves": 9`), "Kennel")
+    == "No height that was tried meets the limit."
+  expect verdict_for(source.replace(`"hours": 6`, `"hours": 8`), "Kennel")
+    == "The addition meets the limit at every window as proposed."
+}
+
+test "of two windows that lose the same, the first is the reason" {
+  expect verdict_for(pole_with_kennel(sill: "0.5"), "Kennel")
+    .ends_with(" With the eaves at 8.5 m, Kennel, First would lose 8.0 h (66.7%).")
+}
+
+// A plain tracer's counts for each of a neighbor's windows, in the study's order.
+fn plain_tallies(described: Study, name: Str, design: Design) -> List<Tally> {
+  plain = Model.new(described)
+  described.buildings.filter(building => building.name == name).flat_map(building => {
+    // The model looks for a window in its study's first building, and already has all the shadows.
+    from_here = Model { ..plain, study: Study { ..described, buildings: [building] } }
+    building.windows.map(window => {
+      rays = from_here.rays(window, design)
+      Tally { now: rays.count(ray => ray.is_sunny), lost: rays.count(ray => ray.is_lost) }
+    })
+  })
+}
+
+type Allowance = Int where 0 <= it <= 700
+type Lowest = Int where 2 <= it <= 6
+
+test "a copy has the street's designs, and a plain tracer's figures and reason" (
+  permille: Allowance,
+  lowest: Lowest,
+  has_setbacks: Bool,
+) {
+  set_time_limit(120s)
+  base = study.parse(farm.replace("11-30", "12-02"))
+  described = Study {
+    ..base,
+    limit: Limit { hours: none, percent: Tenths.units(permille) },
+    addition: Addition {
+      ..base.addition,
+      lowest_eaves: Meters.units(lowest * 1000),
+      setbacks: if has_setbacks { [Setback { wall: 3, most: 2, step: 2 }] } else { [] },
+    },
+  }
+
+  street = Survey.new(described)
+  whole = choices.find(street)
+  for name in ["Barn", "Barn End"] {
+    (_, found) = copy_for(street, name)
+    expect found.proposed.design == whole.proposed.design and found.choices == whole.choices
+    expect found.recommended?.design == whole.recommended?.design
+    for trial in [found.proposed, found.recommended else found.proposed] {
+      expect trial.outcomes.map(outcome => outcome.total)
+        == plain_tallies(described, name, trial.design)
+    }
+
+    var expected: search.Refusal? = none
+    if whole.refusal?.design is some(design) {
+      for opening, total in plain_tallies(described, name, design) {
+        is_over = total.lost * 1000 > total.now * permille
+        if is_over and total.lost > (expected?.total.lost else 0) {
+          expected = search.Refusal { design, opening, total }
+        }
+      }
+    }
+
+    expect found.refusal == expected
+  }
+}
