@@ -1,4 +1,4 @@
-// lost-winter-sun STUDY [--report FILE]
+// lost-winter-sun STUDY [--report FILE] [--neighbor NAME]
 //
 // Prints how many hours of sun each window loses to a proposed addition, and the tallest roof that
 // meets the architect's limit, with any walls that she offers to set back.
@@ -6,7 +6,9 @@ import cli
 import io
 import system
 import ./choices
+import ./neighbors
 import ./report
+import ./search { Findings }
 import ./study
 import ./summary
 import ./survey { Survey }
@@ -17,9 +19,12 @@ import ./trig { NotUnitLength }
 data Options {
   study: cli.File,    // a JSON file that describes the street
   report: cli.File?,  // also write an HTML page, with elevations and calendars
+  neighbor: Text?,    // show only the windows of the building that has this name
 }
 
-Options is cli.Cli { study as "STUDY", report as "--report FILE" }
+Options is cli.Cli {
+  study as "STUDY", report as "--report FILE", neighbor as "--neighbor NAME"
+}
 
 const exit_bad_library = 1
 const exit_bad_input = 2
@@ -37,6 +42,19 @@ fn keep_study_safe(input: cli.File, output: cli.File) {
   }
 }
 
+// What's shown: the whole street's windows, or else one neighbor's.
+fn find_for(neighbor: Text?, take street: Survey) -> (Survey, Findings) {
+  name = neighbor else {
+    findings = choices.find(street)
+    return (street, findings)
+  }
+
+  neighbors.find(street, name) else fail Failure {
+    exit_code: exit_bad_input,
+    message: "--neighbor: no building named \"{name}\" has a window",
+  }
+}
+
 fn run(options: Options) {
   source = io.read(options.study.path()) catch e {
     fail Failure { exit_code: exit_bad_input, message: e.unquoted() }
@@ -47,8 +65,7 @@ fn run(options: Options) {
     fail Failure { exit_code: exit_bad_input, message: "{options.study}: {e.reason}" }
   }
 
-  survey = Survey.new(described)
-  findings = choices.find(survey)
+  (survey, findings) = find_for(options.neighbor, Survey.new(described))
   if options.report is some(file) {
     page = report.page(described, survey, findings)
     io.save(file.path(), page.text()) catch e {

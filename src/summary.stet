@@ -21,6 +21,9 @@ pub fn conditions(study: Study) -> Text {
     + "Each window may lose up to {study.limit.label()}."
 }
 
+// The line that says whose copy this is, if it's a neighbor's.
+pub fn addressee(survey: Survey) -> Text? { "Prepared for {try survey.neighbor}." }
+
 fn moved_walls(design: Design) -> List<Text> {
   var phrases = List<Text>()
   for at, move in design.moves {
@@ -140,8 +143,10 @@ pub fn verdict(survey: Survey, findings: Findings) -> Text {
 }
 
 pub fn text(study: Study, survey: Survey, findings: Findings) -> Text {
+  var heading = "{printf.replace_control_chars(study.title)}\n{conditions(study)}\n"
+  if addressee(survey) is some(line) { heading += "{printf.replace_control_chars(line)}\n" }
   var sections: List<Text> = [
-    "{printf.replace_control_chars(study.title)}\n{conditions(study)}\n",
+    heading,
     "As proposed, {loss_table(study, survey, findings.proposed)}",
   ]
   if remedy(findings) is some(trial) {
