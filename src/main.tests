@@ -711,3 +711,15 @@ test "a neighbor's name can't add a line to their copy" with scenarios {
     expect run_command("x --neighbor 'H\nut'").stdout.lines()[2] == "Prepared for H\u{FFFD}ut."
   })
 }
+
+test "a neighbor's report says whose it is, and their name can't add markup" with scenarios {
+  with_tool(() => {
+    write_file("x", two_neighbors(`"hours": 65`).replace("The Old Forge", "<b>Forge"))
+    expect run_command("x --neighbor '<b>Forge' --report out")
+      == run_command("x --neighbor '<b>Forge'")
+    page = read_file("out") else panic("the report was saved")
+    expect page.contains("<p>Prepared for &lt;b&gt;Forge.</p>") and not page.contains("<b>")
+    expect page.count(`class="calendar"`) == 1 and page.contains(">Cottage</text>")
+    expect not page.contains("Kitchen") and not page.contains("Bedroom")
+  })
+}

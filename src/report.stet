@@ -32,11 +32,12 @@ pub fn page(study: Study, survey: Survey, findings: Findings) -> Html {
   }
 
   sections = walls.map((_, members) => wall_section(study, survey, findings, members))
+  addressee: Html = if summary.addressee(survey) is some(line) { "<p>{line}</p>" } else { "" }
   """
     <!doctype html>
     <html lang="en"><meta charset="utf-8"><title>{study.title}</title>{style}
     <h1>{study.title}</h1>
-    <p>{summary.conditions(study)} Times are solar time, with the sun highest at 12:00.</p>
+    <p>{summary.conditions(study)} Times are solar time, with the sun highest at 12:00.</p>{addressee}
     <p class="verdict">{summary.verdict(survey, findings)}</p>
     {plan.draw(study, survey, findings.choices.first())}{tables}{sections}
     </html>

@@ -6,7 +6,8 @@ import ./drawing { Paint }
 import ./facades { Facade }
 import ./geometry
 import ./model { Model, is_blocked }
-import ./samples { pole, yard }
+import ./neighbors
+import ./samples { farm, pole, yard }
 import ./setbacks { Setback }
 import ./sun { Site }
 import ./tracing
@@ -318,4 +319,63 @@ test "the plan outlines a footprint only if one is recommended" {
   source = yard_with_setbacks().replace(`"lowest_eaves": 2`, `"lowest_eaves": 4`)
   html = page_of(study.parse(source.replace(`"percent": 20`, `"percent": ` + percent)))
   expect html.count("stroke-dasharray") == outlines and html.contains("walls are numbered")
+}
+
+// A neighbor's page, and what's printed with it.
+fn copy_of(described: Study, name: Str) -> (Text, Text) {
+  (own, findings) = neighbors.find(Survey.new(described), name) else panic("they have a window")
+  (page(described, own, findings).into_text(), summary.text(described, own, findings))
+}
+
+// The roof has to come down, may stay, can't come down enough, or has a wall set back.
+fn each_farm() -> Study {
+  (from, to) = each(
+    (`"percent": 20`, `"percent": 20`),
+    (`"percent": 20`, `"percent": 80`),
+    (`"lowest_eaves": 2`, `"lowest_eaves": 4`),
+    (`"step": 0.5`, `"step": 1, "setbacks": [{ "wall": 3, "most": 4, "step": 2 }]`),
+  )
+  study.parse(farm.replace(from, to))
+}
+
+test "a neighbor's page has the street's rows and drawings for their windows, and no others" {
+  set_time_limit(120s)
+  described = each_farm()
+  whole = page_of(described)
+  for name, others in Map.of_pairs([("Barn", "Dairy Pantry"), ("Barn End", "Stall Manger Forge")]) {
+    (html, printed) = copy_of(described, name)
+    for window in others.words() {
+      expect whole.contains(window) and not html.contains(window) and not printed.contains(window)
+    }
+
+    expect pieces(html, "<h2>", "</html>").map(wall => copy wall.trim())
+      == pieces(whole, "<h2>", "</html>")
+        .filter(wall => wall.starts_with("{name}, facing"))
+        .map(wall => copy wall.trim())
+    expect pieces(html, "<tr", "</tr>") == pieces(whole, "<tr", "</tr>")
+      .filter(row => { row.contains("<td>{name}, ") or not row.contains("<td>Barn") })
+
+    expect pieces(html, "12:00.</p><p>", "</p>") == [copy printed.lines()[2]]
+    expect pieces(html, `"verdict">`, "</p>") == [copy printed.trim().cut_last('\n').1 else ""]
+  }
+
+  expect not whole.contains("Prepared for")
+}
+
+test "a neighbor's plan has every building, and marks only their windows" {
+  described = study.parse(farm)
+  whole = pieces(page_of(described), `class="plan"`, "</figure>")[0]
+  marks = pieces(whole, "<polyline", "/>").filter(line => line.contains("#1f6fd0"))
+  expect marks.size == 5
+  expect pieces(copy_of(described, "Barn").0, `class="plan"`, "</figure>")
+    == [whole.replace("<polyline{marks[2]}/><polyline{marks[3]}/>", "")]
+}
+
+// If a figure of another window were anywhere in the copy, moving that window would change it.
+test "a neighbor's copy is the same if the windows next door move, and need the same design" {
+  moved =
+    farm.replace(`"left": 4, "sill": 0.7`, `"left": 4.5, "sill": 0.8`).replace("Pantry", "Hall")
+  (before, after) = (study.parse(farm), study.parse(moved))
+  expect copy_of(before, "Barn") == copy_of(after, "Barn")
+  expect copy_of(before, "Barn End").1.lines()[6] != copy_of(after, "Barn End").1.lines()[6]
 }
