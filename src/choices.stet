@@ -3,6 +3,7 @@
 import ./buildings { Position }
 import ./designs { Design, Floor, Moves }
 import ./search { Findings, heights, is_justified, refusal_of, suits_every_window }
+import ./study { Addition }
 import ./survey { Survey, meets_limit }
 
 // Whether a design is one of these footprints, at one of these heights.
@@ -192,10 +193,6 @@ fn find_with_setbacks(survey: Survey) -> Findings {
       and is_justified(reason, survey)
   }
 
-  // No design offers more than the proposal, so nothing is missed by not searching if it will do.
-  claim every eaves in levels { eaves <= survey.addition.eaves }
-  claim every footprint in footprints { footprint.floor() <= survey.addition.proposal().floor() }
-
   // Unless the proposal will do, every design that meets the limit is matched by a choice.
   claim if result.refusal is not none {
     every eaves in levels {
@@ -218,12 +215,37 @@ fn find_with_setbacks(survey: Survey) -> Findings {
   }
 
   smallest = survey.trial(smallest_design(survey))
+  prove every footprint in footprints {
+    if survey.scene(Design { ..footprint, eaves: survey.addition.lowest_eaves }) returns scene {
+      not suits_every_window(survey, scene)
+    }
+  }
+
   prove not suits_every_window(survey, survey.scene(smallest.design))
   Findings { proposed, recommended: none, refusal: refusal_of(smallest) }
 }
 
+// No design offers more than the proposal, so nothing is missed by not searching if that will do.
+pub proof fn the_proposal_matches_every_design(addition: Addition) {
+  claim every eaves in heights(addition) { eaves <= addition.eaves }
+  claim every footprint in addition.footprints() {
+    footprint.floor() <= addition.proposal().floor()
+  }
+}
+
 // All that there is to report, whether or not any walls may move.
 pub fn find(survey: Survey) -> Findings {
+  proved require survey.neighbor is none  // Every window of the study has a say.
+
+  claim result.proposed == survey.trial(survey.addition.proposal())
+  claim if result.recommended is some(trial) {
+    trial == survey.trial(trial.design) and suits_every_window(survey, survey.scene(trial.design))
+  }
+
+  claim every choice in result.choices { suits_every_window(survey, survey.scene(choice)) }
+  claim result.keeps_proposal() == suits_every_window(survey, survey.scene(result.proposed.design))
+  claim result.keeps_proposal() == (result.refusal is none)
+
   if survey.addition.setbacks.is_empty() {
     search.find_tallest(survey)
   } else {

@@ -44,6 +44,8 @@ fn keep_study_safe(input: cli.File, output: cli.File) {
 
 // What's shown: the whole street's windows, or else one neighbor's.
 fn find_for(neighbor: Text?, take street: Survey) -> (Survey, Findings) {
+  proved require street.neighbor is none
+
   name = neighbor else {
     findings = choices.find(street)
     return (street, findings)

@@ -723,3 +723,15 @@ test "a neighbor's report says whose it is, and their name can't add markup" wit
     expect not page.contains("Kitchen") and not page.contains("Bedroom")
   })
 }
+
+// The kitchen loses most as proposed, and is still over the limit at 6 m, so the search looks no
+// further.
+test "a neighbor's reason is the window that loses most, not the one the search met"
+    with scenarios {
+  with_tool(() => {
+    write_file("x", two_neighbors(`"hours": 35`, lowest: "6").replace("The Old Forge", "Cottage"))
+    expect run_command("x").stdout.ends_with(" 6 m, Cottage, Kitchen would lose 51.5 h (20.8%).\n")
+    expect run_command("x --neighbor Cottage").stdout
+      .ends_with(" 6 m, Cottage, Living room would lose 64.9 h (26.2%).\n")
+  })
+}

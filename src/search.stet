@@ -56,6 +56,12 @@ pub spec fn is_justified(refusal: Refusal, survey: Survey) -> Bool {
     and is_total(refusal.total, survey, survey.scene(refusal.design), opening)
 }
 
+// Whether a refusal's window loses more than the one at this position, or as much and isn't after
+// it.
+pub spec fn leads(refusal: Refusal, at: Int, total: Tally) -> Bool {
+  refusal.total.lost > total.lost or (refusal.total.lost == total.lost and refusal.opening <= at)
+}
+
 // Of the windows that are over the limit, the first that loses most.
 pub fn refusal_of(trial: Trial) -> Refusal? {
   claim (result is none) == every outcome in trial.outcomes { outcome.is_allowed }
@@ -64,6 +70,10 @@ pub fn refusal_of(trial: Trial) -> Refusal? {
       and trial.outcomes.get(refusal.opening) is some(outcome)
       and not outcome.is_allowed
       and refusal.total == outcome.total
+  }
+
+  claim if result is some(refusal) {
+    every at, outcome in trial.outcomes { outcome.is_allowed or leads(refusal, at, outcome.total) }
   }
 
   opening = try trial.outcomes.find_max_by(outcome => (not outcome.is_allowed, outcome.total.lost))

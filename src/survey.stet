@@ -97,6 +97,13 @@ pub fn Survey.new(study: Study) -> Survey {
 // Leaves out the other buildings' windows, but not their shadows. Returns none if no window is
 // left.
 pub fn Survey.for_neighbor(self, name: Str) -> Survey? {
+  claim (result is none) == every opening in @openings { opening.building != name }
+  claim if result is some(own) {
+    own.neighbor == name
+      and identical(own.openings, @openings.filter(opening => opening.building == name))
+      and identical(self, Survey { ..own, openings: @openings, neighbor: @neighbor })
+  }
+
   openings = @openings.filter(opening => opening.building == name)
   if openings.is_empty() { none } else { Survey { ..self, openings, neighbor: name } }
 }
