@@ -124,6 +124,43 @@ grows with combinations × heights × the rays of a window (days × `samples_per
 four cores the sample's 49 combinations take under a second, and 5,000 can take two or three
 minutes. Start with coarse steps and few walls, and then narrow the heights, or raise `least_floor`.
 
+## A copy for each neighbor
+
+`--neighbor` gives a copy that's about one building's windows, with or without `--report`:
+
+    tmp/main examples/street.json --neighbor "4 Alder Street" --report tmp/number-4.html
+
+It prints:
+
+    An extra story at 5 Alder Street
+    Direct sun from 1 Dec to 28 Feb at 51.5° N. Each window may lose up to 120.0 h and 25.0%.
+    Prepared for 4 Alder Street.
+
+    As proposed, eaves at 9.6 m, top at 11.6 m:
+    Window                       Faces  Sun now     Lost  Share  Before noon  Limit
+    4 Alder Street, Living room  SSW    548.6 h  153.0 h  27.9%       79.0 h  OVER
+    4 Alder Street, Study        SSW    680.2 h  120.2 h  17.7%       12.3 h  OVER
+    4 Alder Street, Attic        SSW    765.1 h    0.0 h   0.0%        0.0 h  met
+
+    Recommended, eaves at 7.8 m, top at 9.8 m:
+    Window                       Faces  Sun now     Lost  Share  Before noon  Limit
+    4 Alder Street, Living room  SSW    548.6 h  119.2 h  21.8%       60.9 h  met
+    4 Alder Street, Study        SSW    680.2 h   22.3 h   3.3%        0.0 h  met
+    4 Alder Street, Attic        SSW    765.1 h    0.0 h   0.0%        0.0 h  met
+
+    Lower the eaves by 1.8 m, to 7.8 m, to meet the limit at every window. With the eaves at 7.9 m, 4 Alder Street, Living room would lose 121.7 h (22.2%).
+
+The name is a building's `name`, matched exactly, and takes every block that has it. It's refused if
+none of them has a window. The report has elevations and calendars for those windows alone. Its plan
+draws and names every building, but marks no other windows.
+
+**Every copy recommends the same design as yours,** and has the same choices, since a design has to
+meet the limit at every window of the street. So a copy takes as long to search. Its reason names
+the neighbor's window that loses most, of those that are over the limit, and is left out if none is.
+The windows of 2 Alder Street meet the limit as proposed, and its copy ends with just:
+
+    Lower the eaves by 1.8 m, to 7.8 m, to meet the limit at every window.
+
 ## What's proved
 
 These are about the rays that are sampled, and the triangles that the buildings are made of. They
@@ -155,14 +192,20 @@ start from the study as it was read, and stop at the counts of rays, before anyt
   none is recommended, none does. The window that's given as the reason is over the limit at the
   lowest height that was refused, and its counts are that height's.
 - **The choices.** Each is on offer, and meets the limit at every window, counting every ray. Each
-  is lower than the one before and has more floor, and the first is recommended. Unless the proposal
-  meets the limit, every offered design that does is matched by a choice that's at least as tall at
-  the eaves and has at least as much floor. The window that's given as a reason is over the limit,
-  and its counts are that design's.
-- **Designs.** No choice is taller than the proposal, at its eaves or its top, or has less floor
-  than `least_floor`. Each of its corners is a point of the proposed footprint, rounded to the
-  millimeter, and so is under a millimeter outside it. (The ends of a ridge are rounded again for
-  tracing, as any block's are.) Floor is the area to the nearest 0.1 m², halves up.
+  is lower than the one before and has more floor, and the first is recommended. Every offered
+  design that meets the limit is matched by a choice, or by the proposal if that meets it, which is
+  at least as tall at the eaves and has at least as much floor. The window that's given as a reason
+  is over the limit, and its counts are that design's.
+- **Designs.** No choice is taller than the proposal, at its eaves or its top, or has more floor
+  than it, or less than `least_floor`. Each of its corners is a point of the proposed footprint,
+  rounded to the millimeter, and so is under a millimeter outside it. (The ends of a ridge are
+  rounded again for tracing, as any block's are.) Floor is the area to the nearest 0.1 m², halves
+  up.
+- **A neighbor's copy.** Its findings have every window of the buildings of that name, in order, and
+  no others. There's a copy just if there's such a window. Its designs, and its windows' counts, are
+  those of the whole street's findings, so what it recommends and each of its choices meet the limit
+  next door too. It has a reason just if one of its windows is over the limit with the design that
+  the street's reason is for. That's the first of those that loses most, with that design's counts.
 - **Rounding.** A count of rays becomes hours or a percentage by rounding up to the next tenth.
 
 **Checked on every call:** each sine and cosine from C is on the unit circle, and each direction to
@@ -181,6 +224,8 @@ the sun has unit length. Otherwise the program stops.
   rise shrinks. How ties are broken, and which design and window are the reason if nothing will do,
   are compared with a plain tracer that tries every design, and with worked cases.
 - That a choice, proposed outright from its printed row, gives the same figures.
+- That a neighbor's printed copy and page show nothing of another building's windows. Their rows and
+  drawings are compared with the whole street's, and stay the same when the windows next door move.
 - All that's shown. The tables, every cell of the calendars, the choice of the worst day and sampled
   rows of the elevations are read back from one small study's output, and compared with a slow,
   plain tracer. The plan, the outlines and the verdict's wording are compared with cases worked out

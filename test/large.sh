@@ -43,3 +43,9 @@ grep -q '^Lower the eaves by' out
 # All 80 windows meet the limit under the recommended roof, and each has a calendar.
 [ "$(sed -n '/^Recommended/,$p' out | grep -c ' met$')" = 80 ]
 [ "$(grep -o 'class="calendar"' district.html | wc -l)" -eq 80 ]
+
+# One house's copy has the same height and the same rows, and no others. Its name begins ten more.
+"$PROGRAM" district.json --neighbor 'House 0-1' --report copy.html > copy
+grep -qF "$(grep -o '^Lower the eaves by.* at every window' out)" copy
+[ "$(grep '^House' copy | tr -s ' ')" = "$(grep '^House 0-1,' out | tr -s ' ')" ]
+[ "$(grep -o 'class="calendar"' copy.html | wc -l)" -eq 4 ]

@@ -33,6 +33,20 @@ for file in out setbacks.html; do
   expect_text $file '[[9.5, -8], [20, -8], [20, -0.5], [9.5, -0.5]]'
 done
 
+# A neighbor's copy has the street's height, and none of the rooms next door.
+expect_exit 0 "$PROGRAM" "$street" --neighbor '4 Alder Street' --report copy.html
+for file in out copy.html; do
+  expect_text $file 'Prepared for 4 Alder Street.'
+  expect_text $file 'With the eaves at 7.9 m, 4 Alder Street, Living room would lose 121.7 h (22.2%).'
+  if grep -E 'Kitchen|Bedroom|Workroom' $file; then exit 1; fi
+done
+
+expect_exit 0 "$PROGRAM" "$street" --neighbor '2 Alder Street'
+[ "$(tail -n 1 out)" = 'Lower the eaves by 1.8 m, to 7.8 m, to meet the limit at every window.' ]
+
+expect_exit 2 "$PROGRAM" "$street" --neighbor '5 Alder Street'
+expect_text err --neighbor
+
 expect_exit 2 "$PROGRAM" missing
 expect_text err 'no such file or folder'
 
