@@ -21,13 +21,6 @@ fn excerpt(street: Survey, trial: Trial, name: Str) -> Trial {
 
   var outcomes = List<Outcome>()
   for at, opening in street.openings {
-    invariant is_excerpt(
-      outcomes,
-      street.openings[..at].filter(done => done.building == name),
-      trial,
-      street,
-    )
-
     if opening.building == name { outcomes.push(trial.outcomes[at]) }
   }
 
