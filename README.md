@@ -163,49 +163,45 @@ The windows of 2 Alder Street meet the limit as proposed, and its copy ends with
 
 ## What's proved
 
-These are about the rays that are sampled, and the triangles that the buildings are made of. They
-start from the study as it was read, and stop at the counts of rays, before anything is shown.
+The program casts rays toward the sun from a grid of points on each window, several times an hour,
+and counts them. The proofs are about those counts, from the study as it was read, and stop before
+anything is printed or drawn. So **"meets the limit" means at your `samples_per_hour` and
+`window_grid`.** Finer sampling can put a close result over: at the finest, the sample's 7.8 m takes
+120.1 h from one window.
 
-- **Nothing is left out.** Every wall, building and window of the study is traced, toward every
-  sample of every hour of the season at which a sun was found. A study is accepted only if it has a
-  window, and every window has passed the check that it fits its wall.
-- **Blame.** A ray counts as lost just when it reaches the front of the window past all of the
-  study's walls and buildings, and the addition blocks it. The counts for each hour and for the
+- **Nothing is left out.** Every wall, building and window of the study is traced, at every sampled
+  time of the season at which the sun is found to be up. A study is accepted only if it has a
+  window, and each window has passed the check that it fits its wall.
+- **Blame.** A ray counts as lost if it reaches the front of the window past every existing wall and
+  building, and the addition blocks it. No other ray does. The counts for each hour and for the
   season are of exactly those rays.
-- **The ground.** A ray that crosses under a wall, or under any side of a building, at or below its
-  base, is shade that's there already, however far down it is, unless that one is raised. So the
-  addition isn't blamed for it. A ray that starts in the very plane of a side doesn't cross it.
-- **Copies.** An addition that's the same as an existing building takes nothing. Its corners may go
-  either way around, and its wall 1 may be the building's wall 1, or wall 3 if the roof is a gable,
-  or any wall if it's a hip or flat. In all of those orders a block has exactly the same faces,
-  from its base up.
-- **Seams.** Every block is closed: each edge of a face is matched exactly by an edge that runs
-  back. A block stops every ray that passes through its inside, whichever seams the ray meets and
-  whichever faces it sees edge-on. A point is inside if a line from it crosses one face and touches
-  no other. This is about each block alone, and not the joint between two that touch.
-- **Faces.** A face stops every ray that touches it, even on an edge or at a corner, unless it's
-  seen exactly edge-on. It stops no others. So a ray may skim along the outside of a block, or along
-  a free-standing wall, in the very plane of a face. The arithmetic is in whole numbers.
+- **The ground.** A ray that crosses under an existing wall, or under a side of an existing
+  building, is shade that's there already, however far down it is, unless that one is `raised`. So
+  the addition isn't blamed for it.
+- **The same block twice.** An addition that's the same as an existing building takes nothing. Its
+  corners may go either way around, and start anywhere that leaves the roof facing the same way.
+- **Seams.** A block has no gaps between its faces, and stops every ray that passes through its
+  inside, even at a seam. This is about each block alone, and not the joint between two that touch.
+- **Faces.** A face stops every ray that touches it, even on an edge or at a corner, and no others.
+  But a face or a side of the ground that's seen exactly edge-on stops nothing.
 - **The horizon.** Rays are cast only toward a sun that's above the level horizon.
-- **The verdict, with no setbacks.** A recommended height has been traced at every window, from
-  every point and in every hour, and meets the limit at each. No taller height on offer does, and if
-  none is recommended, none does. The window that's given as the reason is over the limit at the
-  lowest height that was refused, and its counts are that height's.
-- **The choices.** Each is on offer, and meets the limit at every window, counting every ray. Each
-  is lower than the one before and has more floor, and the first is recommended. Every offered
-  design that meets the limit is matched by a choice, or by the proposal if that meets it, which is
-  at least as tall at the eaves and has at least as much floor. The window that's given as a reason
-  is over the limit, and its counts are that design's.
-- **Designs.** No choice is taller than the proposal, at its eaves or its top, or has more floor
-  than it, or less than `least_floor`. Each of its corners is a point of the proposed footprint,
-  rounded to the millimeter, and so is under a millimeter outside it. (The ends of a ridge are
-  rounded again for tracing, as any block's are.) Floor is the area to the nearest 0.1 m², halves
-  up.
-- **A neighbor's copy.** Its findings have every window of the buildings of that name, in order, and
-  no others. There's a copy just if there's such a window. Its designs, and its windows' counts, are
-  those of the whole street's findings, so what it recommends and each of its choices meet the limit
-  next door too. It has a reason just if one of its windows is over the limit with the design that
-  the street's reason is for. That's the first of those that loses most, with that design's counts.
+- **The height, with no setbacks.** A recommended height has been traced in full, and meets the
+  limit at every window. No taller height on offer does. If none is recommended, none does.
+- **The choices, with setbacks.** Each is on offer, and meets the limit at every window, counting
+  every ray. Each is lower than the one before and has more floor, and the first is recommended. For
+  any offered design that meets the limit, some choice is at least as tall at the eaves and has at
+  least as much floor, unless the proposal itself will do.
+- **A choice's size.** No choice is taller than the proposal, at its eaves or its top, or has more
+  floor than it, or less than `least_floor`. No corner is as much as a millimeter outside the
+  proposed footprint. Floor is the area to the nearest 0.1 m², halves up.
+- **The reason.** The window that a verdict names is over the limit with the design that it names,
+  and the loss is that window's. With no setbacks, that design is the lowest height that was
+  refused, and in your own copy **another window may lose more.**
+- **A neighbor's copy.** It's made from all of that neighbor's windows, in order, and no others, and
+  is refused only if they have none. Its designs and counts are the same as yours, so what it
+  recommends, and each choice, meets the limit next door too. Where your verdict gives a reason,
+  theirs is for the same design. It's the first of their windows that loses most, of those that are
+  over the limit, and is left out only if none is.
 - **Rounding.** A count of rays becomes hours or a percentage by rounding up to the next tenth.
 
 **Checked on every call:** each sine and cosine from C is on the unit circle, and each direction to
@@ -213,16 +209,19 @@ the sun has unit length. Otherwise the program stops.
 
 **Only tested:**
 - Reading a study, its defaults, and the check that a window fits.
-- Where the sun is at a given time, against published figures and a second formula.
+- Where the sun is at a given time, and whether it's up, against published figures and a second
+  formula.
 - Where a block's corners, ridge and folds are, where a wall's two triangles are, where a window's
   points are, and which way it faces.
 - That light passes under what's raised and under the addition, and that the ground stops no more
   than it should.
 - That a hip's ridge runs the way that has room for it, on generated crooked footprints, and that a
   square has a pyramid, even if it's turned and its corners are rounded to the centimeter.
-- Which footprints are on offer, that their walls move by just the setbacks, and how far a roof's
-  rise shrinks. How ties are broken, and which design and window are the reason if nothing will do,
-  are compared with a plain tracer that tries every design, and with worked cases.
+- That the command runs the search with setbacks when any are listed, and the other one when none
+  is.
+- With setbacks: which footprints are on offer, that their walls move by just the setbacks, and how
+  far a roof's rise shrinks. How ties are broken, and which design and window are the reason if
+  nothing will do, are compared with a plain tracer that tries every design, and with worked cases.
 - That a choice, proposed outright from its printed row, gives the same figures.
 - That a neighbor's printed copy and page show nothing of another building's windows. Their rows and
   drawings are compared with the whole street's, and stay the same when the windows next door move.
