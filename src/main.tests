@@ -735,3 +735,66 @@ test "a neighbor's reason is the window that loses most, not the one the search 
       .ends_with(" 6 m, Cottage, Living room would lose 64.9 h (26.2%).\n")
   })
 }
+
+// Lists more blocks after the shop in a study from `two_neighbors`.
+fn with_blocks(study: Str, blocks: Str) -> Text {
+  study.replace(`"eaves": 3 }]`, `"eaves": 3 }, ` + blocks + "]")
+}
+
+const proud_wing =
+  `{ "name": "Wing", "corners": [[0, -0.01], [6, -0.01], [6, 9], [0, 9]], "eaves": 2.6 }`
+
+// It's above the right half of the forge's window.
+const oriel = """
+  \{
+    "name": "Oriel", "corners": [[13.1, -0.6], [16, -0.6], [16, 1], [13.1, 1]],
+    "base": 3, "eaves": 4.8
+  }
+  """
+
+test "a buried window is refused in any copy, and no report is written" with scenarios {
+  (block, message) = each(
+    (proud_wing, "Cottage: the window Kitchen is inside Wing"),
+    (oriel, "The Old Forge: the window Living room is inside Oriel"),
+  )
+  with_tool(() => {
+    write_file("x", with_blocks(two_neighbors(`"hours": 65`), block))
+    for options in ["", " --neighbor Cottage", " --report out"] {
+      expect run_command("x{options}") == refused(2, "x: {message}, or the ground under it")
+    }
+
+    expect read_file("out") is none
+  })
+}
+
+test "a flush wing, a raised oriel and a window with no sun are accepted" with scenarios {
+  larder = `{ "name": "Larder", "wall": 3, "left": 2, "sill": 1.2, "width": 1, "height": 1 }`
+  blocks = proud_wing.replace("-0.01", "0") + ", " + oriel.replace("4.8", `4.8, "raised": true`)
+  study =
+    with_blocks(two_neighbors(`"hours": 65`), blocks).replace("1.2\n    }]", "1.2 }, {larder}]")
+  stdout = """
+    Lost winter sun
+    Direct sun from 1 Dec to 31 Dec at 51.5° N. Each window may lose up to 65.0 h.
+
+    As proposed, eaves at 6.5 m, top at 6.5 m:
+    Window                      Faces  Sun now    Lost  Share  Before noon  Limit
+    Cottage, Kitchen            S      248.0 h  85.8 h  34.6%       58.3 h  OVER
+    Cottage, Bedroom            S      248.0 h   0.0 h   0.0%        0.0 h  met
+    The Old Forge, Living room  S      248.0 h  81.4 h  32.9%        0.0 h  OVER
+    The Old Forge, Larder       N        0.0 h   0.0 h   0.0%        0.0 h  met
+
+    Recommended, eaves at 6 m, top at 6 m:
+    Window                      Faces  Sun now    Lost  Share  Before noon  Limit
+    Cottage, Kitchen            S      248.0 h  51.5 h  20.8%       38.3 h  met
+    Cottage, Bedroom            S      248.0 h   0.0 h   0.0%        0.0 h  met
+    The Old Forge, Living room  S      248.0 h  64.9 h  26.2%        0.0 h  met
+    The Old Forge, Larder       N        0.0 h   0.0 h   0.0%        0.0 h  met
+
+    Lower the eaves by 0.5 m, to 6 m, to meet the limit at every window. With the eaves at 6.5 m, Cottage, Kitchen would lose 85.8 h (34.6%).
+
+    """
+  with_tool(() => {
+    write_file("x", study)
+    expect run_command("x") == CommandResult { stdout }
+  })
+}

@@ -128,3 +128,14 @@ test "a footprint isn't offered if rounding gives it more floor than the proposa
   expect designs.set_back(addition.proposal(), [0, 0.001, 0, 0])?.floor() == 158
   expect addition.footprints() == [addition.proposal()]
 }
+
+test "a wing that's 1 cm proud of a window buries it" {
+  wing = `{ "name": "Wing", "corners": [[7, 18.99], [12, 18.99], [12, 28], [7, 28]], "eaves": 3 },`
+  expect parse(street.replace(`"buildings": [`, `"buildings": [` + wing)) fails BadStudy {
+    reason: "4 Alder Street: the window Living room is inside Wing, or the ground under it",
+  }
+}
+
+test "a window that only the addition covers is accepted" {
+  expect refusal("[1000, -10], [-1000, -10]", "[1000, 1], [-1000, 1]") == "accepted"
+}
