@@ -3,6 +3,7 @@
 
 part proofs/buildings
 
+import arrays
 import json { Json }
 import ./geometry { Point, Triangle, Vector }
 import ./seams { along, is_closed, unmatched }
@@ -41,10 +42,13 @@ pub fn turn(a: Spot, b: Spot, c: Spot) -> Int {
     - (b[1].units - a[1].units) * (c[0].units - b[0].units)
 }
 
+fn have_one_sign(turns: [Int; 4]) -> Bool {
+  turns.all(amount => amount > 0) or turns.all(amount => amount < 0)
+}
+
 fn is_convex(corners: [Spot; 4]) -> Bool {
   [a, b, c, d] = corners
-  turns = [turn(a, b, c), turn(b, c, d), turn(c, d, a), turn(d, a, b)]
-  turns.all(amount => amount > 0) or turns.all(amount => amount < 0)
+  have_one_sign([turn(a, b, c), turn(b, c, d), turn(c, d, a), turn(d, a, b)])
 }
 
 pub fn point_at(spot: Spot, height: Meters) -> Point {
@@ -191,6 +195,14 @@ fn Block.faces_in_order(self) -> List<Triangle> {
   faces.push(Triangle { a: b, b: c, c: end })
   faces.push(Triangle { a: d, b: a, c: start })
   faces
+}
+
+// Whether a point is between the four walls and below the roof, however far down. One that's on a
+// wall or on the roof isn't.
+pub fn Block.is_over(self, point: Point) -> Bool {
+  [a, b, c, d] = arrays.map(@corners_at(@base), corner => point.toward(corner))
+  have_one_sign([a.cross(b).z, b.cross(c).z, c.cross(d).z, d.cross(a).z])
+    and @triangles().any(face => face.blocks(point, Vector { x: 0, y: 0, z: 1 }))
 }
 
 pub fn Wall.triangles(self) -> List<Triangle> {

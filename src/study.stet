@@ -4,7 +4,7 @@ import json { Json }
 import ./buildings { Block, Footprint, Length, Position, Roof, Wall }
 import ./designs { Design, Floor }
 import ./facades { Facade, GridSize, Window }
-import ./geometry { Triangle }
+import ./geometry { Point, Triangle }
 import ./limit { Limit }
 import ./season { Season }
 import ./setbacks { Setbacks }
@@ -71,6 +71,24 @@ pub fn Building.obstacle(self) -> List<Triangle> {
   if @raised { block.triangles() } else { block.triangles() + block.ground() }
 }
 
+// Whether a point is inside the building, or any ground that it stands on. The surface isn't
+// inside, but a floor that rests on the ground is.
+pub fn Building.contains(self, point: Point) -> Bool {
+  (not @raised or point.z > @base.units) and @block().is_over(point)
+}
+
+// Whether every ray of every window starts outside all of the existing buildings.
+pub spec fn has_no_buried_window(study: Study) -> Bool {
+  every building in study.buildings {
+    every window in building.windows {
+      every point in Facade.of(building.block(), window.wall)
+          .sample_points(window, study.window_grid) {
+        every cover in study.buildings { not cover.contains(point) }
+      }
+    }
+  }
+}
+
 // The addition with its eaves at another height. Its roof keeps its shape.
 pub fn Addition.at(self, eaves: Position) -> Design {
   claim result.corners == @corners and result.roof == @roof
@@ -108,6 +126,8 @@ pub fn parse(source: [u8]) -> Study {
       every window in building.windows { Facade.of(building.block(), window.wall).holds(window) }
     }
   }
+
+  claim if succeeds { has_no_buried_window(result) }
 
   study = json.decode_strict<Study>(source) catch e { fail BadStudy { reason: "{e}" } }
   if study.buildings.all(building => building.windows.is_empty()) {

@@ -8,7 +8,7 @@ import ./geometry { Normal, Point }
 import ./limit { Limit }
 import ./seams { Probe }
 import ./solids { Solid }
-import ./study { Addition, Building, Study }
+import ./study { Addition, Building, Study, has_no_buried_window }
 import ./sun { Site, Sky, Sun }
 import ./tracing { Glass, Scene, Tally, View }
 
@@ -55,6 +55,8 @@ fn Opening.new(building: Building, window: Window, grid: GridSize) -> Opening {
 }
 
 pub fn Survey.new(study: Study) -> Survey {
+  proved require has_no_buried_window(study)
+
   claim if succeeds { is_the_street(result.existing, study) }
   claim if succeeds {
     result.addition == study.addition and result.limit == study.limit and result.neighbor is none
@@ -65,6 +67,15 @@ pub fn Survey.new(study: Study) -> Survey {
     identical(result.openings, study.buildings.flat_map(building => {
       building.windows.map(window => Opening.new(building, window, study.window_grid))
     }))
+  }
+
+  // No window is traced from inside an existing building, or the ground under it.
+  claim if succeeds {
+    every opening in result.openings {
+      every point in opening.glass.points {
+        every building in study.buildings { not building.contains(point) }
+      }
+    }
   }
 
   // The sky is the whole season's, at the study's place.
