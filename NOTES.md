@@ -32,6 +32,7 @@
     spares.
 15. A neighbor's copy, printed or drawn, never names another building's window or gives its figures.
 16. A window's figures for any one design are the same with `--neighbor` as without it.
+17. No window is traced from inside an existing building, or the ground under it.
 
 ## Other rules that a user would notice
 - Hours and percentages are rounded up to a tenth. So a loss never shows as zero, and a window is
@@ -67,4 +68,8 @@
   hour, or else at the first sample that has it there. A brief shadow may fall between two pictures.
 - The year has no 29 February. The equator counts as north.
 - An unknown field, a window that doesn't fit its wall, or a study with no windows is refused.
+- A window that doesn't fit is reported before any that's buried.
+- A point is judged against each building alone. So it isn't buried on the joint between two that
+  touch, but it is on the floor of one that stands on the ground. A free-standing wall buries
+  nothing. A gable that rounding tilts outward, by under a millimeter, counts as upright.
 - The report replaces any file of its name, except the study itself.

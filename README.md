@@ -53,8 +53,8 @@ Every existing building and wall **stands on solid ground.** Whatever is straigh
 light, however far down, and counts as shade that's there already. Its `base` says where its walls
 begin, for fitting windows and for drawing. If it has open air below it, as a footbridge or an upper
 bay does, give it `"raised": true`, and light passes under its `base`. Otherwise a window that's
-straight below it gets no sun. The addition is always traced from its `base` up, so it may overhang,
-and it can't have `raised`.
+straight below a building is buried. The addition is always traced from its `base` up, so it may
+overhang, and it can't have `raised`.
 
 **The ground between buildings, and under the addition, casts no shadow.** Describe a bank or a high
 plot as a flat-roofed building with no windows, whose `eaves` are at the level of its top:
@@ -65,6 +65,13 @@ If that level is below 0, give it a `base` that's no higher.
 
 A **window** has a `name`, its `wall`'s number, `left` (from the wall's left end, as seen from
 outside), `sill`, `width` and `height`.
+
+**A study with a buried window is refused,** with or without `--neighbor`. A window is buried if any
+point of its grid, 5 mm outside its wall, is inside an existing building, roof included, or the
+ground under one. The message names the first such window, its building, and the first building that
+covers it. A point on the surface isn't inside, and the addition buries nothing. Only those points
+are checked, so **a covered strip between them goes unnoticed.** A larger `window_grid` narrows the
+gaps.
 
 An hour in which half of a window is lit counts as half an hour. Times are solar time, and the sun
 is a point in a cloudless sky, placed by Spencer's series with no refraction.
@@ -172,6 +179,9 @@ anything is printed or drawn. So **"meets the limit" means at your `samples_per_
 - **Nothing is left out.** Every wall, building and window of the study is traced, at every sampled
   time of the season at which the sun is found to be up. A study is accepted only if it has a
   window, and each window has passed the check that it fits its wall.
+- **Buried windows.** No window is traced from a point that's found to be inside an existing
+  building or the ground under it, and no study is refused as buried unless it has such a point.
+  Finding whether one point is inside one building is only tested.
 - **Blame.** A ray counts as lost if it reaches the front of the window past every existing wall and
   building, and the addition blocks it. No other ray does. The counts for each hour and for the
   season are of exactly those rays.
@@ -209,6 +219,8 @@ the sun has unit length. Otherwise the program stops.
 
 **Only tested:**
 - Reading a study, its defaults, and the check that a window fits.
+- Whether a point is inside a building, against each roof's formula, and which window and building
+  are named when a study is refused for that.
 - Where the sun is at a given time, and whether it's up, against published figures and a second
   formula.
 - Where a block's corners, ridge and folds are, where a wall's two triangles are, where a window's

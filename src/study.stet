@@ -115,6 +115,25 @@ pub fn Addition.footprints(self) -> List<Design> {
 
 pub fn Study.period(self) -> Season { @season else season.winter(@latitude) }
 
+// A buried window has no sun to lose, and so would meet the limit under any roof.
+fn refuse_buried_windows(study: Study) {
+  claim succeeds == has_no_buried_window(study)
+
+  for building in study.buildings {
+    for window in building.windows {
+      points = Facade.of(building.block(), window.wall).sample_points(window, study.window_grid)
+      for cover in study.buildings {
+        if points.any(point => cover.contains(point)) {
+          fail BadStudy {
+            reason: "{building.name}: the window {window.name} is inside {cover.name}, "
+              + "or the ground under it",
+          }
+        }
+      }
+    }
+  }
+}
+
 // A misspelled field is refused, since its default would quietly give a wrong answer.
 pub fn parse(source: [u8]) -> Study {
   claim if succeeds {
@@ -144,5 +163,6 @@ pub fn parse(source: [u8]) -> Study {
     }
   }
 
+  refuse_buried_windows(study)
   study
 }
