@@ -1,4 +1,5 @@
 import ./samples { street, yard }
+import ./study { Building }
 import ./sun
 
 test "the plan has every building, the addition and every window" {
@@ -80,4 +81,23 @@ test "with setbacks listed, each wall's number is outside it, and a choice is ou
   }
 
   expect outlined.contains("<polygon points='{points}' fill='none'") and outlined.contains("dashed")
+}
+
+fn plan_of(described: Study) -> Text { draw(described, Survey.new(described), none).into_text() }
+
+fn street_with(more: List<Building>) -> Study {
+  described = study.parse(street)
+  Study { ..described, buildings: described.buildings + more }
+}
+
+// It's under the three buildings on the north side, and sets the plan's left, top and right edges.
+const bank = Building {
+  name: "Bank",
+  corners: [[-10, 18], [33, 18], [33, 30], [-10, 30]],
+  eaves: 0.4,
+}
+
+test "a plot that's listed last is painted before the houses on it" {
+  shapes = plan_of(street_with([bank])).split_text("<polygon points=").list()
+  expect shapes[1].starts_with("'60,205.12 580,205.12 580,60 60,60'")
 }
