@@ -101,3 +101,82 @@ test "a plot that's listed last is painted before the houses on it" {
   shapes = plan_of(street_with([bank])).split_text("<polygon points=").list()
   expect shapes[1].starts_with("'60,205.12 580,205.12 580,60 60,60'")
 }
+
+type Place = Int where 0 <= it <= 9
+type Level = Int where 0 <= it <= 3
+
+// A square building, in meters. With so few heights, tops are often equal.
+data Plot { x: Place, y: Place, size: Place, base: Level, walls: Level, rise: Level }
+
+type Plots = List<Plot> where it.size <= 8
+
+fn meters(whole: Int) -> buildings.Meters { buildings.Meters.units(whole * 1000) }
+
+fn Plot.building(self, name: Str) -> Building {
+  (west, east) = (meters(@x), meters(@x + @size + 1))
+  (south, north) = (meters(@y), meters(@y + @size + 1))
+  Building {
+    name,
+    corners: [[west, south], [east, south], [east, north], [west, north]],
+    base: meters(@base),
+    eaves: meters(@base + @walls),
+    roof: if @rise == 0 { :flat } else { :gable(buildings.Pitch { rise: meters(@rise) }) },
+  }
+}
+
+// A low addition among these buildings. A wall from corner to corner makes a meter 10 pixels, and
+// puts the plan's zero at (160, 480).
+fn field_with(listed: List<Building>) -> Study {
+  described = study.parse(yard)
+  Study {
+    ..described,
+    addition: study.Addition {
+      corners: [[2, 2], [5, 2], [5, 6], [2, 6]],
+      base: 0,
+      eaves: 1,
+      lowest_eaves: 1,
+    },
+    buildings: listed,
+    walls: [buildings.Wall { from: [-10, -10], to: [42, 42], top: 1 }],
+  }
+}
+
+// The last polygon that's painted at a pixel, with the ridge that follows it. All are upright
+// oblongs.
+fn shown_at(svg: Str, x: Int, y: Int) -> Text? {
+  blocks = svg.cut_text("<polyline points='60,580").0.split_text("<polygon points='").list()[1..]
+  shown = try blocks.last_where(block => {
+    [left, bottom, right, _, _, top, _, _] = block.cut('\'').0
+        .split_in(ascii_set(", "))
+        .filter_map(number => number.to_int())
+      else panic("it has four corners")
+    left < x < right and top < y < bottom
+  })
+
+  "<polygon points='{shown}"
+}
+
+test "each spot shows the addition, or else the last building there of those with the highest top" (
+  plots: Plots,
+) {
+  described = field_with(plots.map(plot => plot.building("Plot")))
+  svg = plan_of(described)
+  frame = Frame { left: -10_000, top: 42_000, scale: 0.01, width: 640.0, height: 640.0 }
+  for x in 0..19 {
+    for y in 0..19 {
+      var expected = List<Html>(), highest = 0
+      for plot in plots {
+        top = plot.base + plot.walls + plot.rise
+        if 0 <= x - plot.x <= plot.size and 0 <= y - plot.y <= plot.size and top >= highest {
+          (expected, highest) = (frame.block(plot.building("Plot").block(), "#d5dae2"), top)
+        }
+      }
+
+      if 2 <= x < 5 and 2 <= y < 6 {
+        expected = frame.block(described.addition.proposal().block(), Paint.regained.color)
+      }
+
+      expect (shown_at(svg, 165 + 10 * x, 475 - 10 * y) else "") == Html.join(expected).into_text()
+    }
+  }
+}
