@@ -61,7 +61,9 @@ plot as a flat-roofed building with no windows, whose `eaves` are at the level o
 
     {"name": "Bank", "corners": [[-30, -25], [40, -25], [40, -10], [-30, -10]], "eaves": 7}
 
-If that level is below 0, give it a `base` that's no higher.
+If that level is below 0, give it a `base` that's no higher. It may be listed anywhere. Where
+buildings overlap, the plan shows the one with the higher top, or the later if they're equal, and the
+addition shows over them all.
 
 A **window** has a `name`, its `wall`'s number, `left` (from the wall's left end, as seen from
 outside), `sill`, `width` and `height`.
@@ -241,6 +243,7 @@ the sun has unit length. Otherwise the program stops.
   rows of the elevations are read back from one small study's output, and compared with a slow,
   plain tracer. The plan, the outlines and the verdict's wording are compared with cases worked out
   by hand. That each hour of sun has an elevation is tried on generated latitudes, walls and days.
+- Which building shows on the plan where several overlap. That's read back from generated plans.
 
 The tracer is also compared with cases worked out by hand, and with a model that uses planes in
 place of triangles. No test looks at the page in a browser.

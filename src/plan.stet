@@ -92,7 +92,10 @@ pub fn draw(study: Study, survey: Survey, choice: Design?) -> Html {
   scene = survey.scene(proposal)
   faces = scene.existing.flat_map(solid => solid.faces) + scene.addition.faces
   frame = Frame.around(faces.flat_map(face => [face.a, face.b, face.c]))
-  var shapes = study.buildings.flat_map(building => frame.block(building.block(), "#d5dae2"))
+
+  // The higher is painted over the lower, and those with equal tops stay in the study's order.
+  lowest_first = study.buildings.sorted_by(building => building.block().top())
+  var shapes = lowest_first.flat_map(building => frame.block(building.block(), "#d5dae2"))
   shapes += frame.block(proposal.block(), Paint.regained.color)
   for wall in study.walls {
     ends = [buildings.point_at(wall.from, wall.base), buildings.point_at(wall.to, wall.base)]
