@@ -724,15 +724,46 @@ test "a neighbor's report says whose it is, and their name can't add markup" wit
   })
 }
 
-// The kitchen loses most as proposed, and is still over the limit at 6 m, so the search looks no
-// further.
-test "a neighbor's reason is the window that loses most, not the one the search met"
-    with scenarios {
+// The kitchen loses most as proposed, and is still over the limit at 6 m, which is enough for the
+// search to refuse that height.
+test "a reason is the window that loses most, not the one the search met" with scenarios {
   with_tool(() => {
     write_file("x", two_neighbors(`"hours": 35`, lowest: "6").replace("The Old Forge", "Cottage"))
-    expect run_command("x").stdout.ends_with(" 6 m, Cottage, Kitchen would lose 51.5 h (20.8%).\n")
-    expect run_command("x --neighbor Cottage").stdout
-      .ends_with(" 6 m, Cottage, Living room would lose 64.9 h (26.2%).\n")
+    for command in ["x", "x --neighbor Cottage"] {
+      expect run_command(command).stdout
+        .ends_with(" 6 m, Cottage, Living room would lose 64.9 h (26.2%).\n")
+    }
+  })
+}
+
+test "the architect's reason is the worst window, whether or not a height will do" with scenarios {
+  lowered = """
+    Recommended, eaves at 5.5 m, top at 5.5 m:
+    Window                      Faces  Sun now    Lost  Share  Before noon  Limit
+    Cottage, Kitchen            S      248.0 h  12.3 h   5.0%       12.3 h  met
+    Cottage, Bedroom            S      248.0 h   0.0 h   0.0%        0.0 h  met
+    The Old Forge, Living room  S      248.0 h  41.0 h  16.6%        0.0 h  met
+
+    Lower the eaves by 1 m, to 5.5 m, to meet the limit at every window.
+    """
+  (hours, lowest, verdict) =
+    each(("35", "6", "No height that was tried meets the limit."), ("50", "5", lowered))
+  stdout = """
+    Lost winter sun
+    Direct sun from 1 Dec to 31 Dec at 51.5° N. Each window may lose up to {hours}.0 h.
+
+    As proposed, eaves at 6.5 m, top at 6.5 m:
+    Window                      Faces  Sun now    Lost  Share  Before noon  Limit
+    Cottage, Kitchen            S      248.0 h  85.8 h  34.6%       58.3 h  OVER
+    Cottage, Bedroom            S      248.0 h   0.0 h   0.0%        0.0 h  met
+    The Old Forge, Living room  S      248.0 h  81.4 h  32.9%        0.0 h  OVER
+
+    {verdict} With the eaves at 6 m, The Old Forge, Living room would lose 64.9 h (26.2%).
+
+    """
+  with_tool(() => {
+    write_file("x", two_neighbors(`"hours": ` + hours, lowest))
+    expect run_command("x") == CommandResult { stdout }
   })
 }
 
