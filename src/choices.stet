@@ -2,7 +2,7 @@
 
 import ./buildings { Position }
 import ./designs { Design, Floor, Moves }
-import ./search { Findings, heights, is_justified, refusal_of, suits_every_window }
+import ./search { Findings, heights, is_justified, leads, refusal_of, suits_every_window }
 import ./study { Addition }
 import ./survey { Survey, meets_limit }
 
@@ -245,6 +245,14 @@ pub fn find(survey: Survey) -> Findings {
   claim every choice in result.choices { suits_every_window(survey, survey.scene(choice)) }
   claim result.keeps_proposal() == suits_every_window(survey, survey.scene(result.proposed.design))
   claim result.keeps_proposal() == (result.refusal is none)
+
+  // However the search went, the reason is the first window that loses most, of those that are over
+  // the limit.
+  claim if result.refusal is some(reason) {
+    is_justified(reason, survey) and every at, outcome in survey.trial(reason.design).outcomes {
+      outcome.is_allowed or leads(reason, at, outcome.total)
+    }
+  }
 
   if survey.addition.setbacks.is_empty() {
     search.find_tallest(survey)
