@@ -33,6 +33,8 @@
 15. A neighbor's copy, printed or drawn, never names another building's window or gives its figures.
 16. A window's figures for any one design are the same with `--neighbor` as without it.
 17. No window is traced from inside an existing building, or the ground under it.
+18. A reason names the worst of its reader's windows that are over the limit: the first that loses
+    most, before rounding.
 
 ## Other rules that a user would notice
 - Hours and percentages are rounded up to a tenth. So a loss never shows as zero, and a window is
@@ -51,8 +53,7 @@
 - The 5,000 combinations include those that aren't offered. `least_floor` is checked even if no
   setbacks are listed.
 - If no design meets the limit, the reason is for the lowest eaves on the footprint with least
-  floor, with ties broken as for a choice. Its window is the first that loses most, before rounding,
-  of those that are over the limit.
+  floor, with ties broken as for a choice.
 - In a neighbor's copy, a reason is for the same design as the architect's. Its window is the first
   of the neighbor's that loses most, before rounding, of those that are over the limit. If none of
   theirs is, the verdict gives no reason.

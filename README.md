@@ -206,9 +206,9 @@ anything is printed or drawn. So **"meets the limit" means at your `samples_per_
 - **A choice's size.** No choice is taller than the proposal, at its eaves or its top, or has more
   floor than it, or less than `least_floor`. No corner is as much as a millimeter outside the
   proposed footprint. Floor is the area to the nearest 0.1 m², halves up.
-- **The reason.** The window that a verdict names is over the limit with the design that it names,
-  and the loss is that window's. With no setbacks, that design is the lowest height that was
-  refused, and in your own copy **another window may lose more.**
+- **The reason.** The window that a verdict names is the first that loses most, before rounding, of
+  those that are over the limit with the design that it names, and the loss is that window's. With
+  no setbacks, that design is the lowest height that was refused.
 - **A neighbor's copy.** It's made from all of that neighbor's windows, in order, and no others, and
   is refused only if they have none. Its designs and counts are the same as yours, so what it
   recommends, and each choice, meets the limit next door too. Where your verdict gives a reason,
@@ -234,8 +234,8 @@ the sun has unit length. Otherwise the program stops.
 - That the command runs the search with setbacks when any are listed, and the other one when none
   is.
 - With setbacks: which footprints are on offer, that their walls move by just the setbacks, and how
-  far a roof's rise shrinks. How ties are broken, and which design and window are the reason if
-  nothing will do, are compared with a plain tracer that tries every design, and with worked cases.
+  far a roof's rise shrinks. How ties are broken, and which design is the reason if nothing will do,
+  are compared with a plain tracer that tries every design, and with worked cases.
 - That a choice, proposed outright from its printed row, gives the same figures.
 - That a neighbor's printed copy and page show nothing of another building's windows. Their rows and
   drawings are compared with the whole street's, and stay the same when the windows next door move.

@@ -2,9 +2,9 @@
 
 import ./buildings { Position }
 import ./designs { Design, Floor, Moves }
-import ./search { Findings, heights, is_justified, leads, refusal_of, suits_every_window }
+import ./search { Findings, heights, names_the_worst, refusal_of, suits_every_window }
 import ./study { Addition }
-import ./survey { Survey, meets_limit }
+import ./survey { Survey, is_traced, meets_limit }
 
 // Whether a design is one of these footprints, at one of these heights.
 spec fn is_among(design: Design, footprints: [Design], levels: [Position]) -> Bool {
@@ -186,15 +186,16 @@ fn find_with_setbacks(survey: Survey) -> Findings {
   claim trades_height_for_floor(result.choices)
   claim result.proposed == survey.trial(survey.addition.proposal())
   claim if suits_every_window(survey, survey.scene(survey.addition.proposal())) {
-    result.recommended == result.proposed and result.refusal is none and result.choices.is_empty()
+    result.recommended == result.proposed and result.refused is none and result.choices.is_empty()
   } else {
     result.recommended == result.choices.first().map(tallest => survey.trial(tallest))
-      and result.refusal is some(reason)
-      and is_justified(reason, survey)
+      and result.refused is some(trial)
+      and is_traced(trial, survey)
+      and not suits_every_window(survey, survey.scene(trial.design))
   }
 
   // Unless the proposal will do, every design that meets the limit is matched by a choice.
-  claim if result.refusal is not none {
+  claim if result.refused is not none {
     every eaves in levels {
       every footprint in footprints {
         if survey.scene(Design { ..footprint, eaves }) returns scene {
@@ -207,11 +208,13 @@ fn find_with_setbacks(survey: Survey) -> Findings {
   }
 
   proposed = survey.trial(survey.addition.proposal())
-  refusal = refusal_of(proposed)
-    else return Findings { proposed, recommended: proposed, refusal: none }
+  if refusal_of(proposed) is none {
+    return Findings { proposed, recommended: proposed, refused: none }
+  }
+
   choices = find_choices(survey, survey.addition.footprints(), heights(survey.addition))
   if choices.first() is some(tallest) {
-    return Findings { proposed, recommended: survey.trial(tallest), refusal, choices }
+    return Findings { proposed, recommended: survey.trial(tallest), refused: proposed, choices }
   }
 
   smallest = survey.trial(smallest_design(survey))
@@ -222,7 +225,7 @@ fn find_with_setbacks(survey: Survey) -> Findings {
   }
 
   prove not suits_every_window(survey, survey.scene(smallest.design))
-  Findings { proposed, recommended: none, refusal: refusal_of(smallest) }
+  Findings { proposed, recommended: none, refused: smallest }
 }
 
 // No design offers more than the proposal, so nothing is missed by not searching if that will do.
@@ -242,16 +245,17 @@ pub fn find(survey: Survey) -> Findings {
     trial == survey.trial(trial.design) and suits_every_window(survey, survey.scene(trial.design))
   }
 
+  claim if result.refused is some(trial) { is_traced(trial, survey) }
   claim every choice in result.choices { suits_every_window(survey, survey.scene(choice)) }
   claim result.keeps_proposal() == suits_every_window(survey, survey.scene(result.proposed.design))
-  claim result.keeps_proposal() == (result.refusal is none)
+  claim result.keeps_proposal() == (result.refused is none)
 
   // However the search went, the reason is the first window that loses most, of those that are over
   // the limit.
-  claim if result.refusal is some(reason) {
-    is_justified(reason, survey) and every at, outcome in survey.trial(reason.design).outcomes {
-      outcome.is_allowed or leads(reason, at, outcome.total)
-    }
+  claim if result.refused is some(trial) {
+    result.refusal() is not none and names_the_worst(result.refusal(), trial, survey)
+  } by {
+    if result.refused is some(trial) { search.a_full_trial_finds_the_worst(trial, survey) }
   }
 
   if survey.addition.setbacks.is_empty() {

@@ -23,7 +23,9 @@ test "each lower height that keeps more floor is a choice, and the tallest is re
 
 test "nothing is searched if the proposal meets the limit" {
   found = findings_of(pole_with(`{ "wall": 3, "most": 5 }`).replace(`"hours": 6`, `"hours": 8`))
-  expect found.recommended == found.proposed and found.refusal is none and found.choices.is_empty()
+  expect found.recommended == found.proposed
+    and found.refusal() is none
+    and found.choices.is_empty()
 }
 
 test "a footprint whose floor shows as zero can be a choice" {
@@ -108,7 +110,7 @@ fn expect_plain_findings(offer: Offer, permille: Allowance) {
   plain = Model.new(described)
   found = find(Survey.new(described))
   if traced(plain, described.addition.proposal(), permille).worst is none {
-    expect found.refusal is none and found.choices.is_empty()
+    expect found.refusal() is none and found.choices.is_empty()
     return
   }
 
@@ -125,7 +127,7 @@ fn expect_plain_findings(offer: Offer, permille: Allowance) {
   expect found.choices == expected and found.recommended?.design == expected.first()
   if expected.is_empty() {
     smallest = tried.sorted_by(one => (one.design.floor(), one.tie_break()))[0]
-    expect found.refusal?.design == smallest.design and found.refusal?.opening == smallest.worst
+    expect found.refusal()?.design == smallest.design and found.refusal()?.opening == smallest.worst
   }
 }
 

@@ -1,8 +1,8 @@
 // A neighbor's copy of the findings, which is about their own windows.
 
 import ./choices
-import ./search { Findings, is_justified, leads, refusal_of, suits_every_window }
-import ./survey { Opening, Outcome, Survey, Trial }
+import ./search { Findings, names_the_worst, refusal_of, suits_every_window }
+import ./survey { Opening, Outcome, Survey, Trial, is_traced }
 
 // Whether `part` has an outcome for each of these windows, and it's the one that the window has in
 // a trial of the whole street.
@@ -25,6 +25,15 @@ fn excerpt(street: Survey, trial: Trial, name: Str) -> Trial {
   }
 
   Trial { design: trial.design, outcomes }
+}
+
+// A window's counts don't depend on which other windows are surveyed.
+proof fn an_excerpt_is_traced(part: Trial, own: Survey, whole: Trial, street: Survey) {
+  require is_traced(whole, street), is_excerpt(part.outcomes, own.openings, whole, street)
+  require part.design == whole.design, own.limit == street.limit
+  require identical(own.existing, street.existing), identical(own.sky, street.sky)
+
+  claim is_traced(part, own)
 }
 
 // Returns a survey and findings that have no other building's windows, so that whatever is shown of
@@ -58,34 +67,32 @@ pub fn find(street: Survey, name: Str) -> (Survey, Findings)? {
       }
   }
 
-  // There's a reason just if one of their windows is over the limit with the design that was
-  // refused. It's the first of those that loses most.
-  claim if result is some((own, copied)) and choices.find(street) returns whole {
-    if copied.refusal is some(reason) {
-      reason.design == whole.refusal?.design
-        and is_justified(reason, own)
-        and every at, outcome in own.trial(reason.design).outcomes {
-          outcome.is_allowed or leads(reason, at, outcome.total)
-        }
-    } else if whole.refusal is some(refused) {
-      suits_every_window(own, own.scene(refused.design))
-    }
+  // It refuses the design that she does. Its reason is the first of their windows that loses most,
+  // of those that are over the limit with that design, and is none just if there are none.
+  claim if result is some((_, copied)) and choices.find(street) returns whole {
+    copied.refused?.design == whole.refused?.design
+  }
+
+  claim if result is some((own, copied)) and copied.refused is some(trial) {
+    names_the_worst(copied.refusal(), trial, own)
   }
 
   own = try street.for_neighbor(name)
 
   // The search is of the whole street. A design that suits one neighbor may not suit the next.
   found = choices.find(street)
+  refused = found.refused.map(trial => excerpt(street, trial, name))
+  prove if refused is some(part) { names_the_worst(refusal_of(part), part, own) } by {
+    if (refused, found.refused) is (some(part), some(whole)) {
+      an_excerpt_is_traced(part, own, whole, street)
+      search.a_full_trial_finds_the_worst(part, own)
+    }
+  }
+
   findings = Findings {
     proposed: excerpt(street, found.proposed, name),
     recommended: found.recommended.map(trial => excerpt(street, trial, name)),
-
-    // The search may have refused this design at one window, without tracing the others.
-    refusal: if found.refusal is some(refusal) {
-      refusal_of(own.trial(refusal.design))
-    } else {
-      none
-    },
+    refused,
     choices: found.choices,
   }
 

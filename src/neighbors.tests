@@ -102,7 +102,7 @@ test "a copy has the street's designs, and a plain tracer's figures and reason" 
     }
 
     var expected: search.Refusal? = none
-    if whole.refusal?.design is some(design) {
+    if whole.refusal()?.design is some(design) {
       for opening, total in plain_tallies(described, name, design) {
         is_over = total.lost * 1000 > total.now * permille
         if is_over and total.lost > (expected?.total.lost else 0) {
@@ -111,6 +111,6 @@ test "a copy has the street's designs, and a plain tracer's figures and reason" 
       }
     }
 
-    expect found.refusal == expected
+    expect found.refusal() == expected
   }
 }

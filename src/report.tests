@@ -10,7 +10,6 @@ import ./neighbors
 import ./samples { farm, pole, yard }
 import ./setbacks { Setback }
 import ./sun { Site }
-import ./tracing
 
 fn page_of(described: Study) -> Text {
   survey = Survey.new(described)
@@ -151,7 +150,7 @@ fn with_shifted_ridge(source: Str, rise: buildings.Length) -> (Study, Design, Te
   findings = Findings {
     proposed: survey.trial(addition.proposal()),
     recommended: survey.trial(design),
-    refusal: search.Refusal { design: addition.proposal(), opening: 0, total: tracing.Tally {} },
+    refused: survey.trial(addition.proposal()),
     choices: [design],
   }
 

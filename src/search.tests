@@ -17,7 +17,7 @@ test "it finds the tallest roof that meets the limit" {
   found = at_the_pole(`"hours": 6`)
   expect found.recommended?.design.eaves == 8
   design = study.parse(pole).addition.at(8.5)
-  expect found.refusal == Refusal { design, opening: 0, total: Tally { now: 12, lost: 8 } }
+  expect found.refusal() == Refusal { design, opening: 0, total: Tally { now: 12, lost: 8 } }
   expect at_the_pole(`"hours": 5.9`).recommended?.design.eaves == 6
   expect at_the_pole(`"percent": 20`).recommended?.design.eaves == 5.5
   expect at_the_pole(`"hours": 0`).recommended?.design.eaves == 5
@@ -25,13 +25,13 @@ test "it finds the tallest roof that meets the limit" {
 
 test "a proposal that meets the limit is kept" {
   found = at_the_pole(`"hours": 8`)
-  expect found.recommended == found.proposed and found.refusal is none
+  expect found.recommended == found.proposed and found.refusal() is none
 }
 
 test "nothing is recommended if even the lowest roof takes too much" {
   described = study.parse(pole.replace(`"lowest_eaves": 5`, `"lowest_eaves": 9`))
   found = find_tallest(Survey.new(described))
-  expect found.recommended is none and found.refusal?.design.eaves == 9
+  expect found.recommended is none and found.refusal()?.design.eaves == 9
 }
 
 type Allowance = Int where 0 <= it <= 300

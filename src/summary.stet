@@ -114,7 +114,7 @@ fn design_phrase(design: Design) -> Text {
 
 // The sentence that follows a verdict, with the space before it, if there's a window to name.
 fn reason(survey: Survey, findings: Findings) -> Text {
-  refusal = findings.refusal else return ""
+  refusal = findings.refusal() else return ""
   opening = survey.openings[refusal.opening]
   hours = hours_of(refusal.total.lost, survey.rays_per_hour(opening))
   " With {design_phrase(refusal.design)}, {opening.label()} would lose {hours} h "

@@ -77,7 +77,7 @@ test "each choice, proposed outright from its row, meets the limit with the same
     )
 
     again = choices.find(Survey.new(outright))
-    expect again.refusal is none and "{again.proposed.design.floor()} m²" == row[4]
+    expect again.refusal() is none and "{again.proposed.design.floor()} m²" == row[4]
     expect again.proposed.outcomes == survey.trial(found.choices[at]).outcomes
   }
 }

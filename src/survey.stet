@@ -164,6 +164,17 @@ pub fn Survey.outcome(self, scene: Scene, opening: Opening) -> Outcome {
   Outcome { hourly, total, is_allowed: @limit.allows(total, @rays_per_hour(opening)) }
 }
 
+// Whether a trial has every window's count of rays for its design, and whether that's allowed.
+pub spec fn is_traced(trial: Trial, survey: Survey) -> Bool {
+  opaque
+  survey.scene(trial.design) returns _
+    and trial.outcomes.size == survey.openings.size
+    and every at, opening in survey.openings {
+      trial.outcomes[at].is_allowed == meets_limit(survey, survey.scene(trial.design), opening)
+        and is_total(trial.outcomes[at].total, survey, survey.scene(trial.design), opening)
+    }
+}
+
 // Traces every window for the whole season.
 pub fn Survey.trial(self, design: Design) -> Trial {
   claim result.design == design and result.outcomes.size == @openings.size
@@ -175,6 +186,8 @@ pub fn Survey.trial(self, design: Design) -> Trial {
   claim every at, opening in @openings {
     is_total(result.outcomes[at].total, self, @scene(design), opening)
   }
+
+  claim is_traced(result, self)
 
   scene = @scene(design)
   Trial { design, outcomes: parallel.map(@openings, opening => @outcome(scene, opening)) }
