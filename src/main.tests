@@ -701,7 +701,9 @@ test "a neighbor's copy recommends no height that's over the limit next door" wi
     write_file("x", two_neighbors(`"hours": 60`))
     verdict = "\nLower the eaves by 1 m, to 5.5 m, to meet the limit at every window."
     expect run_command("x").stdout.contains(verdict + " With the eaves at 6 m, The Old Forge")
-    expect run_command("x --neighbor Cottage").stdout.ends_with(verdict + "\n")
+    expect run_command("x --neighbor Cottage").stdout.ends_with(
+      verdict + " With the eaves at 6 m, a window of another building would be over the limit.\n"
+    )
   })
 }
 
@@ -765,6 +767,50 @@ test "the architect's reason is the worst window, whether or not a height will d
     write_file("x", two_neighbors(`"hours": ` + hours, lowest))
     expect run_command("x") == CommandResult { stdout }
   })
+}
+
+test "a neighbor whose rows all say met is told why no height will do" with scenarios {
+  findings = """
+    As proposed, eaves at 6 m, top at 6 m:
+    Window            Faces  Sun now    Lost  Share  Before noon  Limit
+    Cottage, Kitchen  S      248.0 h  51.5 h  20.8%       38.3 h  met
+    Cottage, Bedroom  S      248.0 h   0.0 h   0.0%        0.0 h  met
+
+    No height that was tried meets the limit. With the eaves at 6 m, a window of another building would be over the limit.
+    """
+  study = two_neighbors(`"hours": 55`, lowest: "6").replace(`"eaves": 6.5`, `"eaves": 6`)
+  expect_copy(study, "Cottage", "55.0 h", findings)
+}
+
+test "a neighbor is told if the last step down is for another building's sake" with scenarios {
+  findings = """
+    As proposed, eaves at 6.5 m, top at 6.5 m:
+    Window            Faces  Sun now    Lost  Share  Before noon  Limit
+    Cottage, Kitchen  S      248.0 h  85.8 h  34.6%       58.3 h  OVER
+    Cottage, Bedroom  S      248.0 h   0.0 h   0.0%        0.0 h  met
+
+    Recommended, eaves at 5.5 m, top at 5.5 m:
+    Window            Faces  Sun now    Lost  Share  Before noon  Limit
+    Cottage, Kitchen  S      248.0 h  12.3 h   5.0%       12.3 h  met
+    Cottage, Bedroom  S      248.0 h   0.0 h   0.0%        0.0 h  met
+
+    Lower the eaves by 1 m, to 5.5 m, to meet the limit at every window. With the eaves at 6 m, a window of another building would be over the limit.
+    """
+  expect_copy(two_neighbors(`"hours": 55`), "Cottage", "55.0 h", findings)
+}
+
+test "a design that's refused for another building's sake is named with its setbacks"
+    with scenarios {
+  findings = """
+    As proposed, eaves at 6.5 m, top at 6.5 m:
+    Window            Faces  Sun now    Lost  Share  Before noon  Limit
+    Cottage, Kitchen  S      248.0 h  85.8 h  34.6%       58.3 h  OVER
+    Cottage, Bedroom  S      248.0 h   0.0 h   0.0%        0.0 h  met
+
+    No design that was tried meets the limit. With the eaves at 6 m and wall 3 back 0.5 m, a window of another building would be over the limit.
+    """
+  study = two_neighbors(`"hours": 52`, `6, "setbacks": [{ "wall": 3, "most": 0.5 }]`)
+  expect_copy(study, "Cottage", "52.0 h", findings)
 }
 
 // Lists more blocks after the shop in a study from `two_neighbors`.

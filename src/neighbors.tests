@@ -45,9 +45,11 @@ fn verdict_for(source: Str, name: Str) -> Text {
 test "a neighbor who loses nothing isn't told of a height that takes too much next door" {
   source = pole_with_kennel(sill: "15")
   expect verdict_for(source, "Kennel")
-    == "Lower the eaves by 4 m, to 8 m, to meet the limit at every window."
+    == "Lower the eaves by 4 m, to 8 m, to meet the limit at every window. "
+      + "With the eaves at 8.5 m, a window of another building would be over the limit."
   expect verdict_for(source.replace(`"lowest_eaves": 5`, `"lowest_eaves": 9`), "Kennel")
-    == "No height that was tried meets the limit."
+    == "No height that was tried meets the limit. "
+      + "With the eaves at 9 m, a window of another building would be over the limit."
   expect verdict_for(source.replace(`"hours": 6`, `"hours": 8`), "Kennel")
     == "The addition meets the limit at every window as proposed."
 }

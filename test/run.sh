@@ -42,7 +42,9 @@ for file in out copy.html; do
 done
 
 expect_exit 0 "$PROGRAM" "$street" --neighbor '2 Alder Street'
-[ "$(tail -n 1 out)" = 'Lower the eaves by 1.8 m, to 7.8 m, to meet the limit at every window.' ]
+verdict='Lower the eaves by 1.8 m, to 7.8 m, to meet the limit at every window.'
+reason='With the eaves at 7.9 m, a window of another building would be over the limit.'
+[ "$(tail -n 1 out)" = "$verdict $reason" ]
 
 expect_exit 2 "$PROGRAM" "$street" --neighbor '5 Alder Street'
 expect_text err --neighbor
