@@ -75,14 +75,10 @@ fn plain_tallies(described: Study, name: Str, design: Design) -> List<Tally> {
 type Allowance = Int where 0 <= it <= 700
 type Lowest = Int where 2 <= it <= 6
 
-test "a copy has the street's designs, and a plain tracer's figures and reason" (
-  permille: Allowance,
-  lowest: Lowest,
-  has_setbacks: Bool,
-) {
-  set_time_limit(120s)
+// The farm on one day.
+fn farm_with(permille: Allowance, lowest: Lowest, has_setbacks: Bool) -> Study {
   base = study.parse(farm.replace("11-30", "12-02"))
-  described = Study {
+  Study {
     ..base,
     limit: Limit { hours: none, percent: Tenths.units(permille) },
     addition: Addition {
@@ -91,7 +87,15 @@ test "a copy has the street's designs, and a plain tracer's figures and reason" 
       setbacks: if has_setbacks { [Setback { wall: 3, most: 2, step: 2 }] } else { [] },
     },
   }
+}
 
+test "a copy has the street's designs, and a plain tracer's figures and reason" (
+  permille: Allowance,
+  lowest: Lowest,
+  has_setbacks: Bool,
+) {
+  set_time_limit(120s)
+  described = farm_with(permille, lowest, has_setbacks)
   street = Survey.new(described)
   whole = choices.find(street)
   for name in ["Barn", "Barn End"] {
@@ -114,5 +118,33 @@ test "a copy has the street's designs, and a plain tracer's figures and reason" 
     }
 
     expect found.refusal() == expected
+  }
+}
+
+test "a neighbor's verdict has a reason just where the architect's does, and for her design" (
+  permille: Allowance,
+  lowest: Lowest,
+  has_setbacks: Bool,
+) {
+  set_time_limit(120s)
+  described = farm_with(permille, lowest, has_setbacks)
+  street = Survey.new(described)
+  whole = choices.find(street)
+  (advice, her_reason) = summary.verdict(street, whole).cut_text(" With ")
+  for name in ["Barn", "Barn End"] {
+    (own, found) = copy_for(street, name)
+    verdict = summary.verdict(own, found)
+    (some(reason), some(design)) = (her_reason, whole.refused?.design) else {
+      expect verdict == advice
+      continue
+    }
+
+    start = "{advice} With {reason.cut_text(", Barn").0}, "
+    if plain_tallies(described, name, design)
+        .any(total => total.lost * 1000 > total.now * permille) {
+      expect verdict.starts_with("{start}{name}, ")
+    } else {
+      expect verdict == "{start}a window of another building would be over the limit."
+    }
   }
 }
