@@ -1,12 +1,7 @@
 # Notes
 
 ## Open questions
-- Should a neighbor's copy recommend what suits that neighbor alone? Its verdict is to be about
-  their windows alone, but a design that suits only them can put next door over the limit, against
-  rule 4 and SPEC.md. So every copy has the design and the choices that suit the whole street. A
-  neighbor whose own windows all meet the limit may then read that the roof must come down, or that
-  no height will do, with no reason given. Should their copy say that it's for another building's
-  sake?
+None.
 
 ## Rules that must always hold
 1. The addition is never blamed for a shadow that an existing building already casts. So a copy of
@@ -54,9 +49,6 @@
   setbacks are listed.
 - If no design meets the limit, the reason is for the lowest eaves on the footprint with least
   floor, with ties broken as for a choice.
-- In a neighbor's copy, a reason is for the same design as the architect's. Its window is the first
-  of the neighbor's that loses most, before rounding, of those that are over the limit. If none of
-  theirs is, the verdict gives no reason.
 - A wall is drawn on the day on which its windows lose most as proposed. If they lose nothing, it's
   the day on which they lose most to the recommended design.
 - A slope whose eaves aren't parallel to its ridge is two flat halves, folded upward along a
@@ -69,7 +61,8 @@
   hour, or else at the first sample that has it there. A brief shadow may fall between two pictures.
 - The year has no 29 February. The equator counts as north.
 - An unknown field, a window that doesn't fit its wall, or a study with no windows is refused.
-- A window that doesn't fit is reported before any that's buried.
+- A window that doesn't fit is reported before any that's buried. Either message is for the
+  architect, and isn't a neighbor's copy, so it may name any window even with `--neighbor`.
 - A point is judged against each building alone. So it isn't buried on the joint between two that
   touch, but it is on the floor of one that stands on the ground. A free-standing wall buries
   nothing. A gable that rounding tilts outward, by under a millimeter, counts as upright.

@@ -165,10 +165,11 @@ draws and names every building, but marks no other windows.
 
 **Every copy recommends the same design as yours,** and has the same choices, since a design has to
 meet the limit at every window of the street. So a copy takes as long to search. Its reason names
-the neighbor's window that loses most, of those that are over the limit, and is left out if none is.
-The windows of 2 Alder Street meet the limit as proposed, and its copy ends with just:
+the neighbor's window that loses most, of those that are over the limit. If none is, it says that
+another building's would be, and not which. The windows of 2 Alder Street meet the limit as
+proposed, and its copy ends with:
 
-    Lower the eaves by 1.8 m, to 7.8 m, to meet the limit at every window.
+    Lower the eaves by 1.8 m, to 7.8 m, to meet the limit at every window. With the eaves at 7.9 m, a window of another building would be over the limit.
 
 ## What's proved
 
@@ -213,7 +214,7 @@ anything is printed or drawn. So **"meets the limit" means at your `samples_per_
   is refused only if they have none. Its designs and counts are the same as yours, so what it
   recommends, and each choice, meets the limit next door too. Where your verdict gives a reason,
   theirs is for the same design. It's the first of their windows that loses most, of those that are
-  over the limit, and is left out only if none is.
+  over the limit. It names none of theirs only if none is.
 - **Rounding.** A count of rays becomes hours or a percentage by rounding up to the next tenth.
 
 **Checked on every call:** each sine and cosine from C is on the unit circle, and each direction to
@@ -239,6 +240,7 @@ the sun has unit length. Otherwise the program stops.
 - That a choice, proposed outright from its printed row, gives the same figures.
 - That a neighbor's printed copy and page show nothing of another building's windows. Their rows and
   drawings are compared with the whole street's, and stay the same when the windows next door move.
+- That a neighbor's verdict words a reason wherever yours does.
 - All that's shown. The tables, every cell of the calendars, the choice of the worst day and sampled
   rows of the elevations are read back from one small study's output, and compared with a slow,
   plain tracer. The plan, the outlines and the verdict's wording are compared with cases worked out

@@ -112,13 +112,16 @@ fn design_phrase(design: Design) -> Text {
   if parts.is_empty() { last } else { "{parts.join(", ")} and {last}" }
 }
 
-// The sentence that follows a verdict, with the space before it, if there's a window to name.
+// The sentence that follows a verdict, with the space before it. A neighbor's copy has no window to
+// name if the design was refused for another building's sake.
 fn reason(survey: Survey, findings: Findings) -> Text {
-  refusal = findings.refusal() else return ""
+  refused = findings.refused else return ""
+  start = " With {design_phrase(refused.design)},"
+  refusal =
+    findings.refusal() else return "{start} a window of another building would be over the limit."
   opening = survey.openings[refusal.opening]
   hours = hours_of(refusal.total.lost, survey.rays_per_hour(opening))
-  " With {design_phrase(refusal.design)}, {opening.label()} would lose {hours} h "
-    + "({percent_lost(refusal.total)}%)."
+  "{start} {opening.label()} would lose {hours} h ({percent_lost(refusal.total)}%)."
 }
 
 pub fn verdict(survey: Survey, findings: Findings) -> Text {
