@@ -180,3 +180,60 @@ test "each spot shows the addition, or else the last building there of those wit
     }
   }
 }
+
+// A piece of the plan's text. x is its middle and y its baseline, in hundredths of a pixel.
+data Printed { text: Text, x: Int, y: Int }
+
+fn attribute(tag: Str, name: Str) -> Int {
+  value = tag.replace(`"`, "'").cut_text(" {name}='").1 else return 0
+  number = value.cut('\'').0.to_float() else panic("it's a number")
+  (number * 100.0).round().to_int() else panic("it's finite")
+}
+
+fn printed(svg: Str) -> List<Printed> {
+  svg.split_text("<text").list()[1..].map(element => {
+    (tag, some(rest)) = element.cut('>') else panic("the tag ends")
+    y = attribute(tag, "y") + attribute(tag, "dy")
+    Printed { text: rest.cut('<').0, x: attribute(tag, "x") + attribute(tag, "dx"), y }
+  })
+}
+
+fn has_overprint(texts: [Printed]) -> Bool {
+  for at, one in texts {
+    for other in texts[..at] {
+      width = 700 * (one.text.char_count() + other.text.char_count())
+      if (one.x - other.x).abs() < width / 2 and (one.y - other.y).abs() < 1200 { return true }
+    }
+  }
+
+  false
+}
+
+// The lines of the key under the picture, as in "A 3 Alder Street".
+fn key_of(svg: Str) -> List<Text> {
+  below = svg.cut_text("</svg>").1 else panic("the picture ends")
+  below.split_text("<li><strong>")
+    .list()[1..]
+    .map(item => item.cut_text("</li>").0.replace("</strong>", ""))
+}
+
+test "a terrace has letters and a key, since its names would overprint" {
+  terrace = List.filled_by(8, at => {
+    (west, east) = (meters(31 + 5 * at), meters(36 + 5 * at))
+    Building {
+      name: "{9 + 2 * at} Alder Street",
+      corners: [[west, -8], [east, -8], [east, 0], [west, 0]],
+      eaves: 6,
+    }
+  })
+
+  svg = plan_of(street_with(terrace))
+  expect not has_overprint(printed(svg))
+  expect key_of(svg).size == 14 and key_of(svg)[7] == "H 11 Alder Street"
+}
+
+test "a plot's label doesn't lie on that of the house in its middle" {
+  svg = plan_of(street_with([bank]))
+  expect not has_overprint(printed(svg))
+  expect key_of(svg)[4..] == ["E 4 Alder Street", "F The studio", "G Bank"]
+}
