@@ -1,4 +1,5 @@
 import ./samples { street, yard }
+import ./setbacks
 import ./study { Building }
 import ./sun
 
@@ -191,11 +192,13 @@ fn attribute(tag: Str, name: Str) -> Int {
 }
 
 fn printed(svg: Str) -> List<Printed> {
-  svg.split_text("<text").list()[1..].map(element => {
+  texts = svg.split_text("<text").list()[1..].map(element => {
     (tag, some(rest)) = element.cut('>') else panic("the tag ends")
     y = attribute(tag, "y") + attribute(tag, "dy")
     Printed { text: rest.cut('<').0, x: attribute(tag, "x") + attribute(tag, "dx"), y }
   })
+
+  texts.filter(seen => not seen.text.is_empty())
 }
 
 fn has_overprint(texts: [Printed]) -> Bool {
@@ -236,4 +239,48 @@ test "a plot's label doesn't lie on that of the house in its middle" {
   svg = plan_of(street_with([bank]))
   expect not has_overprint(printed(svg))
   expect key_of(svg)[4..] == ["E 4 Alder Street", "F The studio", "G Bank"]
+}
+
+type NameLength = Int where 0 <= it <= 6
+type NamedPlots = List<(Plot, NameLength)> where it.size <= 8
+
+fn Plot.labeled(self, text: Str) -> Printed {
+  half = (@size + 1) * 500
+  Printed { text, x: 16_000 + @x * 1000 + half, y: 47_500 - @y * 1000 - half }
+}
+
+test "names are kept if they fit, and otherwise each building has a clear letter and a key" (
+  plots: NamedPlots,
+  has_setbacks: Bool,
+) {
+  var listed = List<Building>(), names = List<Printed>(), letters = List<Printed>()
+  for (plot, length) in plots {
+    name = "é".repeat(length)  // Each character is two bytes.
+    listed.push(plot.building(name))
+    if length == 0 { continue }
+    letters.push(plot.labeled("ABCDEFGH"[names.size..names.size + 1]))
+    names.push(plot.labeled(name))
+  }
+
+  var described = field_with(listed)
+  if has_setbacks {
+    described.addition.setbacks = [setbacks.Setback { wall: 1, most: 1 }]
+  }
+
+  svg = plan_of(described)
+  texts = printed(svg)
+  others = printed(plan_of(Study { ..described, buildings: [] }))
+  if not has_overprint(names) {
+    expect texts == names + others and key_of(svg).is_empty()
+    return
+  }
+
+  expect not has_overprint(texts) and texts[letters.size..] == others
+  expect key_of(svg) == List.filled_by(names.size, at => "{letters[at].text} {names[at].text}")
+  for home in letters {
+    letter = texts.first_where(seen => seen.text == home.text) else panic("every letter is there")
+    is_in_the_way = (letters + others).any(other => other != home and has_overprint([home, other]))
+    distance = max((letter.x - home.x).abs(), (letter.y - home.y).abs())
+    expect distance <= if is_in_the_way { 3600 } else { 0 }
+  }
 }
