@@ -59,6 +59,10 @@ None.
   A square is a pyramid even with its corners rounded to 1 cm.
 - A wall is drawn once in each hour in which the sun is in front of it: at half past, or else on the
   hour, or else at the first sample that has it there. A brief shadow may fall between two pictures.
+- The plan's letters go in the study's order, A to Z and then AA, with one for each block, even if
+  blocks share a name. A blank name gets none. Names that only touch don't overlap.
+- Of two letters that overlap, the one whose building shows on top stays. Letters also keep off the
+  walls' numbers and the north arrow, but those never turn names into letters.
 - The year has no 29 February. The equator counts as north.
 - An unknown field, a window that doesn't fit its wall, or a study with no windows is refused.
 - A window that doesn't fit is reported before any that's buried. Either message is for the

@@ -16,6 +16,14 @@ The report is one HTML page, with a plan of the street, shaded elevations of eac
 worst day, and a calendar for every window. Its colors tell apart the shade that's there already,
 the sun that's lost, and the sun that the recommended design gives back.
 
+The plan names each building, taking a character as 7 px wide and 12 px high. If any two names would
+overlap, the buildings get letters instead, with a key under the plan. A letter that would overlap
+another moves to the nearest clear place, in steps of 12 px, so it may end up on the building next
+door, or on a house that stands on its plot. **A plan is too crowded even for letters** if one finds
+no clear place within 36 px across and up or down. It then stays where it is, and overprints. The
+site's longer side is 520 px, so that happens with some 20 to 50 buildings in a square that's a sixth
+of that side. Leave out distant buildings that cast no shadow, and the rest are drawn larger.
+
 It exits with 0 whatever the verdict, 2 for a mistake in the study or the options, 3 if output
 couldn't be written, and 1 if the C library gave a bad direction. Keep the folder main.foreign
 beside the program.
@@ -245,7 +253,8 @@ the sun has unit length. Otherwise the program stops.
   rows of the elevations are read back from one small study's output, and compared with a slow,
   plain tracer. The plan, the outlines and the verdict's wording are compared with cases worked out
   by hand. That each hour of sun has an elevation is tried on generated latitudes, walls and days.
-- Which building shows on the plan where several overlap. That's read back from generated plans.
+- Which building shows on the plan where several overlap, and its names, letters and key. Those are
+  read back from generated plans.
 
 The tracer is also compared with cases worked out by hand, and with a model that uses planes in
 place of triangles. No test looks at the page in a browser.

@@ -6,12 +6,16 @@ import ./designs { Design }
 import ./drawing { Paint, ink, pixels }
 import ./facades { Facade, WallNumber, millimeters }
 import ./geometry { Point }
-import ./study { Study }
+import ./labels { Label, Rectangle }
+import ./study { Building, Study }
 import ./survey { Survey }
 import ./sun
 
 const longer_side = 520.0
 const margin = 60.0
+
+// The north arrow and its N stay in here, whichever way they point.
+const north_corner = Rectangle { left: 0, top: 0, right: 55, bottom: 55 }
 
 // Maps the plan's millimeters to a picture, with y upward.
 data Frame { left: Int, top: Int, scale: F64, width: F64, height: F64 }
@@ -25,11 +29,11 @@ fn Frame.around(points: [Point]) -> Frame {
   Frame { left, top, scale, width, height: F64(top - bottom) * scale + 2.0 * margin }
 }
 
-fn Frame.x(self, point: Point) -> Text { pixels(margin + F64(point.x - @left) * @scale) }
-fn Frame.y(self, point: Point) -> Text { pixels(margin + F64(@top - point.y) * @scale) }
+fn Frame.x(self, point: Point) -> F64 { margin + F64(point.x - @left) * @scale }
+fn Frame.y(self, point: Point) -> F64 { margin + F64(@top - point.y) * @scale }
 
 fn Frame.places(self, points: [Point]) -> Text {
-  points.map(point => "{@x(point)},{@y(point)}").join(" ")
+  points.map(point => "{pixels(@x(point))},{pixels(@y(point))}").join(" ")
 }
 
 fn Frame.line(self, points: [Point], color: Str, thickness: Int) -> Html {
@@ -50,21 +54,42 @@ fn Frame.block(self, block: Block, color: Str) -> List<Html> {
   shapes
 }
 
-fn Frame.name(self, block: Block, name: Str) -> Html {
+// The text is just above the block's middle, clear of a ridge that runs across the page.
+fn Frame.label(self, block: Block, text: Str) -> Label {
   corners = block.corners_at(block.base)
   x = corners.sum(corner => corner.x) / 4
   middle = Point { x, y: corners.sum(corner => corner.y) / 4, z: 0 }
-  "<text x='{@x(middle)}' y='{@y(middle)}' dy='-5' text-anchor='middle'>{name}</text>"
+  Label(text, @x(middle), @y(middle) - 5.0)
+}
+
+// Returns the buildings' names, or letters and their key if any two names would overlap.
+fn Frame.names(self, listed: [Building], numbers: [Label]) -> (List<Label>, Html) {
+  named = listed.filter(building => not building.name.is_blank())
+  names = named.map(building => @label(building.block(), building.name))
+  if not labels.any_overlap(names) { return (names, "") }
+
+  var lettered = List<(Block, Text)>(), items = List<Html>()
+  for at, building in named {
+    letter = labels.letter(at)
+    items.push("<li><strong>{letter}</strong> {building.name}</li>")
+    lettered.push((building.block(), letter))
+  }
+
+  // Of two letters that overlap, the one that stays is that of the building that shows there.
+  highest_first = lettered.sorted_by(((block, _)) => block.top()).reversed()
+  var letters = highest_first.map(((block, letter)) => @label(block, letter))
+  labels.spread(edit letters, numbers.map(number => number.bounds()) + [north_corner])
+  (letters, "<ul class='legend'>{items}</ul>")
 }
 
 // The number is just outside the middle of its wall.
-fn Frame.number(self, block: Block, wall: WallNumber) -> Html {
+fn Frame.number(self, block: Block, wall: WallNumber) -> Label {
   facade = Facade.of(block, wall)
   middle = facade.point(facade.width() / 2.0, 0.0)
   outward = facade.outward()
-  dx = pixels(9.0 * F64(outward.x) / facade.width())
-  dy = pixels(4.0 - 9.0 * F64(outward.y) / facade.width())
-  "<text x='{@x(middle)}' y='{@y(middle)}' dx='{dx}' dy='{dy}' text-anchor='middle'>{wall}</text>"
+  x = @x(middle) + 9.0 * F64(outward.x) / facade.width()
+  y = @y(middle) + 4.0 - 9.0 * F64(outward.y) / facade.width()
+  Label("{wall}", x, y)
 }
 
 fn Frame.outline(self, block: Block) -> Html {
@@ -108,13 +133,15 @@ pub fn draw(study: Study, survey: Survey, choice: Design?) -> Html {
     shapes.push(frame.line(ends, "#1f6fd0", 6))
   }
 
-  for building in study.buildings { shapes.push(frame.name(building.block(), building.name)) }
-
   var caption = "The addition is orange, and the windows are blue."
+  var numbers = List<Label>()
   if not study.addition.setbacks.is_empty() {
-    for wall in 1..=4 { shapes.push(frame.number(proposal.block(), wall)) }
+    for wall in 1..=4 { numbers.push(frame.number(proposal.block(), wall)) }
     caption += " The addition's walls are numbered."
   }
+
+  (names, key) = frame.names(study.buildings, numbers)
+  shapes += (names + numbers).map(label => label.svg())
 
   if choice is some(design) {
     shapes.push(frame.outline(design.block()))
@@ -123,7 +150,7 @@ pub fn draw(study: Study, survey: Survey, choice: Design?) -> Html {
 
   """
     <figure><svg class="plan" viewBox="0 0 {pixels(frame.width)} {pixels(frame.height)}">
-    {shapes}{north_arrow(survey.site)}</svg>
+    {shapes}{north_arrow(survey.site)}</svg>{key}
     <figcaption>{caption}</figcaption></figure>
     """
 }

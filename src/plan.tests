@@ -58,17 +58,17 @@ test "with setbacks listed, each wall's number is outside it, and a choice is ou
   )
   source = yard.replace("[[9, -14], [24, -13], [23, -7], [9, -8]]", corners)
   fixed = study.parse(source)
-  expect not draw(fixed, Survey.new(fixed), none).text().contains(" dx=")
+  expect printed(plan_of(fixed)).map(seen => seen.text) == ["Barn", "N"]
 
   described =
     study.parse(source.replace(`"step"`, `"setbacks": [{ "wall": 2, "most": 3 }], "step"`))
   survey = Survey.new(described)
   numbered = draw(described, survey, none).into_text()
   for at, place in [
-    "x='398' y='580.09' dx='0' dy='13'",
-    "x='528.09' y='528' dx='9' dy='4'",
-    "x='398' y='475.91' dx='0' dy='-5'",
-    "x='267.91' y='528' dx='-9' dy='4'",
+    "x='398' y='593.09'",
+    "x='537.09' y='532'",
+    "x='398' y='470.91'",
+    "x='258.91' y='532'",
   ] {
     expect numbered.contains("<text {place} text-anchor='middle'>{order[at]}</text>")
   }
@@ -128,7 +128,7 @@ fn Plot.building(self, name: Str) -> Building {
 // A low addition among these buildings. A wall from corner to corner makes a meter 10 pixels, and
 // puts the plan's zero at (160, 480).
 fn field_with(listed: List<Building>) -> Study {
-  described = study.parse(yard)
+  described = study.parse(yard.replace("11-17", "12-17"))  // One day is quick to survey.
   Study {
     ..described,
     addition: study.Addition {
@@ -283,4 +283,20 @@ test "names are kept if they fit, and otherwise each building has a clear letter
     distance = max((letter.x - home.x).abs(), (letter.y - home.y).abs())
     expect distance <= if is_in_the_way { 3600 } else { 0 }
   }
+}
+
+test "a house keeps its letter and the plot's moves, whichever is listed first" {
+  house = Plot { x: 8, y: 8, size: 1, base: 0, walls: 3, rise: 0 }
+  plot = Plot { ..house, x: 6, y: 6, size: 5, walls: 1 }
+  (plots, letter) = each(([house, plot], "A"), ([plot, house], "B"))
+  svg = plan_of(field_with(plots.map(one => one.building("<b>Hall"))))
+  expect printed(svg).has(house.labeled(letter))
+  expect key_of(svg) == ["A &lt;b&gt;Hall", "B &lt;b&gt;Hall"]
+}
+
+test "letters that crowd the top left corner stay in the picture, and off the north arrow" {
+  hut = Building { name: "Hut", corners: [[-10, 41], [-9, 41], [-9, 42], [-10, 42]], eaves: 2 }
+  texts = printed(plan_of(Study { ..field_with(List.filled(28, hut)), orientation: -135.0 }))
+  expect not has_overprint(texts) and texts.any(seen => seen.text == "AB")
+  expect texts[..28].all(seen => min(seen.x, seen.y) > 1200 and max(seen.x, seen.y) > 5500)
 }
