@@ -43,6 +43,7 @@ fn loss_if_allowed(survey: Survey, design: Design, edit suspect: Size) -> Int? {
   if not survey.outcome(scene, survey.openings[suspect]).is_allowed { return none }
   var lost = 0
   for at, opening in survey.openings {
+    // The windows so far all meet the limit.
     invariant every done in survey.openings[..at] { meets_limit(survey, scene, done) }
 
     outcome = survey.outcome(scene, opening)

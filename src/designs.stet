@@ -123,6 +123,8 @@ fn meeting(first: Side, second: Side, axis: Int) -> Position? {
   bend = i128(buildings.turn(first.from, first.to, second.to).abs()) * parts_per_millimeter
   slide = first.sweep * second.run(axis) - second.sweep * first.run(axis)
   nearest = first.to[axis].units + (2 * slide + bend).floor_div(2 * bend)
+
+  // What's rounded is the exact meeting point.
   prove first.to[axis].units * bend + slide == if axis == 0 { exact.x } else { exact.y }
   proof division_rounds(first.to[axis].units, slide, bend)
   Position.of(Meters.units(try Int.of(nearest)))
