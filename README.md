@@ -21,8 +21,9 @@ overlap, the buildings get letters instead, with a key under the plan. A letter 
 another moves to the nearest clear place, in steps of 12 px, so it may end up on the building next
 door, or on a house that stands on its plot. **A plan is too crowded even for letters** if one finds
 no clear place within 36 px across and up or down. It then stays where it is, and overprints. The
-site's longer side is 520 px, so that happens with some 20 to 50 buildings in a square that's a sixth
-of that side. Leave out distant buildings that cast no shadow, and the rest are drawn larger.
+site's longer side is 520 px, so on a site of 200 m that's 14 m. Up to 49 single letters fit around
+one spot, and about half as many from AA on. Leave out distant buildings that shade no window, and
+the rest are drawn larger.
 
 It exits with 0 whatever the verdict, 2 for a mistake in the study or the options, 3 if output
 couldn't be written, and 1 if the C library gave a bad direction. Keep the folder main.foreign
@@ -70,8 +71,8 @@ plot as a flat-roofed building with no windows, whose `eaves` are at the level o
     {"name": "Bank", "corners": [[-30, -25], [40, -25], [40, -10], [-30, -10]], "eaves": 7}
 
 If that level is below 0, give it a `base` that's no higher. It may be listed anywhere. Where
-buildings overlap, the plan shows the one with the higher top, or the later if they're equal, and the
-addition shows over them all.
+buildings overlap, the plan shows the one with the higher top, or the later if they're equal, and
+the addition shows over them all.
 
 A **window** has a `name`, its `wall`'s number, `left` (from the wall's left end, as seen from
 outside), `sill`, `width` and `height`.
