@@ -3,7 +3,6 @@
 
 part proofs/buildings
 
-import arrays
 import json { Json }
 import ./geometry { Point, Triangle, Vector }
 import ./seams { along, is_closed, unmatched }
@@ -200,7 +199,8 @@ fn Block.faces_in_order(self) -> List<Triangle> {
 // Whether a point is between the four walls and below the roof, however far down. One that's on a
 // wall or on the roof isn't.
 pub fn Block.is_over(self, point: Point) -> Bool {
-  [a, b, c, d] = arrays.map(@corners_at(@base), corner => point.toward(corner))
+  [p, q, r, s] = @corners_at(@base)
+  (a, b, c, d) = (point.toward(p), point.toward(q), point.toward(r), point.toward(s))
   have_one_sign([a.cross(b).z, b.cross(c).z, c.cross(d).z, d.cross(a).z])
     and @triangles().any(face => face.blocks(point, Vector { x: 0, y: 0, z: 1 }))
 }
