@@ -4,32 +4,29 @@
 None.
 
 ## Rules that must always hold
-1. The addition is never blamed for a shadow that an existing building already casts. So a copy of
-   one takes nothing, with its corners in any order that leaves its roof facing the same way.
-2. Light never slips through the seam between two roof faces.
-3. Light never arrives from below the horizon.
-4. Any height that's recommended, and every choice, has been traced in full and meets the limit at
+1. The addition is never blamed for a shadow that an existing building or wall already casts. No
+   light passes under one that isn't raised, so that shadow includes the ground's.
+2. A block casts the same shadow with its corners in any order that leaves its roof facing the same
+   way. For a hip, that's from any corner and either way around. So a copy of an existing building
+   takes nothing.
+3. Light never slips through the seam between two roof faces, or arrives from below the horizon.
+4. No direction is traced unless it has unit length, whatever the C library answers.
+5. Every wall, building and window of the study is traced, at every sample of the season.
+6. No window is traced from inside an existing building, or the ground under it.
+7. Any height that's recommended, and every choice, has been traced in full and meets the limit at
    every window of the study, even in a neighbor's copy.
-5. No taller height among those on offer would have met the limit.
-6. No direction is traced unless it has unit length, whatever the C library answers.
-7. Every wall, building and window of the study is traced, at every sample of the season.
-8. The tables, calendars and elevations show what was traced.
-9. No light passes under an existing building or wall that isn't raised, and the addition is never
-   blamed for such light.
-10. A hip-roofed block casts the same shadow from whichever corner it's described, and either way
-    around. So a copy of one takes nothing.
-11. Proposing a choice outright, by its corners, eaves and rise, gives the same figures.
-12. For every offered design that meets the limit, some choice, or the proposal if that will do, is
-    at least as tall at the eaves and has at least as much floor.
-13. No design is taller than the proposal, or has a corner more than a millimeter outside its
-    footprint. The ends of a ridge aren't held to that millimeter.
-14. All the sun that the recommended design takes is shown as lost, even any that the proposal
-    spares.
-15. A neighbor's copy, printed or drawn, never names another building's window or gives its figures.
-16. A window's figures for any one design are the same with `--neighbor` as without it.
-17. No window is traced from inside an existing building, or the ground under it.
-18. A reason names the worst of its reader's windows that are over the limit: the first that loses
+8. No better design is missed. For every offered design that meets the limit, the recommended one or
+   another choice is at least as tall at the eaves and has at least as much floor. If the proposal
+   meets the limit, it's the recommended one.
+9. No design is taller than the proposal, or has a corner more than a millimeter outside its
+   footprint. The ends of a ridge aren't held to that millimeter.
+10. A window's figures for any one design are the same with `--neighbor` as without it, and the same
+    if a choice is proposed outright, by its corners, eaves and rise.
+11. The tables, calendars and elevations show what was traced. All the sun that the recommended
+    design takes is shown as lost, even any that the proposal spares.
+12. A reason names the worst of its reader's windows that are over the limit: the first that loses
     most, before rounding.
+13. A neighbor's copy, printed or drawn, never names another building's window or gives its figures.
 
 ## Other rules that a user would notice
 - Hours and percentages are rounded up to a tenth. So a loss never shows as zero, and a window is
