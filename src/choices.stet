@@ -2,9 +2,10 @@
 
 import ./buildings { Position }
 import ./designs { Design, Floor, Moves }
-import ./search { Findings, heights, names_the_worst, refusal_of, suits_every_window }
+import ./findings { Findings, refusal_of }
+import ./lowering { heights }
 import ./study { Addition }
-import ./survey { Survey, is_traced, meets_limit }
+import ./survey { Survey, is_traced, meets_limit, suits_every_window }
 
 // Whether a design is one of these footprints, at one of these heights.
 spec fn is_among(design: Design, footprints: [Design], levels: [Position]) -> Bool {
@@ -170,7 +171,7 @@ fn smallest_design(survey: Survey) -> Design {
     else panic("the proposed footprint is always on offer")
 }
 
-fn find_with_setbacks(survey: Survey) -> Findings {
+pub fn find_with_setbacks(survey: Survey) -> Findings {
   spec footprints = survey.addition.footprints()
   spec levels = heights(survey.addition)
 
@@ -234,34 +235,5 @@ pub proof fn the_proposal_matches_every_design(addition: Addition) {
   claim every eaves in heights(addition) { eaves <= addition.eaves }
   claim every footprint in addition.footprints() {
     footprint.floor() <= addition.proposal().floor()
-  }
-}
-
-// All that there is to report, whether or not any walls may move.
-pub fn find(survey: Survey) -> Findings {
-  proved require survey.neighbor is none  // Every window of the study has a say.
-
-  claim result.proposed == survey.trial(survey.addition.proposal())
-  claim if result.recommended is some(trial) {
-    trial == survey.trial(trial.design) and suits_every_window(survey, survey.scene(trial.design))
-  }
-
-  claim if result.refused is some(trial) { is_traced(trial, survey) }
-  claim every choice in result.choices { suits_every_window(survey, survey.scene(choice)) }
-  claim result.keeps_proposal() == suits_every_window(survey, survey.scene(result.proposed.design))
-  claim result.keeps_proposal() == (result.refused is none)
-
-  // However the search went, the reason is the first window that loses most, of those that are over
-  // the limit.
-  claim if result.refused is some(trial) {
-    result.refusal() is not none and names_the_worst(result.refusal(), trial, survey)
-  } by {
-    if result.refused is some(trial) { search.a_full_trial_finds_the_worst(trial, survey) }
-  }
-
-  if survey.addition.setbacks.is_empty() {
-    search.find_tallest(survey)
-  } else {
-    find_with_setbacks(survey)
   }
 }

@@ -2,11 +2,12 @@ import ./buildings { Meters, Pitch, Roof }
 import ./limit { Limit, Tenths }
 import ./model { Model }
 import ./samples { pole, yard }
+import ./search
 import ./season { Day, Season }
 import ./setbacks { Setback }
 import ./study { Addition, Study }
 
-fn findings_of(source: Str) -> Findings { find(Survey.new(study.parse(source))) }
+fn findings_of(source: Str) -> Findings { search.find(Survey.new(study.parse(source))) }
 
 fn pole_with(listed: Str) -> Text {
   pole.replace(`"step": 0.5`, `"step": 1, "setbacks": [` + listed + "]")
@@ -108,7 +109,7 @@ fn Offer.study(self, permille: Allowance) -> Study {
 fn expect_plain_findings(offer: Offer, permille: Allowance) {
   described = offer.study(permille)
   plain = Model.new(described)
-  found = find(Survey.new(described))
+  found = search.find(Survey.new(described))
   if traced(plain, described.addition.proposal(), permille).worst is none {
     expect found.refusal() is none and found.choices.is_empty()
     return

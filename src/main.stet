@@ -5,10 +5,10 @@
 import cli
 import io
 import system
-import ./choices
+import ./findings { Findings }
 import ./neighbors
 import ./report
-import ./search { Findings }
+import ./search
 import ./study
 import ./summary
 import ./survey { Survey }
@@ -47,7 +47,7 @@ fn find_for(neighbor: Text?, take street: Survey) -> (Survey, Findings) {
   proved require street.neighbor is none
 
   name = neighbor else {
-    findings = choices.find(street)
+    findings = search.find(street)
     return (street, findings)
   }
 

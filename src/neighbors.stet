@@ -1,8 +1,8 @@
 // A neighbor's copy of the findings, which is about their own windows.
 
-import ./choices
-import ./search { Findings, names_the_worst, refusal_of, suits_every_window }
-import ./survey { Opening, Outcome, Survey, Trial, is_traced }
+import ./findings { Findings, a_full_trial_finds_the_worst, names_the_worst, refusal_of }
+import ./search
+import ./survey { Opening, Outcome, Survey, Trial, is_traced, suits_every_window }
 
 // Whether `part` has an outcome for each of these windows, and it's the one that the window has in
 // a trial of the whole street.
@@ -49,7 +49,7 @@ pub fn find(street: Survey, name: Str) -> (Survey, Findings)? {
   }
 
   // Its designs and figures are the architect's.
-  claim if result is some((own, copied)) and choices.find(street) returns whole {
+  claim if result is some((own, copied)) and search.find(street) returns whole {
     copied.proposed.design == whole.proposed.design
       and is_excerpt(copied.proposed.outcomes, own.openings, whole.proposed, street)
       and copied.recommended?.design == whole.recommended?.design
@@ -69,7 +69,7 @@ pub fn find(street: Survey, name: Str) -> (Survey, Findings)? {
 
   // It refuses the design that she does. Its reason is the first of their windows that loses most,
   // of those that are over the limit with that design, and is none just if there are none.
-  claim if result is some((_, copied)) and choices.find(street) returns whole {
+  claim if result is some((_, copied)) and search.find(street) returns whole {
     copied.refused?.design == whole.refused?.design
   }
 
@@ -80,12 +80,12 @@ pub fn find(street: Survey, name: Str) -> (Survey, Findings)? {
   own = try street.for_neighbor(name)
 
   // The search is of the whole street. A design that suits one neighbor may not suit the next.
-  found = choices.find(street)
+  found = search.find(street)
   refused = found.refused.map(trial => excerpt(street, trial, name))
   prove if refused is some(part) { names_the_worst(refusal_of(part), part, own) } by {
     if (refused, found.refused) is (some(part), some(whole)) {
       an_excerpt_is_traced(part, own, whole, street)
-      search.a_full_trial_finds_the_worst(part, own)
+      a_full_trial_finds_the_worst(part, own)
     }
   }
 

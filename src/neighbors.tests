@@ -1,5 +1,6 @@
 import ./buildings { Meters }
 import ./designs { Design }
+import ./findings { Refusal }
 import ./limit { Limit, Tenths }
 import ./model { Model }
 import ./samples { farm, pole }
@@ -97,7 +98,7 @@ test "a copy has the street's designs, and a plain tracer's figures and reason" 
   set_time_limit(120s)
   described = farm_with(permille, lowest, has_setbacks)
   street = Survey.new(described)
-  whole = choices.find(street)
+  whole = search.find(street)
   for name in ["Barn", "Barn End"] {
     (_, found) = copy_for(street, name)
     expect found.proposed.design == whole.proposed.design and found.choices == whole.choices
@@ -107,12 +108,12 @@ test "a copy has the street's designs, and a plain tracer's figures and reason" 
         == plain_tallies(described, name, trial.design)
     }
 
-    var expected: search.Refusal? = none
+    var expected: Refusal? = none
     if whole.refusal()?.design is some(design) {
       for opening, total in plain_tallies(described, name, design) {
         is_over = total.lost * 1000 > total.now * permille
         if is_over and total.lost > (expected?.total.lost else 0) {
-          expected = search.Refusal { design, opening, total }
+          expected = Refusal { design, opening, total }
         }
       }
     }
@@ -129,7 +130,7 @@ test "a neighbor's verdict has a reason just where the architect's does, and for
   set_time_limit(120s)
   described = farm_with(permille, lowest, has_setbacks)
   street = Survey.new(described)
-  whole = choices.find(street)
+  whole = search.find(street)
   (advice, her_reason) = summary.verdict(street, whole).cut_text(" With ")
   for name in ["Barn", "Barn End"] {
     (own, found) = copy_for(street, name)

@@ -7,9 +7,9 @@ import ./designs { Design }
 import ./drawing
 import ./elevation
 import ./facades { WallNumber }
+import ./findings { Findings }
 import ./plan
 import ./season { Day }
-import ./search { Findings }
 import ./solids { Solid }
 import ./study { Study }
 import ./summary

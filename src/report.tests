@@ -1,6 +1,5 @@
 // These tests read the finished page back, and compare what it shows with a plain tracer.
 
-import ./choices
 import ./designs { Design }
 import ./drawing { Paint }
 import ./facades { Facade }
@@ -8,12 +7,13 @@ import ./geometry
 import ./model { Model, is_blocked }
 import ./neighbors
 import ./samples { farm, pole, yard }
+import ./search
 import ./setbacks { Setback }
 import ./sun { Site }
 
 fn page_of(described: Study) -> Text {
   survey = Survey.new(described)
-  page(described, survey, choices.find(survey)).into_text()
+  page(described, survey, search.find(survey)).into_text()
 }
 
 // Each piece of text that's between `start` and the next `end`.
@@ -296,7 +296,7 @@ test "a wall whose only sun is a few minutes at dawn is drawn with the shadow th
 test "with setbacks, the page has the printed tables and verdict, and names the design" {
   described = study.parse(yard_with_setbacks())
   survey = Survey.new(described)
-  printed = summary.text(described, survey, choices.find(survey)).split_text("\n\n").list()
+  printed = summary.text(described, survey, search.find(survey)).split_text("\n\n").list()
   html = page_of(described)
   tables = pieces(html, "<table>", "</table>")
   expect printed.size == 5 and tables.size == 3

@@ -3,8 +3,8 @@
 import printf
 import unicode
 import ./designs { Design }
+import ./findings { Findings }
 import ./limit { hours_of, percent_lost }
-import ./search { Findings }
 import ./setbacks
 import ./study { Study }
 import ./survey { Survey, Trial }

@@ -1,6 +1,6 @@
-import ./choices
 import ./model { Model }
 import ./samples { pole, trial_at, yard }
+import ./search
 
 // The window loses the four hours on each side of the time at which it faces the sun. Each turn of
 // 15 degrees makes that an hour later.
@@ -18,7 +18,7 @@ test "both tables and the verdict have a plain tracer's figures" {
   described = study.parse(yard)
   survey = Survey.new(described)
   plain = Model.new(described)
-  [_, proposed, recommended, last] = text(described, survey, search.find_tallest(survey))
+  [_, proposed, recommended, last] = text(described, survey, search.find(survey))
       .split_text("\n\n")
       .list()
     else panic("there are four sections")
@@ -64,7 +64,7 @@ test "each choice, proposed outright from its row, meets the limit with the same
   source = yard.replace("gable", shape)
   described = study.parse(source.replace(`"step": 0.5`, `"step": 1, ` + listed))
   survey = Survey.new(described)
-  found = choices.find(survey)
+  found = search.find(survey)
   expect found.choices.size >= 2
   for at, row in choice_rows(described, found.choices)[1..] {
     [eaves, top] = row[..2].filter_map(cell => buildings.Meters.read(cell.trim_suffix(" m")))
@@ -76,7 +76,7 @@ test "each choice, proposed outright from its row, meets the limit with the same
         .replace(`"eaves": 6`, `"eaves": ` + "{eaves}")
     )
 
-    again = choices.find(Survey.new(outright))
+    again = search.find(Survey.new(outright))
     expect again.refusal() is none and "{again.proposed.design.floor()} m²" == row[4]
     expect again.proposed.outcomes == survey.trial(found.choices[at]).outcomes
   }

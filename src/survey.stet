@@ -143,6 +143,11 @@ pub spec fn meets_limit(survey: Survey, scene: Scene, opening: Opening) -> Bool 
   )
 }
 
+pub spec fn suits_every_window(survey: Survey, scene: Scene) -> Bool {
+  opaque
+  every opening in survey.openings { meets_limit(survey, scene, opening) }
+}
+
 // Whether a tally counts every ray from each of a window's points, over the whole season.
 pub spec fn is_total(tally: Tally, survey: Survey, scene: Scene, opening: Opening) -> Bool {
   opaque

@@ -1,6 +1,8 @@
+import ./findings { Refusal }
 import ./samples { pole, street, trial_at }
 import ./season
 import ./limit
+import ./tracing { Tally }
 
 fn at_the_pole(limit: Str) -> Findings {
   find_tallest(Survey.new(study.parse(pole.replace(`"hours": 6`, limit))))
