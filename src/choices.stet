@@ -2,7 +2,7 @@
 
 import ./buildings { Position }
 import ./designs { Design, Floor, Moves }
-import ./findings { Findings, refusal_of }
+import ./findings { Findings, worst_window }
 import ./lowering { heights }
 import ./study { Addition }
 import ./survey { Survey, is_traced, meets_limit, suits_every_window }
@@ -175,34 +175,45 @@ pub fn find_with_setbacks(survey: Survey) -> Findings {
   spec footprints = survey.addition.footprints()
   spec levels = heights(survey.addition)
 
-  // Every choice is on offer, and meets the limit at every window. The tallest is recommended.
-  claim every choice in result.choices {
-    is_among(choice, footprints, levels) and suits_every_window(survey, survey.scene(choice))
-  }
-
-  claim every choice in result.choices {
-    designs.stays_within(choice, survey.addition.proposal())
-      and survey.addition.least_floor <= choice.floor() <= survey.addition.proposal().floor()
-  }
-
-  claim trades_height_for_floor(result.choices)
   claim result.proposed == survey.trial(survey.addition.proposal())
   claim if suits_every_window(survey, survey.scene(survey.addition.proposal())) {
-    result.recommended == result.proposed and result.refused is none and result.choices.is_empty()
+    result.verdict is :as_proposed
   } else {
-    result.recommended == result.choices.first().map(tallest => survey.trial(tallest))
-      and result.refused is some(trial)
-      and is_traced(trial, survey)
-      and not suits_every_window(survey, survey.scene(trial.design))
+    result.verdict is :tallest_choice(_, _) | :no_design(_)
+  }
+
+  // Every choice is on offer, and meets the limit at every window. The tallest is recommended.
+  claim if result.verdict is :tallest_choice(_, choices) {
+    every choice in choices {
+      is_among(choice, footprints, levels) and suits_every_window(survey, survey.scene(choice))
+    }
+  }
+
+  claim if result.verdict is :tallest_choice(_, choices) {
+    every choice in choices {
+      designs.stays_within(choice, survey.addition.proposal())
+        and survey.addition.least_floor <= choice.floor() <= survey.addition.proposal().floor()
+    }
+  }
+
+  claim if result.verdict is :tallest_choice(recommended, choices) {
+    trades_height_for_floor(choices)
+      and choices.first() is some(tallest)
+      and recommended == survey.trial(tallest)
+  }
+
+  claim if result.verdict is :no_design(refused) {
+    is_traced(refused, survey) and not suits_every_window(survey, survey.scene(refused.design))
   }
 
   // Unless the proposal will do, every design that meets the limit is matched by a choice.
-  claim if result.refused is not none {
+  claim if result.verdict is not :as_proposed {
     every eaves in levels {
       every footprint in footprints {
         if survey.scene(Design { ..footprint, eaves }) returns scene {
           if suits_every_window(survey, scene) {
-            is_matched(result.choices, eaves, footprint.floor())
+            result.verdict is :tallest_choice(_, choices)
+              and is_matched(choices, eaves, footprint.floor())
           }
         }
       }
@@ -210,13 +221,11 @@ pub fn find_with_setbacks(survey: Survey) -> Findings {
   }
 
   proposed = survey.trial(survey.addition.proposal())
-  if refusal_of(proposed) is none {
-    return Findings { proposed, recommended: proposed, refused: none }
-  }
+  if worst_window(proposed) is none { return Findings { proposed, verdict: :as_proposed } }
 
   choices = find_choices(survey, survey.addition.footprints(), heights(survey.addition))
   if choices.first() is some(tallest) {
-    return Findings { proposed, recommended: survey.trial(tallest), refused: proposed, choices }
+    return Findings { proposed, verdict: :tallest_choice(survey.trial(tallest), choices) }
   }
 
   smallest = survey.trial(smallest_design(survey))
@@ -227,7 +236,7 @@ pub fn find_with_setbacks(survey: Survey) -> Findings {
   }
 
   prove not suits_every_window(survey, survey.scene(smallest.design))
-  Findings { proposed, recommended: none, refused: smallest }
+  Findings { proposed, verdict: :no_design(smallest) }
 }
 
 // No design offers more than the proposal, so nothing is missed by not searching if that will do.

@@ -1,4 +1,5 @@
 import ./buildings { Meters, Pitch, Roof }
+import ./findings { Verdict }
 import ./limit { Limit, Tenths }
 import ./model { Model }
 import ./samples { pole, yard }
@@ -7,7 +8,7 @@ import ./season { Day, Season }
 import ./setbacks { Setback }
 import ./study { Addition, Study }
 
-fn findings_of(source: Str) -> Findings { search.find(Survey.new(study.parse(source))) }
+fn verdict_of(source: Str) -> Verdict { search.find(Survey.new(study.parse(source))).verdict }
 
 fn pole_with(listed: Str) -> Text {
   pole.replace(`"step": 0.5`, `"step": 1, "setbacks": [` + listed + "]")
@@ -16,31 +17,30 @@ fn pole_with(listed: Str) -> Text {
 // survey.tests works out that the slab may be 0.712 m above the window's middle for each meter that
 // it's away. So eaves at 12, 11, 10 and 9 m need it to be 15.5, 14.1, 12.7 and 11.3 m away.
 test "each lower height that keeps more floor is a choice, and the tallest is recommended" {
-  found = findings_of(pole_with(`{ "wall": 3, "most": 5, "step": 2.5 }`))
-  expect found.choices.map(choice => "{choice.eaves} {choice.moves[2]} {choice.floor()}")
+  verdict = verdict_of(pole_with(`{ "wall": 3, "most": 5, "step": 2.5 }`))
+  :tallest_choice(recommended, choices) = verdict else panic("there are choices")
+  expect choices.map(choice => "{choice.eaves} {choice.moves[2]} {choice.floor()}")
     == ["11.000 5.000 10000.0", "9.000 2.500 15000.0", "8.000 0.000 20000.0"]
-  expect found.recommended?.design == found.choices[0]
+  expect recommended.design == choices[0]
 }
 
 test "nothing is searched if the proposal meets the limit" {
-  found = findings_of(pole_with(`{ "wall": 3, "most": 5 }`).replace(`"hours": 6`, `"hours": 8`))
-  expect found.recommended == found.proposed
-    and found.refusal() is none
-    and found.choices.is_empty()
+  source = pole_with(`{ "wall": 3, "most": 5 }`).replace(`"hours": 6`, `"hours": 8`)
+  expect verdict_of(source) == :as_proposed
 }
 
 test "a footprint whose floor shows as zero can be a choice" {
   source = pole_with(`{ "wall": 3, "most": 9.999, "step": 10 }`).replace("1000", "20")
-  found = findings_of(source)
-  expect found.choices[0].eaves == 12 and found.choices[0].floor() == 0
+  :tallest_choice(_, choices) = verdict_of(source) else panic("there are choices")
+  expect choices[0].eaves == 12 and choices[0].floor() == 0
 }
 
 // This slab is 40 m long, and the window is opposite its middle. Taking 15 m off either end spares
 // the same two hours.
 test "if floor and sun are the same, the wall with the lower number stays" {
   ends = `{ "wall": 2, "most": 15, "step": 15 }, { "wall": 4, "most": 15, "step": 15 }`
-  found = findings_of(pole_with(ends).replace("1000", "20"))
-  expect found.recommended?.design.moves == [0, 0, 0, 15]
+  verdict = verdict_of(pole_with(ends).replace("1000", "20"))
+  expect verdict.remedy()?.design.moves == [0, 0, 0, 15]
 }
 
 // What a plain tracer makes of one design. `worst` is the first of the windows that lose most, of
@@ -109,9 +109,9 @@ fn Offer.study(self, permille: Allowance) -> Study {
 fn expect_plain_findings(offer: Offer, permille: Allowance) {
   described = offer.study(permille)
   plain = Model.new(described)
-  found = search.find(Survey.new(described))
+  verdict = search.find(Survey.new(described)).verdict
   if traced(plain, described.addition.proposal(), permille).worst is none {
-    expect found.refusal() is none and found.choices.is_empty()
+    expect verdict == :as_proposed
     return
   }
 
@@ -125,10 +125,13 @@ fn expect_plain_findings(offer: Offer, permille: Allowance) {
     if expected.all(taller => taller.floor() < most) { expected.push(best.design) }
   }
 
-  expect found.choices == expected and found.recommended?.design == expected.first()
-  if expected.is_empty() {
+  if expected.first() is some(tallest) {
+    :tallest_choice(recommended, choices) = verdict else panic("there are choices")
+    expect choices == expected and recommended.design == tallest
+  } else {
     smallest = tried.sorted_by(one => (one.design.floor(), one.tie_break()))[0]
-    expect found.refusal()?.design == smallest.design and found.refusal()?.opening == smallest.worst
+    :no_design(refused) = verdict else panic("no design will do")
+    expect refused.design == smallest.design and worst_window(refused) == smallest.worst
   }
 }
 

@@ -1,7 +1,7 @@
 // Tries lower roofs, to find the tallest that meets the limit at every window.
 
 import ./buildings { Meters, Position }
-import ./findings { Findings, refusal_of }
+import ./findings { Findings, worst_window }
 import ./study { Addition }
 import ./survey { Survey, Trial, is_traced, suits_every_window }
 
@@ -26,6 +26,11 @@ pub fn heights(addition: Addition) -> List<Position> {
   offered
 }
 
+// Whether some window is over the limit with the eaves at this height.
+spec fn is_refused(survey: Survey, eaves: Position) -> Bool {
+  if survey.scene(survey.addition.at(eaves)) returns scene { not suits_every_window(survey, scene) }
+}
+
 // Traces every window at this height, unless that's what `known` is.
 fn trial_at_height(survey: Survey, eaves: Position, known: Trial) -> Trial {
   proved require known == survey.trial(known.design) and is_traced(known, survey)
@@ -42,9 +47,7 @@ fn first_allowed(survey: Survey, offered: [Position], proposed: Trial) -> (Size,
   proved require proposed == survey.trial(proposed.design) and is_traced(proposed, survey)
 
   claim result.0 <= offered.size and offered.get(result.0) == result.1?.design.eaves
-  claim every taller in offered[..result.0] {
-    not suits_every_window(survey, survey.scene(survey.addition.at(taller)))
-  }
+  claim every taller in offered[..result.0] { is_refused(survey, taller) }
 
   claim if result.1 is some(trial) {
     trial.design == survey.addition.at(trial.design.eaves)
@@ -54,9 +57,7 @@ fn first_allowed(survey: Survey, offered: [Position], proposed: Trial) -> (Size,
 
   var suspect: Size? = none
   for at, eaves in offered {
-    invariant every taller in offered[..at] {
-      not suits_every_window(survey, survey.scene(survey.addition.at(taller)))
-    }
+    invariant every taller in offered[..at] { is_refused(survey, taller) }
 
     // One window is enough to refuse a height, and it's usually the one that refused the last.
     if suspect is some(last) {
@@ -66,8 +67,8 @@ fn first_allowed(survey: Survey, offered: [Position], proposed: Trial) -> (Size,
 
     trial = trial_at_height(survey, eaves, proposed)
     proof findings.a_full_trial_finds_the_worst(trial, survey)
-    refusal = refusal_of(trial) else return (at, trial)
-    suspect = refusal.opening
+    worst = worst_window(trial) else return (at, trial)
+    suspect = worst
   }
 
   (offered.size, none)
@@ -75,44 +76,59 @@ fn first_allowed(survey: Survey, offered: [Position], proposed: Trial) -> (Size,
 
 // It goes down a step at a time, and so needn't assume that a lower roof always loses less.
 pub fn find_tallest(survey: Survey) -> Findings {
+  spec levels = heights(survey.addition)
+
+  claim result.proposed == survey.trial(survey.addition.proposal())
+  claim if suits_every_window(survey, survey.scene(survey.addition.proposal())) {
+    result.verdict is :as_proposed
+  } else {
+    result.verdict is :lower_roof(_, _) | :no_height(_)
+  }
+
   // A height that's recommended has been traced in full, and meets the limit at every window.
-  claim if result.recommended is some(trial) {
-    heights(survey.addition).has(trial.design.eaves)
+  claim if result.verdict is :lower_roof(trial, _) {
+    levels.has(trial.design.eaves)
       and trial.design == survey.addition.at(trial.design.eaves)
       and identical(trial, survey.trial(trial.design))
       and suits_every_window(survey, survey.scene(trial.design))
   }
 
   // No taller one would have done. If none is recommended, none would have done.
-  claim every eaves in heights(survey.addition) {
-    if (if result.recommended is some(trial) { eaves > trial.design.eaves } else { true }) {
-      not suits_every_window(survey, survey.scene(survey.addition.at(eaves)))
+  claim if result.verdict is :lower_roof(trial, _) {
+    every eaves in levels {
+      if eaves > trial.design.eaves { is_refused(survey, eaves) }
     }
   }
 
-  claim result.proposed == survey.trial(survey.addition.proposal()) and result.choices.is_empty()
-
-  // A height is refused just when the proposal won't do. The lowest of those is traced in full.
-  claim (result.refused is none) == (result.recommended?.design.eaves == survey.addition.eaves)
-  claim if result.refused is some(trial) {
-    is_traced(trial, survey) and not suits_every_window(survey, survey.scene(trial.design))
+  claim if result.verdict is :no_height(_) {
+    every eaves in levels { is_refused(survey, eaves) }
   }
 
-  claim if result.refused is some(trial) {
-    any at, eaves in heights(survey.addition) {
-      trial.design == survey.addition.at(eaves)
-        and heights(survey.addition).get(at + 1) == result.recommended?.design.eaves
+  // The lowest height that was refused is traced in full.
+  claim if result.verdict.refused() is some(refused) {
+    is_traced(refused, survey) and not suits_every_window(survey, survey.scene(refused.design))
+  }
+
+  claim if result.verdict is :lower_roof(trial, refused) {
+    any at, eaves in levels {
+      refused.design == survey.addition.at(eaves) and levels.get(at + 1) == trial.design.eaves
     }
+  }
+
+  claim if result.verdict is :no_height(refused) {
+    refused.design == survey.addition.at(survey.addition.lowest_eaves)
   }
 
   proposed = survey.trial(survey.addition.proposal())
   offered = heights(survey.addition)
-  (at, recommended) = first_allowed(survey, offered, proposed)
+  (at, allowed) = first_allowed(survey, offered, proposed)
+  if at == 0 { return Findings { proposed, verdict: :as_proposed } }
   prove every eaves in offered {
-    offered[..at].has(eaves) or (recommended is some(trial) and eaves <= trial.design.eaves)
+    offered[..at].has(eaves) or (allowed is some(trial) and eaves <= trial.design.eaves)
   }
 
   // The window that refused a height needn't be the one that loses most there.
-  refused = offered.get(at - 1).map(above => trial_at_height(survey, above, proposed))
-  Findings { proposed, recommended, refused }
+  refused = trial_at_height(survey, offered[at - 1], proposed)
+  recommended = allowed else return Findings { proposed, verdict: :no_height(refused) }
+  Findings { proposed, verdict: :lower_roof(recommended, refused) }
 }

@@ -1,4 +1,3 @@
-import ./findings { Refusal }
 import ./samples { pole, street, trial_at }
 import ./season
 import ./limit
@@ -16,24 +15,25 @@ test "the lowest height is on offer even if the steps miss it" {
 
 // survey.tests works out that two more hours go at 5.37, 5.69, 6.46, 8.12 and 12.32 m.
 test "it finds the tallest roof that meets the limit" {
-  found = at_the_pole(`"hours": 6`)
-  expect found.recommended?.design.eaves == 8
-  design = study.parse(pole).addition.at(8.5)
-  expect found.refusal() == Refusal { design, opening: 0, total: Tally { now: 12, lost: 8 } }
-  expect at_the_pole(`"hours": 5.9`).recommended?.design.eaves == 6
-  expect at_the_pole(`"percent": 20`).recommended?.design.eaves == 5.5
-  expect at_the_pole(`"hours": 0`).recommended?.design.eaves == 5
+  :lower_roof(recommended, refused) =
+    at_the_pole(`"hours": 6`).verdict else panic("a lower roof will do")
+  expect recommended.design.eaves == 8 and refused.design == study.parse(pole).addition.at(8.5)
+  expect worst_window(refused) == 0 and refused.outcomes[0].total == Tally { now: 12, lost: 8 }
+  expect at_the_pole(`"hours": 5.9`).verdict.remedy()?.design.eaves == 6
+  expect at_the_pole(`"percent": 20`).verdict.remedy()?.design.eaves == 5.5
+  expect at_the_pole(`"hours": 0`).verdict.remedy()?.design.eaves == 5
 }
 
 test "a proposal that meets the limit is kept" {
-  found = at_the_pole(`"hours": 8`)
-  expect found.recommended == found.proposed and found.refusal() is none
+  expect at_the_pole(`"hours": 8`).verdict == :as_proposed
 }
 
 test "nothing is recommended if even the lowest roof takes too much" {
   described = study.parse(pole.replace(`"lowest_eaves": 5`, `"lowest_eaves": 9`))
   found = find_tallest(Survey.new(described))
-  expect found.recommended is none and found.refusal()?.design.eaves == 9
+  expect found.verdict is :no_height(refused)
+    and refused.design.eaves == 9
+    and worst_window(refused) == 0
 }
 
 type Allowance = Int where 0 <= it <= 300
@@ -56,5 +56,7 @@ test "on the sample street it agrees with tracing every height in full" (permill
     if totals.all(total => total.lost * 1000 <= total.now * permille) { tallest = eaves }
   }
 
-  expect find_tallest(survey).recommended?.design.eaves == tallest
+  verdict = find_tallest(survey).verdict
+  expect (verdict is :as_proposed) == (tallest == 9.6)
+  if tallest != 9.6 { expect verdict.remedy()?.design.eaves == tallest }
 }

@@ -1,6 +1,5 @@
 import ./buildings { Meters }
 import ./designs { Design }
-import ./findings { Refusal }
 import ./limit { Limit, Tenths }
 import ./model { Model }
 import ./samples { farm, pole }
@@ -90,6 +89,15 @@ fn farm_with(permille: Allowance, lowest: Lowest, has_setbacks: Bool) -> Study {
   }
 }
 
+// Every trial that the findings have.
+fn trials(found: Findings) -> List<Trial> {
+  match found.verdict {
+    :as_proposed => [found.proposed]
+    :lower_roof(recommended, refused) => [found.proposed, recommended, refused]
+    :no_height(trial) | :tallest_choice(trial, _) | :no_design(trial) => [found.proposed, trial]
+  }
+}
+
 test "a copy has the street's designs, and a plain tracer's figures and reason" (
   permille: Allowance,
   lowest: Lowest,
@@ -101,24 +109,24 @@ test "a copy has the street's designs, and a plain tracer's figures and reason" 
   whole = search.find(street)
   for name in ["Barn", "Barn End"] {
     (_, found) = copy_for(street, name)
-    expect found.proposed.design == whole.proposed.design and found.choices == whole.choices
-    expect found.recommended?.design == whole.recommended?.design
-    for trial in [found.proposed, found.recommended else found.proposed] {
-      expect trial.outcomes.map(outcome => outcome.total)
-        == plain_tallies(described, name, trial.design)
+    expect trials(found).map(trial => trial.design) == trials(whole).map(trial => trial.design)
+    expect found.verdict.remedy()?.design == whole.verdict.remedy()?.design
+    if whole.verdict is :tallest_choice(_, choices) {
+      expect found.verdict is :tallest_choice(_, theirs) and theirs == choices
+    } else {
+      expect found.verdict is not :tallest_choice(_, _)
     }
 
-    var expected: Refusal? = none
-    if whole.refusal()?.design is some(design) {
-      for opening, total in plain_tallies(described, name, design) {
+    for trial in trials(found) {
+      totals = plain_tallies(described, name, trial.design)
+      var worst: Size? = none, most = 0
+      for at, total in totals {
         is_over = total.lost * 1000 > total.now * permille
-        if is_over and total.lost > (expected?.total.lost else 0) {
-          expected = Refusal { design, opening, total }
-        }
+        if is_over and total.lost > most { (worst, most) = (at, total.lost) }
       }
-    }
 
-    expect found.refusal() == expected
+      expect trial.outcomes.map(outcome => outcome.total) == totals and worst_window(trial) == worst
+    }
   }
 }
 
@@ -135,13 +143,14 @@ test "a neighbor's verdict has a reason just where the architect's does, and for
   for name in ["Barn", "Barn End"] {
     (own, found) = copy_for(street, name)
     verdict = summary.verdict(own, found)
-    (some(reason), some(design)) = (her_reason, whole.refused?.design) else {
-      expect verdict == advice
+    :lower_roof(_, refused) | :no_height(refused) | :no_design(refused) = whole.verdict else {
+      expect her_reason is none and verdict == advice
       continue
     }
 
+    reason = her_reason else panic("a design was refused")
     start = "{advice} With {reason.cut_text(", Barn").0}, "
-    if plain_tallies(described, name, design)
+    if plain_tallies(described, name, refused.design)
         .any(total => total.lost * 1000 > total.now * permille) {
       expect verdict.starts_with("{start}{name}, ")
     } else {

@@ -20,11 +20,15 @@ const style: Html = embed "style.html"
 
 pub fn page(study: Study, survey: Survey, findings: Findings) -> Html {
   var tables: List<Html> = [loss_table("As proposed", study, survey, findings.proposed)]
-  if summary.remedy(findings) is some(trial) {
+  if findings.verdict.remedy() is some(trial) {
     tables.push(loss_table("Recommended", study, survey, trial))
   }
 
-  if not findings.choices.is_empty() { tables.push(choice_table(study, findings.choices)) }
+  var outlined: Design? = none
+  if findings.verdict is :tallest_choice(recommended, choices) {
+    tables.push(choice_table(study, choices))
+    outlined = recommended.design
+  }
 
   var walls = Map<(Text, WallNumber, Block), List<Int>>()
   for at, opening in survey.openings {
@@ -39,7 +43,7 @@ pub fn page(study: Study, survey: Survey, findings: Findings) -> Html {
     <h1>{study.title}</h1>
     <p>{summary.conditions(study)} Times are solar time, with the sun highest at 12:00.</p>{addressee}
     <p class="verdict">{summary.verdict(survey, findings)}</p>
-    {plan.draw(study, survey, findings.choices.first())}{tables}{sections}
+    {plan.draw(study, survey, outlined)}{tables}{sections}
     </html>
     """
 }
@@ -78,12 +82,12 @@ fn wall_section(study: Study, survey: Survey, findings: Findings, members: [Int]
   openings = members.map(at => survey.openings[at])
   first = openings[0]
   days = study.period().days()
-  remedy = summary.remedy(findings)
+  remedy = findings.verdict.remedy()
   shown = remedy else findings.proposed
   worst = worst_day(survey, findings.proposed, members)
   worst_as_shown = worst_day(survey, shown, members)
   day = worst else worst_as_shown else days[days.size / 2]
-  remedy_name: Str = if findings.choices.is_empty() {
+  remedy_name: Str = if findings.verdict is :lower_roof(_, _) {
     "the lower roof"
   } else {
     "the recommended design"
@@ -124,7 +128,7 @@ fn worst_day(survey: Survey, trial: Trial, members: [Int]) -> Day? {
 fn window_section(study: Study, survey: Survey, findings: Findings, at: Int) -> Html {
   opening = survey.openings[at]
   proposed = findings.proposed.outcomes[at]
-  shown = summary.remedy(findings) else findings.proposed
+  shown = findings.verdict.remedy() else findings.proposed
 
   // Lower eaves alone stay inside the proposal. But once a wall moves, the roof may stick out of it
   // and take other rays in the same hour, so the two are traced together.

@@ -149,9 +149,7 @@ fn with_shifted_ridge(source: Str, rise: buildings.Length) -> (Study, Design, Te
   design = addition.footprints().last() else panic("there's always a footprint")
   findings = Findings {
     proposed: survey.trial(addition.proposal()),
-    recommended: survey.trial(design),
-    refused: survey.trial(addition.proposal()),
-    choices: [design],
+    verdict: :tallest_choice(survey.trial(design), [design]),
   }
 
   (described, design, page(described, survey, findings).into_text())

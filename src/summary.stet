@@ -3,7 +3,7 @@
 import printf
 import unicode
 import ./designs { Design }
-import ./findings { Findings }
+import ./findings { Findings, worst_window }
 import ./limit { hours_of, percent_lost }
 import ./setbacks
 import ./study { Study }
@@ -99,12 +99,6 @@ fn choice_table(study: Study, choices: [Design]) -> Text {
     + unicode.format_table(rows, List.filled(rows[0].size - 1, unicode.Align.right))
 }
 
-// The recommended design, if it isn't just the proposed one.
-pub fn remedy(findings: Findings) -> read Trial? {
-  if findings.keeps_proposal() { return none }
-  if findings.recommended is some(trial) { trial } else { none }
-}
-
 // As in "the eaves at 6 m, wall 1 back 3.3 m and wall 2 back 2 m".
 fn design_phrase(design: Design) -> Text {
   var parts: List<Text> = ["the eaves at {meters(design.eaves)}"] + moved_walls(design)
@@ -112,36 +106,30 @@ fn design_phrase(design: Design) -> Text {
   if parts.is_empty() { last } else { "{parts.join(", ")} and {last}" }
 }
 
-// The sentence that follows a verdict, with the space before it. A neighbor's copy has no window to
-// name if the design was refused for another building's sake.
-fn reason(survey: Survey, findings: Findings) -> Text {
-  refused = findings.refused else return ""
-  start = " With {design_phrase(refused.design)},"
-  refusal =
-    findings.refusal() else return "{start} a window of another building would be over the limit."
-  opening = survey.openings[refusal.opening]
-  hours = hours_of(refusal.total.lost, survey.rays_per_hour(opening))
-  "{start} {opening.label()} would lose {hours} h ({percent_lost(refusal.total)}%)."
+// Why a design was refused. A neighbor's copy has no window to name if that was for another
+// building's sake.
+fn reason(survey: Survey, refused: Trial) -> Text {
+  start = "With {design_phrase(refused.design)},"
+  worst = worst_window(refused)
+    else return "{start} a window of another building would be over the limit."
+  opening = survey.openings[worst]
+  total = refused.outcomes[worst].total
+  hours = hours_of(total.lost, survey.rays_per_hour(opening))
+  "{start} {opening.label()} would lose {hours} h ({percent_lost(total)}%)."
 }
 
 pub fn verdict(survey: Survey, findings: Findings) -> Text {
-  if findings.keeps_proposal() {
-    return "The addition meets the limit at every window as proposed."
-  }
-
   proposal = findings.proposed.design
-  has_setbacks = not survey.addition.setbacks.is_empty()
-  design = findings.recommended?.design else {
-    tried = if has_setbacks { "design" } else { "height" }
-    return "No {tried} that was tried meets the limit.{reason(survey, findings)}"
-  }
-
-  if has_setbacks {
-    "Build with {design_phrase(design)} to meet the limit at every window. "
-      + "That keeps {design.floor()} m² of {proposal.floor()} m²."
-  } else {
-    "Lower the eaves by {meters(proposal.eaves - design.eaves)}, to {meters(design.eaves)}, "
-      + "to meet the limit at every window.{reason(survey, findings)}"
+  match findings.verdict {
+    :as_proposed => "The addition meets the limit at every window as proposed."
+    :lower_roof(Trial { design, .. }, refused) =>
+      "Lower the eaves by {meters(proposal.eaves - design.eaves)}, to {meters(design.eaves)}, "
+        + "to meet the limit at every window. {reason(survey, refused)}"
+    :no_height(refused) => "No height that was tried meets the limit. {reason(survey, refused)}"
+    :tallest_choice(Trial { design, .. }, _) =>
+      "Build with {design_phrase(design)} to meet the limit at every window. "
+        + "That keeps {design.floor()} m² of {proposal.floor()} m²."
+    :no_design(refused) => "No design that was tried meets the limit. {reason(survey, refused)}"
   }
 }
 
@@ -152,11 +140,11 @@ pub fn text(study: Study, survey: Survey, findings: Findings) -> Text {
     heading,
     "As proposed, {loss_table(study, survey, findings.proposed)}",
   ]
-  if remedy(findings) is some(trial) {
+  if findings.verdict.remedy() is some(trial) {
     sections.push("Recommended, {loss_table(study, survey, trial)}")
   }
 
-  if not findings.choices.is_empty() { sections.push(choice_table(study, findings.choices)) }
+  if findings.verdict is :tallest_choice(_, choices) { sections.push(choice_table(study, choices)) }
   sections.push("{printf.replace_control_chars(verdict(survey, findings))}\n")
   sections.join("\n")
 }

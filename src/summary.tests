@@ -64,9 +64,9 @@ test "each choice, proposed outright from its row, meets the limit with the same
   source = yard.replace("gable", shape)
   described = study.parse(source.replace(`"step": 0.5`, `"step": 1, ` + listed))
   survey = Survey.new(described)
-  found = search.find(survey)
-  expect found.choices.size >= 2
-  for at, row in choice_rows(described, found.choices)[1..] {
+  :tallest_choice(_, choices) = search.find(survey).verdict else panic("there are choices")
+  expect choices.size >= 2
+  for at, row in choice_rows(described, choices)[1..] {
     [eaves, top] = row[..2].filter_map(cell => buildings.Meters.read(cell.trim_suffix(" m")))
       else panic("a row starts with two heights")
     outright = study.parse(
@@ -77,7 +77,7 @@ test "each choice, proposed outright from its row, meets the limit with the same
     )
 
     again = search.find(Survey.new(outright))
-    expect again.refusal() is none and "{again.proposed.design.floor()} m²" == row[4]
-    expect again.proposed.outcomes == survey.trial(found.choices[at]).outcomes
+    expect again.verdict == :as_proposed and "{again.proposed.design.floor()} m²" == row[4]
+    expect again.proposed.outcomes == survey.trial(choices[at]).outcomes
   }
 }
