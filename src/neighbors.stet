@@ -92,16 +92,16 @@ pub fn find(street: Survey, name: Str) -> (Survey, Findings)? {
   }
 
   // Nothing that it offers is over the limit next door.
-  claim if result is some((_, copied)) {
-    (if copied.verdict is :as_proposed {
-      suits_every_window(street, street.scene(copied.proposed.design))
-    })
-      and (if copied.verdict.remedy() is some(trial) {
-        suits_every_window(street, street.scene(trial.design))
-      })
-      and if copied.verdict is :tallest_choice(_, choices) {
-        every choice in choices { suits_every_window(street, street.scene(choice)) }
-      }
+  claim if result is some((_, copied)) and copied.verdict is :as_proposed {
+    suits_every_window(street, street.scene(copied.proposed.design))
+  }
+
+  claim if result is some((_, copied)) and copied.verdict.remedy() is some(trial) {
+    suits_every_window(street, street.scene(trial.design))
+  }
+
+  claim if result is some((_, copied)) and copied.verdict is :tallest_choice(_, choices) {
+    every choice in choices { suits_every_window(street, street.scene(choice)) }
   }
 
   // Its reason is the first of their windows that loses most, of those that are over the limit with

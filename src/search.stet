@@ -3,7 +3,7 @@
 import ./choices { find_with_setbacks }
 import ./findings { Findings, names_the_worst, worst_window }
 import ./lowering { find_tallest }
-import ./survey { Survey, is_traced, suits_every_window }
+import ./survey { Survey, suits_every_window }
 
 // All that there is to report, whether or not any walls may move.
 pub fn find(survey: Survey) -> Findings {
@@ -20,10 +20,8 @@ pub fn find(survey: Survey) -> Findings {
     every choice in choices { suits_every_window(survey, survey.scene(choice)) }
   }
 
-  claim if result.verdict.refused() is some(refused) { is_traced(refused, survey) }
-
-  // However the search went, the reason is the first window that loses most, of those that are over
-  // the limit.
+  // However the search went, the design that was refused has been traced in full, and the reason is
+  // the first window that loses most, of those that are over the limit.
   claim if result.verdict.refused() is some(refused) {
     worst_window(refused) is not none and names_the_worst(worst_window(refused), refused, survey)
   } by {

@@ -182,17 +182,12 @@ pub spec fn is_traced(trial: Trial, survey: Survey) -> Bool {
 
 // Traces every window for the whole season.
 pub fn Survey.trial(self, design: Design) -> Trial {
-  claim result.design == design and result.outcomes.size == @openings.size
-  claim every at, opening in @openings {
-    result.outcomes[at].is_allowed == meets_limit(self, @scene(design), opening)
-  }
+  claim result.design == design and is_traced(result, self)
 
-  claim every at, opening in @openings { result.outcomes[at] == @outcome(@scene(design), opening) }
+  // `is_traced` is about the season's totals. This adds each hour's counts.
   claim every at, opening in @openings {
-    is_total(result.outcomes[at].total, self, @scene(design), opening)
+    result.outcomes.get(at) == @outcome(@scene(design), opening)
   }
-
-  claim is_traced(result, self)
 
   scene = @scene(design)
   Trial { design, outcomes: parallel.map(@openings, opening => @outcome(scene, opening)) }
