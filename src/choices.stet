@@ -1,10 +1,9 @@
 // Tries each footprint at each height, to find how much floor each height can keep.
 
+import ./additions { Addition }
 import ./buildings { Position }
 import ./designs { Design, Floor, Moves }
 import ./findings { Findings, worst_window }
-import ./lowering { heights }
-import ./study { Addition }
 import ./survey { Survey, is_traced, meets_limit, suits_every_window }
 
 // Whether a design is one of these footprints, at one of these heights.
@@ -156,7 +155,7 @@ fn find_choices(survey: Survey, footprints: [Design], levels: [Position]) -> Lis
 
 // The lowest eaves on the footprint with least floor, with ties broken as for a choice.
 fn smallest_design(survey: Survey) -> Design {
-  claim is_among(result, survey.addition.footprints(), heights(survey.addition))
+  claim is_among(result, survey.addition.footprints(), survey.addition.heights())
   claim result.eaves == survey.addition.lowest_eaves
   claim every footprint in survey.addition.footprints() { result.floor() <= footprint.floor() }
 
@@ -173,7 +172,7 @@ fn smallest_design(survey: Survey) -> Design {
 
 pub fn find_with_setbacks(survey: Survey) -> Findings {
   spec footprints = survey.addition.footprints()
-  spec levels = heights(survey.addition)
+  spec levels = survey.addition.heights()
 
   claim result.proposed == survey.trial(survey.addition.proposal())
   claim if suits_every_window(survey, survey.scene(survey.addition.proposal())) {
@@ -223,7 +222,7 @@ pub fn find_with_setbacks(survey: Survey) -> Findings {
   proposed = survey.trial(survey.addition.proposal())
   if worst_window(proposed) is none { return Findings { proposed, verdict: :as_proposed } }
 
-  choices = find_choices(survey, survey.addition.footprints(), heights(survey.addition))
+  choices = find_choices(survey, survey.addition.footprints(), survey.addition.heights())
   if choices.first() is some(tallest) {
     return Findings { proposed, verdict: :tallest_choice(survey.trial(tallest), choices) }
   }
@@ -241,7 +240,7 @@ pub fn find_with_setbacks(survey: Survey) -> Findings {
 
 // No design offers more than the proposal, so nothing is missed by not searching if that will do.
 pub proof fn the_proposal_matches_every_design(addition: Addition) {
-  claim every eaves in heights(addition) { eaves <= addition.eaves }
+  claim every eaves in addition.heights() { eaves <= addition.eaves }
   claim every footprint in addition.footprints() {
     footprint.floor() <= addition.proposal().floor()
   }

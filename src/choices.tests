@@ -6,7 +6,7 @@ import ./samples { pole, yard }
 import ./search
 import ./season { Day, Season }
 import ./setbacks { Setback }
-import ./study { Addition, Study }
+import ./study { Study }
 
 fn verdict_of(source: Str) -> Verdict { search.find(Survey.new(study.parse(source))).verdict }
 

@@ -1,30 +1,8 @@
 // Tries lower roofs, to find the tallest that meets the limit at every window.
 
-import ./buildings { Meters, Position }
+import ./buildings { Position }
 import ./findings { Findings, worst_window }
-import ./study { Addition }
 import ./survey { Survey, Trial, is_traced, suits_every_window }
-
-// The heights on offer: the proposed one, each step below it, and the lowest.
-pub fn heights(addition: Addition) -> List<Position> {
-  claim result.first() == addition.eaves and result.last() == addition.lowest_eaves
-  claim every at in 1..result.size { result[at] < result[at - 1] }
-  claim every at, eaves in result {
-    every lower in result[at + 1..] { lower < eaves }
-  }
-
-  claim every at in 1..result.size - 1 { result[at] == result[at - 1] - addition.step }
-  claim every at in 1..result.size { result[at - 1] - result[at] <= addition.step }
-
-  var offered = List<Position>(), eaves: Meters = addition.eaves
-  while eaves > addition.lowest_eaves {
-    offered.push(eaves)
-    eaves -= addition.step
-  }
-
-  offered.push(addition.lowest_eaves)
-  offered
-}
 
 // Whether some window is over the limit with the eaves at this height.
 spec fn is_refused(survey: Survey, eaves: Position) -> Bool {
@@ -76,7 +54,7 @@ fn first_allowed(survey: Survey, offered: [Position], proposed: Trial) -> (Size,
 
 // It goes down a step at a time, and so needn't assume that a lower roof always loses less.
 pub fn find_tallest(survey: Survey) -> Findings {
-  spec levels = heights(survey.addition)
+  spec levels = survey.addition.heights()
 
   claim result.proposed == survey.trial(survey.addition.proposal())
   claim if suits_every_window(survey, survey.scene(survey.addition.proposal())) {
@@ -120,7 +98,7 @@ pub fn find_tallest(survey: Survey) -> Findings {
   }
 
   proposed = survey.trial(survey.addition.proposal())
-  offered = heights(survey.addition)
+  offered = survey.addition.heights()
   (at, allowed) = first_allowed(survey, offered, proposed)
   if at == 0 { return Findings { proposed, verdict: :as_proposed } }
   prove every eaves in offered {

@@ -1,16 +1,12 @@
+import ./buildings { Meters }
 import ./samples { pole, street, trial_at }
 import ./season
 import ./limit
+import ./study
 import ./tracing { Tally }
 
 fn at_the_pole(limit: Str) -> Findings {
   find_tallest(Survey.new(study.parse(pole.replace(`"hours": 6`, limit))))
-}
-
-test "the lowest height is on offer even if the steps miss it" {
-  addition = Addition { ..study.parse(pole).addition, eaves: 6.2 }
-  expect heights(addition) == [6.2, 5.7, 5.2, 5]
-  expect heights(Addition { ..addition, eaves: 5 }) == [5]
 }
 
 // survey.tests works out that two more hours go at 5.37, 5.69, 6.46, 8.12 and 12.32 m.

@@ -1,10 +1,11 @@
+import ./additions { Addition }
 import ./buildings { Meters }
 import ./designs { Design }
 import ./limit { Limit, Tenths }
 import ./model { Model }
 import ./samples { farm, pole }
 import ./setbacks { Setback }
-import ./study { Addition, Study }
+import ./study { Study }
 import ./summary
 import ./tracing { Tally }
 

@@ -1,3 +1,4 @@
+import ./additions { Addition }
 import ./samples { street, yard }
 import ./setbacks
 import ./study { Building }
@@ -131,7 +132,7 @@ fn field_with(listed: List<Building>) -> Study {
   described = study.parse(yard.replace("11-17", "12-17"))  // One day is quick to survey.
   Study {
     ..described,
-    addition: study.Addition {
+    addition: Addition {
       corners: [[2, 2], [5, 2], [5, 6], [2, 6]],
       base: 0,
       eaves: 1,

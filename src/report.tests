@@ -1,5 +1,6 @@
 // These tests read the finished page back, and compare what it shows with a plain tracer.
 
+import ./additions { Addition }
 import ./designs { Design }
 import ./drawing { Paint }
 import ./facades { Facade }
@@ -135,7 +136,7 @@ test "each cell of each calendar shows the fates of that hour's rays" {
 // it north.
 fn with_shifted_ridge(source: Str, rise: buildings.Length) -> (Study, Design, Text) {
   plain = study.parse(source)
-  addition = study.Addition {
+  addition = Addition {
     corners: [[-5, -26], [15, -19], [15, -17], [-5, -10]],
     base: 0,
     eaves: 3,

@@ -1,13 +1,12 @@
 // The file in which the architect describes the street, her addition and her limit.
 
 import json { Json }
-import ./buildings { Block, Footprint, Length, Position, Roof, Wall }
-import ./designs { Design, Floor }
+import ./additions { Addition }
+import ./buildings { Block, Footprint, Position, Roof, Wall }
 import ./facades { Facade, GridSize, Window }
 import ./geometry { Point, Triangle }
 import ./limit { Limit }
 import ./season { Season }
-import ./setbacks { Setbacks }
 import ./sun { Latitude, Orientation, SamplesPerHour }
 
 pub data Building {
@@ -19,20 +18,6 @@ pub data Building {
   raised: Bool = false,  // It has open air below it, and not solid ground.
   windows: List<Window> = [],
 } where base <= eaves, "can't have its eaves below its base"
-
-// Lower roofs are tried from `eaves` down to `lowest_eaves`, `step` at a time.
-pub data Addition {
-  corners: Footprint,
-  base: Position,
-  eaves: Position,
-  roof: Roof = :flat,
-  lowest_eaves: Position,
-  step: Length = 0.1,
-  setbacks: Setbacks = [],
-  least_floor: Floor = 0,
-}
-  where base <= lowest_eaves <= eaves, "must have lowest_eaves between base and eaves",
-    least_floor <= designs.floor_of(corners), "can't have least_floor above its proposed floor"
 
 pub data Study {
   title: Text = "Lost winter sun",
@@ -87,30 +72,6 @@ pub spec fn has_no_buried_window(study: Study) -> Bool {
       }
     }
   }
-}
-
-// The addition with its eaves at another height. Its roof keeps its shape.
-pub fn Addition.at(self, eaves: Position) -> Design {
-  claim result.corners == @corners and result.roof == @roof
-  claim result.base == @base and result.eaves == eaves
-
-  Design { corners: @corners, base: @base, eaves, roof: @roof, moves: designs.unmoved }
-}
-
-pub fn Addition.proposal(self) -> Design { @at(@eaves) }
-
-// The footprints on offer, each at the proposed height. Rounding a corner can push a long wall
-// outward, so a tiny setback may gain floor, and then it isn't offered.
-pub fn Addition.footprints(self) -> List<Design> {
-  claim every design in result {
-    designs.stays_within(design, @proposal())
-      and design.eaves == @eaves
-      and @least_floor <= design.floor() <= @proposal().floor()
-  }
-
-  setbacks.combinations(@setbacks)
-    .filter_map(moves => designs.set_back(@proposal(), moves))
-    .filter(design => @least_floor <= design.floor() <= @proposal().floor())
 }
 
 pub fn Study.period(self) -> Season { @season else season.winter(@latitude) }

@@ -104,33 +104,6 @@ test "least_floor is in tenths, from 0 to the proposed floor" {
   expect refusal_with(`"least_floor": 0.05`).starts_with(`"addition.least_floor": must have`)
 }
 
-test "a footprint isn't offered if a wall would vanish, or it has too little floor" {
-  listed = `"setbacks": [{ "wall": 3, "most": 12, "step": 2.5 }], "least_floor": `
-  for (least, count) in [("0", 4), ("10000", 3), ("10000.1", 2), ("20000", 1)] {
-    offered = parse(pole.replace(`"step": 0.5`, listed + least)).addition.footprints()
-    floors: List<Floor> = [20_000, 15_000, 10_000, 5000]
-    expect offered.map(design => design.floor()) == floors[..count]
-  }
-}
-
-test "floor is compared with least_floor as it's shown" {
-  listed = `"setbacks": [{ "wall": 2, "most": 0.006, "step": 0.005 }], "least_floor": 20000`
-  offered = parse(pole.replace(`"step": 0.5`, listed)).addition.footprints()
-  expect offered.map(design => design.moves[1]) == [0, 0.005]
-}
-
-test "a footprint isn't offered if rounding gives it more floor than the proposal" {
-  addition = Addition {
-    ..parse(pole).addition,
-    corners: [[-7.1, -30.8], [15.3, -19.2], [15, -14.1], [-10.1, -24.1]],
-    setbacks: [setbacks.Setback { wall: 2, most: 0.001 }],
-  }
-
-  expect addition.proposal().floor() == 157.9
-  expect designs.set_back(addition.proposal(), [0, 0.001, 0, 0])?.floor() == 158
-  expect addition.footprints() == [addition.proposal()]
-}
-
 test "a wing that's 1 cm proud of a window buries it" {
   wing = `{ "name": "Wing", "corners": [[7, 18.99], [12, 18.99], [12, 28], [7, 28]], "eaves": 3 },`
   expect parse(street.replace(`"buildings": [`, `"buildings": [` + wing)) fails BadStudy {

@@ -1,6 +1,7 @@
 // A study made ready for tracing, and the result of tracing it with one design of the addition.
 
 import parallel
+import ./additions { Addition }
 import ./buildings { Block, Crossing }
 import ./designs { Design }
 import ./facades { Facade, GridSize, Window }
@@ -8,7 +9,7 @@ import ./geometry { Normal, Point }
 import ./limit { Limit }
 import ./seams { Probe }
 import ./solids { Solid }
-import ./study { Addition, Building, Study, has_no_buried_window }
+import ./study { Building, Study, has_no_buried_window }
 import ./sun { Site, Sky, Sun }
 import ./tracing { Glass, Scene, Tally, View }
 
