@@ -8,6 +8,7 @@ import ./geometry { Point, Triangle }
 import ./limit { Limit }
 import ./season { Season }
 import ./sun { Latitude, Orientation, SamplesPerHour }
+import ./windows { check_windows, every_window_fits, has_a_window, has_no_buried_window }
 
 pub data Building {
   name: Text,
@@ -43,6 +44,9 @@ pub fn Building.block(self) -> Block {
   Block { corners: @corners, base: @base, eaves: @eaves, roof: @roof }
 }
 
+// The wall that one of its windows is in.
+pub fn Building.facade_of(self, window: Window) -> Facade { Facade.of(@block(), window.wall) }
+
 // All that stops light: the building itself, and any ground that it stands on.
 pub fn Building.obstacle(self) -> List<Triangle> {
   claim every face in @block().triangles() { result.has(face) }
@@ -62,68 +66,15 @@ pub fn Building.contains(self, point: Point) -> Bool {
   (not @raised or point.z > @base.units) and @block().is_over(point)
 }
 
-// Whether every ray of every window starts outside all of the existing buildings.
-pub spec fn has_no_buried_window(study: Study) -> Bool {
-  every building in study.buildings {
-    every window in building.windows {
-      every point in Facade.of(building.block(), window.wall)
-          .sample_points(window, study.window_grid) {
-        every cover in study.buildings { not cover.contains(point) }
-      }
-    }
-  }
-}
-
 pub fn Study.period(self) -> Season { @season else season.winter(@latitude) }
-
-// A buried window has no sun to lose, and so would meet the limit under any roof.
-fn refuse_buried_windows(study: Study) {
-  claim succeeds == has_no_buried_window(study)
-
-  for building in study.buildings {
-    for window in building.windows {
-      points = Facade.of(building.block(), window.wall).sample_points(window, study.window_grid)
-      for cover in study.buildings {
-        if points.any(point => cover.contains(point)) {
-          fail BadStudy {
-            reason: "{building.name}: the window {window.name} is inside {cover.name}, "
-              + "or the ground under it",
-          }
-        }
-      }
-    }
-  }
-}
 
 // A misspelled field is refused, since its default would quietly give a wrong answer.
 pub fn parse(source: [u8]) -> Study {
   claim if succeeds {
-    any building in result.buildings { not building.windows.is_empty() }
+    has_a_window(result) and every_window_fits(result) and has_no_buried_window(result)
   }
-
-  claim if succeeds {
-    every building in result.buildings {
-      every window in building.windows { Facade.of(building.block(), window.wall).holds(window) }
-    }
-  }
-
-  claim if succeeds { has_no_buried_window(result) }
 
   study = json.decode_strict<Study>(source) catch e { fail BadStudy { reason: "{e}" } }
-  if study.buildings.all(building => building.windows.is_empty()) {
-    fail BadStudy { reason: "no building has a window" }
-  }
-
-  for building in study.buildings {
-    for window in building.windows {
-      if not Facade.of(building.block(), window.wall).holds(window) {
-        fail BadStudy {
-          reason: "{building.name}: the window {window.name} doesn't fit in wall {window.wall}",
-        }
-      }
-    }
-  }
-
-  refuse_buried_windows(study)
+  check_windows(study)
   study
 }

@@ -9,9 +9,10 @@ import ./geometry { Normal, Point }
 import ./limit { Limit }
 import ./seams { Probe }
 import ./solids { Solid }
-import ./study { Building, Study, has_no_buried_window }
+import ./study { Building, Study }
 import ./sun { Site, Sky, Sun }
 import ./tracing { Glass, Scene, Tally, View }
+import ./windows { has_no_buried_window }
 
 // A window in its place.
 pub data Opening { building: Text, block: Block, window: Window, facade: Facade, glass: Glass }
@@ -49,10 +50,9 @@ fn Opening.new(building: Building, window: Window, grid: GridSize) -> Opening {
   claim result.glass.points == result.facade.sample_points(window, grid)
   claim result.glass.points.size == grid * grid and result.glass.outward == result.facade.outward()
 
-  block = building.block()
-  facade = Facade.of(block, window.wall)
+  facade = building.facade_of(window)
   glass = Glass { points: facade.sample_points(window, grid), outward: facade.outward() }
-  Opening { building: building.name, block, window, facade, glass }
+  Opening { building: building.name, block: building.block(), window, facade, glass }
 }
 
 pub fn Survey.new(study: Study) -> Survey {
