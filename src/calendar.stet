@@ -2,9 +2,12 @@
 // stacked bar, which shows what share of the window's rays in that hour had each fate.
 
 import markup
+import ./designs
 import ./drawing { Area, Paint, pixels }
+import ./findings { Findings }
 import ./limit { hours_of }
 import ./season { Day }
+import ./survey { Survey }
 import ./tracing { Tally }
 
 // One hour at one window, in rays. `daylight` is how many are cast while the sun is up.
@@ -17,6 +20,46 @@ pub data Cell {
   proposed: Tally,
   lost_to_either: Int,
   still_lost: Int,
+}
+
+// A cell for each of the sky's hours, for the window at this position in the survey's list.
+pub fn cells_of(survey: Survey, findings: Findings, at: Int) -> List<Cell> {
+  either = hourly_with_both(survey, findings, at)
+  var cells = List<Cell>()
+  for index, hour in survey.sky.hours {
+    cells.push(Cell {
+      day: hour.day,
+      start: hour.start,
+      daylight: hour.suns.size * survey.openings[at].glass.points.size,
+      proposed: findings.proposed.outcomes[at].hourly[index],
+      lost_to_either: either[index].lost,
+      still_lost: findings.shown().outcomes[at].hourly[index].lost,
+    })
+  }
+
+  cells
+}
+
+// Lower eaves alone stay inside the proposal. But once a wall moves, the roof may stick out of it
+// and take other rays in the same hour, so the two are traced together.
+fn hourly_with_both(survey: Survey, findings: Findings, at: Int) -> List<Tally> {
+  design = findings.shown().design
+  if design.moves == designs.unmoved { return findings.proposed.outcomes[at].hourly }
+  scene = survey.scene_with_both(findings.proposed.design, design)
+  survey.outcome(scene, survey.openings[at]).hourly
+}
+
+// A cell's bars, in the order in which they're painted. Each hides part of the one before.
+const layers: [Paint; 4] = [:shade, :sun, :regained, :lost]
+
+// The rays in a paint's bar, which include those of the bars that are painted over it.
+fn Cell.rays_in_bar(self, paint: Paint) -> Int {
+  match paint {
+    :shade => @daylight
+    :sun => @proposed.now
+    :regained => @lost_to_either
+    :lost => @still_lost
+  }
 }
 
 const left_margin = 44.0
@@ -32,19 +75,18 @@ pub fn draw(days: [Day], cells: [Cell], rays_per_hour: Int) -> Html {
 
   column_width = min(full_width / F64(days.size), widest_column)
   height = row_height * F64(last_hour + 1 - first_hour)
-  var areas = Paint.all.map(paint => Area.new(paint)), notes = List<Html>()
+  var areas = layers.map(paint => Area.new(paint)), notes = List<Html>()
   for column, day in days {
     x = left_margin + column_width * F64(column)
     of_day = cells.filter(cell => cell.day == day)
     for cell in of_day {
       top = top_margin + row_height * F64(cell.start - first_hour)
 
-      // Each bar is painted over the one before. They grow from the side that's nearer noon, so
-      // that sunrise and sunset show as curves.
-      for paint, rays in [cell.daylight, cell.proposed.now, cell.lost_to_either, cell.still_lost] {
-        bar = (row_height - 1.0) * F64(rays) / F64(rays_per_hour)
+      // The bars grow from the side that's nearer noon, so that sunrise and sunset show as curves.
+      for layer, paint in layers {
+        bar = (row_height - 1.0) * F64(cell.rays_in_bar(paint)) / F64(rays_per_hour)
         y = if cell.start < 12 { top + row_height - bar } else { top + 1.0 }
-        areas[paint].add(x, y, column_width * 0.9, bar)
+        areas[layer].add(x, y, column_width * 0.9, bar)
       }
     }
 

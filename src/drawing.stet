@@ -2,7 +2,8 @@
 
 import markup
 
-// `regained` is sun that the proposal takes and the recommended design gives back.
+// `regained` is sun that the proposal takes and the recommended design gives back. The legend lists
+// the paints in this order, and an elevation writes its areas in it.
 pub table Paint | color: Str | meaning: Str {
   shade         | "#aab4c4"  | "in shade already"
   sun           | "#ffe08a"  | "still in sun"

@@ -25,6 +25,9 @@ pub fn Verdict.remedy(self) -> read Trial? {
   }
 }
 
+// The design that's drawn against the proposal, which is the proposal itself if there's no remedy.
+pub fn Findings.shown(self) -> read Trial { @verdict.remedy() else @proposed }
+
 // The design that the verdict gives a reason for.
 pub spec fn Verdict.refused(self) -> Trial? {
   match self {

@@ -2,19 +2,17 @@
 
 import markup
 import ./buildings { Block }
-import ./calendar { Cell }
+import ./calendar
 import ./designs { Design }
 import ./drawing
 import ./elevation
 import ./facades { WallNumber }
-import ./findings { Findings }
+import ./findings { Findings, Verdict }
 import ./plan
 import ./season { Day }
-import ./solids { Solid }
 import ./study { Study }
 import ./summary
 import ./survey { Survey, Trial }
-import ./tracing { Scene }
 
 const style: Html = embed "style.html"
 
@@ -81,36 +79,55 @@ fn choice_table(study: Study, choices: [Design]) -> Html {
 fn wall_section(study: Study, survey: Survey, findings: Findings, members: [Int]) -> Html {
   openings = members.map(at => survey.openings[at])
   first = openings[0]
-  days = study.period().days()
-  remedy = findings.verdict.remedy()
-  shown = remedy else findings.proposed
-  worst = worst_day(survey, findings.proposed, members)
-  worst_as_shown = worst_day(survey, shown, members)
-  day = worst else worst_as_shown else days[days.size / 2]
-  remedy_name: Str = if findings.verdict is :lower_roof(_, _) {
-    "the lower roof"
-  } else {
-    "the recommended design"
-  }
-
-  legend = drawing.legend(if remedy is none { none } else { remedy_name })
-  figures = elevation.through_day(survey, openings, day, shown.design)
-  caption = if worst is not none {
-    "This is the wall on {day.label()}, the day on which its windows lose most."
-  } else if worst_as_shown is not none {
-    "These windows lose nothing as proposed. "
-      + "This is the wall on {day.label()}, the day on which they lose most to {remedy_name}."
-  } else {
-    "These windows lose nothing. This is the wall on {day.label()}, in the middle of the season."
-  }
-
+  remedy = remedy_name(findings.verdict)
+  (day, occasion) = day_to_draw(study, survey, findings, members)
+  figures = elevation.through_day(survey, openings, day, findings.shown().design)
   """
     <h2>{first.building}, facing {first.facade.compass_point(study.orientation)}</h2>
-    <p>{caption}</p>{legend}<div class="elevations">{figures}</div>
+    <p>{caption(day, occasion, remedy)}</p>{drawing.legend(remedy)}<div class="elevations">{figures}</div>
     <p>In each calendar a column is a day and a row is an hour, and a cell's colors show how that
     hour's daylight is shared out. Point at a day to see its figures.</p>
     {members.map(at => window_section(study, survey, findings, at))}
     """
+}
+
+// What the legend and the captions call the design that's recommended in place of the proposal.
+fn remedy_name(verdict: Verdict) -> Str? {
+  match verdict {
+    :lower_roof(_, _) => "the lower roof"
+    :tallest_choice(_, _) => "the recommended design"
+    :as_proposed | :no_height(_) | :no_design(_) => none
+  }
+}
+
+// Why a wall is drawn on the day that it is.
+type Occasion = worst_as_proposed | worst_with_remedy | mid_season
+
+fn day_to_draw(
+  study: Study,
+  survey: Survey,
+  findings: Findings,
+  members: [Int],
+) -> (Day, Occasion) {
+  if worst_day(survey, findings.proposed, members) is some(day) { return (day, :worst_as_proposed) }
+  if findings.verdict.remedy() is some(trial) and worst_day(survey, trial, members) is some(day) {
+    return (day, :worst_with_remedy)
+  }
+
+  days = study.period().days()
+  (days[days.size / 2], :mid_season)
+}
+
+fn caption(day: Day, occasion: Occasion, remedy: Str?) -> Text {
+  picture = "This is the wall on {day.label()}"
+  match occasion {
+    :worst_as_proposed => "{picture}, the day on which its windows lose most."
+    :worst_with_remedy => {
+      name = remedy else panic("the day was chosen for a remedy")
+      "These windows lose nothing as proposed. {picture}, the day on which they lose most to {name}."
+    }
+    :mid_season => "These windows lose nothing. {picture}, in the middle of the season."
+  }
 }
 
 // Returns none if these windows lose nothing on any day.
@@ -127,30 +144,7 @@ fn worst_day(survey: Survey, trial: Trial, members: [Int]) -> Day? {
 // `at` is the window's position in the survey's list.
 fn window_section(study: Study, survey: Survey, findings: Findings, at: Int) -> Html {
   opening = survey.openings[at]
-  proposed = findings.proposed.outcomes[at]
-  shown = findings.verdict.remedy() else findings.proposed
-
-  // Lower eaves alone stay inside the proposal. But once a wall moves, the roof may stick out of it
-  // and take other rays in the same hour, so the two are traced together.
-  either = if shown.design.moves == designs.unmoved {
-    proposed
-  } else {
-    faces = findings.proposed.design.block().triangles() + shown.design.block().triangles()
-    survey.outcome(Scene { existing: survey.existing, addition: Solid.new(faces) }, opening)
-  }
-
-  var cells = List<Cell>()
-  for index, hour in survey.sky.hours {
-    cells.push(Cell {
-      day: hour.day,
-      start: hour.start,
-      daylight: hour.suns.size * opening.glass.points.size,
-      proposed: proposed.hourly[index],
-      lost_to_either: either.hourly[index].lost,
-      still_lost: shown.outcomes[at].hourly[index].lost,
-    })
-  }
-
+  cells = calendar.cells_of(survey, findings, at)
   picture = calendar.draw(study.period().days(), cells, survey.rays_per_hour(opening))
   "<h3>{opening.window.name}</h3>{picture}"
 }

@@ -134,6 +134,12 @@ pub fn Survey.scene(self, design: Design) -> Scene {
   Scene { existing: @existing, addition: Solid.new(design.block().triangles()) }
 }
 
+// A scene whose addition takes every ray that either of two designs does.
+pub fn Survey.scene_with_both(self, first: Design, second: Design) -> Scene {
+  faces = first.block().triangles() + second.block().triangles()
+  Scene { existing: @existing, addition: Solid.new(faces) }
+}
+
 // Whether a window keeps enough sun, counting every ray from each of its points in every hour.
 pub spec fn meets_limit(survey: Survey, scene: Scene, opening: Opening) -> Bool {
   limit.is_within(
