@@ -1,18 +1,26 @@
 // The street from above, so that the architect can see that it was read as she meant it.
 
 import markup
-import ./buildings { Block }
+import ./additions { Addition }
+import ./buildings { Block, Wall }
 import ./designs { Design }
-import ./drawing { Paint, ink, pixels }
+import ./drawing { ink, pixels }
 import ./facades { Facade, WallNumber, millimeters }
 import ./geometry { Point }
 import ./labels { Label, Rectangle }
 import ./study { Building, Study }
-import ./survey { Survey }
+import ./survey { Opening, Survey }
 import ./sun
 
 const longer_side = 520.0
 const margin = 60.0
+
+const building_color = "#d5dae2"
+const ridge_color = "#fff"
+
+// The caption calls these two orange and blue.
+const addition_color = "#f08a3c"
+const window_color = "#1f6fd0"
 
 // The north arrow and its N stay in here, whichever way they point.
 const north_corner = Rectangle { left: 0, top: 0, right: 55, bottom: 55 }
@@ -27,6 +35,13 @@ fn Frame.around(points: [Point]) -> Frame {
   scale = longer_side / F64(max(right - left, top - bottom))
   width = F64(right - left) * scale + 2.0 * margin
   Frame { left, top, scale, width, height: F64(top - bottom) * scale + 2.0 * margin }
+}
+
+// It takes in every wall and building, and the addition.
+fn Frame.of_street(survey: Survey) -> Frame {
+  scene = survey.scene(survey.addition.proposal())
+  faces = scene.existing.flat_map(solid => solid.faces) + scene.addition.faces
+  Frame.around(faces.flat_map(face => [face.a, face.b, face.c]))
 }
 
 fn Frame.x(self, point: Point) -> F64 { margin + F64(point.x - @left) * @scale }
@@ -44,14 +59,29 @@ fn Frame.block(self, block: Block, color: Str) -> List<Html> {
   corners = block.corners_at(block.base)
   var shapes: List<Html> = ["<polygon points='{@places(corners)}' fill='{color}' stroke='{ink}'/>"]
   (start, end) = block.ridge()
-  if block.roof is :gable(_) | :hip(_) { shapes.push(@line([start, end], "#fff", 2)) }
+  if block.roof is :gable(_) | :hip(_) { shapes.push(@line([start, end], ridge_color, 2)) }
   if block.roof is :hip(_) {
     [a, b, c, d] = block.in_standard_order().corners_at(block.base)
-    shapes.push(@line([a, start, d], "#fff", 2))
-    shapes.push(@line([b, end, c], "#fff", 2))
+    shapes.push(@line([a, start, d], ridge_color, 2))
+    shapes.push(@line([b, end, c], ridge_color, 2))
   }
 
   shapes
+}
+
+// The higher is painted over the lower, and those with equal tops stay in the study's order.
+fn Frame.existing(self, listed: [Building]) -> List<Html> {
+  lowest_first = listed.sorted_by(building => building.block().top())
+  lowest_first.flat_map(building => @block(building.block(), building_color))
+}
+
+fn Frame.wall(self, wall: Wall) -> Html {
+  @line([buildings.point_at(wall.from, wall.base), buildings.point_at(wall.to, wall.base)], ink, 3)
+}
+
+fn Frame.window(self, opening: Opening) -> Html {
+  edges = [opening.window.left, opening.window.left + opening.window.width]
+  @line(edges.map(edge => opening.facade.point(millimeters(edge), 0.0)), window_color, 6)
 }
 
 // The text is just above the block's middle, clear of a ridge that runs across the page.
@@ -92,6 +122,12 @@ fn Frame.number(self, block: Block, wall: WallNumber) -> Label {
   Label("{wall}", x, y)
 }
 
+// The addition's walls are numbered only if any of them may move.
+fn Frame.numbers(self, addition: Addition) -> List<Label> {
+  if addition.setbacks.is_empty() { return [] }
+  [1, 2, 3, 4].map(wall => @number(addition.proposal().block(), wall))
+}
+
 fn Frame.outline(self, block: Block) -> Html {
   """
     <polygon points='{@places(block.corners_at(block.base))}' fill='none' stroke='{ink}'
@@ -111,46 +147,31 @@ fn north_arrow(site: sun.Site) -> Html {
     """
 }
 
+fn caption(has_numbers: Bool, has_outline: Bool) -> Text {
+  var text = "The addition is orange, and the windows are blue."
+  if has_numbers { text += " The addition's walls are numbered." }
+  if has_outline { text += " The dashed line is the recommended footprint." }
+  text
+}
+
 // `choice` is the design that's recommended, if it came from setting walls back.
 pub fn draw(study: Study, survey: Survey, choice: Design?) -> Html {
-  proposal = study.addition.proposal()
-  scene = survey.scene(proposal)
-  faces = scene.existing.flat_map(solid => solid.faces) + scene.addition.faces
-  frame = Frame.around(faces.flat_map(face => [face.a, face.b, face.c]))
-
-  // The higher is painted over the lower, and those with equal tops stay in the study's order.
-  lowest_first = study.buildings.sorted_by(building => building.block().top())
-  var shapes = lowest_first.flat_map(building => frame.block(building.block(), "#d5dae2"))
-  shapes += frame.block(proposal.block(), Paint.regained.color)
-  for wall in study.walls {
-    ends = [buildings.point_at(wall.from, wall.base), buildings.point_at(wall.to, wall.base)]
-    shapes.push(frame.line(ends, ink, 3))
-  }
-
-  for opening in survey.openings {
-    edges = [opening.window.left, opening.window.left + opening.window.width]
-    ends = edges.map(edge => opening.facade.point(millimeters(edge), 0.0))
-    shapes.push(frame.line(ends, "#1f6fd0", 6))
-  }
-
-  var caption = "The addition is orange, and the windows are blue."
-  var numbers = List<Label>()
-  if not study.addition.setbacks.is_empty() {
-    for wall in 1..=4 { numbers.push(frame.number(proposal.block(), wall)) }
-    caption += " The addition's walls are numbered."
-  }
-
+  frame = Frame.of_street(survey)
+  numbers = frame.numbers(study.addition)
   (names, key) = frame.names(study.buildings, numbers)
+
+  // Each is painted over those before it.
+  var shapes = frame.existing(study.buildings)
+  shapes += frame.block(study.addition.proposal().block(), addition_color)
+  shapes += study.walls.map(wall => frame.wall(wall))
+  shapes += survey.openings.map(opening => frame.window(opening))
   shapes += (names + numbers).map(label => label.svg())
+  if choice is some(design) { shapes.push(frame.outline(design.block())) }
 
-  if choice is some(design) {
-    shapes.push(frame.outline(design.block()))
-    caption += " The dashed line is the recommended footprint."
-  }
-
+  words = caption(has_numbers: not numbers.is_empty(), has_outline: choice is not none)
   """
     <figure><svg class="plan" viewBox="0 0 {pixels(frame.width)} {pixels(frame.height)}">
     {shapes}{north_arrow(survey.site)}</svg>{key}
-    <figcaption>{caption}</figcaption></figure>
+    <figcaption>{words}</figcaption></figure>
     """
 }

@@ -1,4 +1,3 @@
-import ./additions { Addition }
 import ./samples { street, yard }
 import ./setbacks
 import ./study { Building }
@@ -8,7 +7,7 @@ test "the plan has every building, the addition and every window" {
   described = study.parse(street)
   svg = draw(described, Survey.new(described), none).into_text()
   for building in described.buildings { expect svg.contains(">{building.name}</text>") }
-  expect svg.count(Paint.regained.color) == 1 and svg.count("#1f6fd0") == 6
+  expect svg.count(addition_color) == 1 and svg.count(window_color) == 6
 }
 
 test "the plan's y axis points up the page" {
@@ -30,7 +29,7 @@ test "each thing on the plan is where the study puts it" {
   svg = draw(described, Survey.new(described), none).into_text()
   for shape in [
     "points='112,337.33 458.67,337.33 458.67,60 112,60' fill='#d5dae2'",
-    "points='268,580 528,562.67 510.67,458.67 268,476' fill='{Paint.regained.color}'",
+    "points='268,580 528,562.67 510.67,458.67 268,476' fill='#f08a3c'",
     "points='60,406.67 198.67,389.33' fill='none' stroke='{ink}'",
     "points='164,337.42 198.67,337.42' fill='none' stroke='#1f6fd0'",
     "points='111.91,216 111.91,233.33' fill='none' stroke='#1f6fd0'",
@@ -170,12 +169,12 @@ test "each spot shows the addition, or else the last building there of those wit
       for plot in plots {
         top = plot.base + plot.walls + plot.rise
         if 0 <= x - plot.x <= plot.size and 0 <= y - plot.y <= plot.size and top >= highest {
-          (expected, highest) = (frame.block(plot.building("Plot").block(), "#d5dae2"), top)
+          (expected, highest) = (frame.block(plot.building("Plot").block(), building_color), top)
         }
       }
 
       if 2 <= x < 5 and 2 <= y < 6 {
-        expected = frame.block(described.addition.proposal().block(), Paint.regained.color)
+        expected = frame.block(described.addition.proposal().block(), addition_color)
       }
 
       expect (shown_at(svg, 165 + 10 * x, 475 - 10 * y) else "") == Html.join(expected).into_text()
