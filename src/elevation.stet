@@ -23,7 +23,7 @@ fn Frame.of(opening: Opening) -> Frame {
   height = top - opening.facade.base
   cell_size = max(width, height) / resolution
   columns = (width / cell_size).ceil().to_int() else panic("a wall has a width")
-  rows = (height / cell_size).ceil().to_int() else panic("a wall has a width")
+  rows = (height / cell_size).ceil().to_int() else panic("a wall has a height")
   Frame { top, cell_size, columns, rows }
 }
 
@@ -32,9 +32,9 @@ fn Frame.place(self, along: F64, height: F64) -> Text {
   "{pixels(along / @cell_size)},{pixels((@top - height) / @cell_size)}"
 }
 
-// `proposed` is a ray's fate with the addition as proposed, and `lowered` with the recommended
+// `proposed` is a ray's fate with the addition as proposed, and `recommended` with the recommended
 // design alone.
-table paint_for(proposed: Light, lowered: Light) -> Paint {
+table paint_for(proposed: Light, recommended: Light) -> Paint {
   :shaded | _     => :shade
   _       | :lost => :lost
   :lost   | _     => :regained
@@ -50,14 +50,16 @@ fn trace_cells(
   recommended: Design,
 ) -> List<List<Paint>> {
   proposed = survey.scene(survey.addition.proposal())
-  lowered = Scene { ..survey.scene(recommended), existing: [] }
+
+  // What's in shade already is known from the first scene, so the second needn't trace it again.
+  alone = Scene { ..survey.scene(recommended), existing: [] }
   parallel.filled_by(frame.columns * frame.rows, index => {
     along = (F64(index % frame.columns) + 0.5) * frame.cell_size
     height = frame.top - (F64(index / frame.columns) + 0.5) * frame.cell_size
     if height > facade.top_at(along) { return List<Paint>() }
     eye = facade.point(along, height)
     before = View.new(proposed, eye, facade.outward())
-    after = View.new(lowered, eye, facade.outward())
+    after = View.new(alone, eye, facade.outward())
     suns.map(sun => paint_for(before.light(sun), after.light(sun)))
   })
 }
@@ -136,7 +138,8 @@ fn clock_label(time: F64) -> Text {
 }
 
 // Draws the wall that these openings share once an hour while the sun is in front of it. If it
-// never is, there's one picture, of the bare wall.
+// never is, there's one picture, of the bare wall. `recommended` is the proposal if nothing is
+// recommended in its place.
 pub fn through_day(
   survey: Survey,
   openings: [Opening],

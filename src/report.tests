@@ -95,11 +95,11 @@ fn expect_plain_calendars(html: Str, described: Study, recommended: Design) {
   for window in described.buildings[0].windows {
     [svg] = pieces(html, "<h3>{window.name}</h3>", "</svg>") else panic("it has one calendar")
     picture = patches(svg)
-    (proposed, lowered) =
+    (proposed, after) =
       (plain.rays(window, described.addition.proposal()), plain.rays(window, recommended))
     var expected = Map<(Day, Int, Paint), Int>()
     for at, ray in proposed {
-      paint = paint_of(ray.is_sunny, ray.is_lost, lowered[at].is_lost)
+      paint = paint_of(ray.is_sunny, ray.is_lost, after[at].is_lost)
       expected.increment((ray.day, ray.hour, paint))
     }
 
@@ -218,7 +218,7 @@ test "each cell of an elevation shows the fate of its ray, on that day and at th
   plain = Model.new(described)
   facade = Facade.of(described.buildings[0].block(), 1)
   proposed = described.addition.at(6).block().triangles()
-  lowered = recommended.block().triangles()
+  after = recommended.block().triangles()
   south = pieces(page_of(described), "<h2>", "</html>")[0]
   var seen = Set<Paint>()
   for figure in pieces(south, "<figure>", "</figure>") {
@@ -235,7 +235,7 @@ test "each cell of an elevation shows the fate of its ray, on that day and at th
         paint = paint_of(
           plain.is_sunny(facade, eye, sun),
           is_blocked(proposed, eye, sun),
-          is_blocked(lowered, eye, sun),
+          is_blocked(after, eye, sun),
         )
         expect paint_at(of_row, F64(column) + 0.5, F64(row) + 0.5) == paint
         seen.add(paint)
