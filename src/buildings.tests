@@ -1,19 +1,10 @@
 import ./geometry { Vector }
-
-type Nudge = Int where -2000 <= it <= 2000
-type Shape = flat | gable | hip | shed
+import ./sketches { Nudge, Shape }
 
 // A house of about ten meters by six, with no two walls parallel.
 fn crooked_house(nudges: [Nudge; 4], shape: Shape) -> Block {
   [a, b, c, d] = nudges.map(nudge => Meters.units(nudge)) else panic("there are four")
-  pitch = Pitch { rise: 2.777 }
-  roof: Roof = match shape {
-    :flat => :flat
-    :gable => :gable(pitch)
-    :hip => :hip(pitch)
-    :shed => :shed(pitch)
-  }
-
+  roof = shape.roof(rise: 2.777)
   Block { corners: [[a, 0], [10, b], [c + 10, 6], [0, d + 6]], base: 0, eaves: 5, roof }
 }
 

@@ -1,4 +1,4 @@
-import ./buildings { Meters, Pitch, Roof }
+import ./buildings { Meters }
 import ./findings { Verdict }
 import ./limit { Limit, Tenths }
 import ./model { Model }
@@ -6,6 +6,7 @@ import ./samples { pole, yard }
 import ./search
 import ./season { Day, Season }
 import ./setbacks { Setback }
+import ./sketches { Shape, meters }
 import ./study { Study }
 
 fn verdict_of(source: Str) -> Verdict { search.find(Survey.new(study.parse(source))).verdict }
@@ -67,7 +68,6 @@ fn Traced.tie_break(self) -> (Int, Meters, Meters, Meters, Meters) {
 }
 
 type Allowance = Int where 0 <= it <= 400
-type Shape = flat | gable | hip | shed
 type Reach = Int where 0 <= it <= 6
 
 // The yard on one day. If its addition is square, then many footprints have the same floor.
@@ -75,16 +75,8 @@ data Offer { is_square: Bool, shape: Shape, reaches: [Reach; 4] }
 
 fn Offer.study(self, permille: Allowance) -> Study {
   described = study.parse(yard)
-  pitch = Pitch { rise: 1.5 }
-  roof: Roof = match @shape {
-    :flat => :flat
-    :gable => :gable(pitch)
-    :hip => :hip(pitch)
-    :shed => :shed(pitch)
-  }
-
   listed = [4, 3, 2, 1].filter(wall => wall == 3 or @reaches[wall - 1] > 0).map(wall => {
-    Setback { wall, most: Meters.units(max(@reaches[wall - 1], 1) * 1000), step: 3 }
+    Setback { wall, most: meters(max(@reaches[wall - 1], 1)), step: 3 }
   })
 
   square: buildings.Footprint = [[9, -16], [18, -16], [18, -7], [9, -7]]
@@ -94,7 +86,7 @@ fn Offer.study(self, permille: Allowance) -> Study {
     addition: Addition {
       ..described.addition,
       corners,
-      roof,
+      roof: @shape.roof(rise: 1.5),
       lowest_eaves: 3,
       step: 1,
       setbacks: listed,

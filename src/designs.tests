@@ -1,4 +1,5 @@
 import ./buildings { Length }
+import ./sketches { Nudge }
 
 const oblong: Footprint = [[0, 0], [12, 0], [12, 8], [0, 8]]
 
@@ -106,7 +107,6 @@ fn Line.crossing(self, other: Line) -> (F64, F64) {
   ((@c * other.b - @b * other.c) / determinant, (@a * other.c - @c * other.a) / determinant)
 }
 
-type Nudge = Int where -2000 <= it <= 2000
 type Depth = Int where 0 <= it <= 6000
 
 test "any crooked footprint's corners are a plain model's, and inside the proposal" (

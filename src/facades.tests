@@ -1,5 +1,6 @@
 import ./buildings { Pitch }
 import ./geometry { Vector }
+import ./sketches { Nudge }
 
 const house = Block {
   corners: [[0, 0], [10, 0], [10, 6], [0, 6]],
@@ -51,8 +52,6 @@ test "a window may be up in a gable, or under a shed roof's high side" {
   expect Facade.of(shed, 4).holds(Window { ..attic, left: 0 })
   expect not Facade.of(shed, 4).holds(Window { ..attic, left: 4 })
 }
-
-type Nudge = Int where -2000 <= it <= 2000
 
 test "a crooked wall never shades itself" (a: Nudge, b: Nudge, wall: WallNumber, along: Nudge) {
   block = Block { ..house, corners: [[Meters.units(a), 0], [10, Meters.units(b)], [10, 6], [0, 6]] }

@@ -1,10 +1,10 @@
 import ./additions { Addition }
-import ./buildings { Meters }
 import ./designs { Design }
 import ./limit { Limit, Tenths }
 import ./model { Model }
 import ./samples { farm, pole }
 import ./setbacks { Setback }
+import ./sketches { meters }
 import ./study { Study }
 import ./summary
 import ./tracing { Tally }
@@ -84,7 +84,7 @@ fn farm_with(permille: Allowance, lowest: Lowest, has_setbacks: Bool) -> Study {
     limit: Limit { hours: none, percent: Tenths.units(permille) },
     addition: Addition {
       ..base.addition,
-      lowest_eaves: Meters.units(lowest * 1000),
+      lowest_eaves: meters(lowest),
       setbacks: if has_setbacks { [Setback { wall: 3, most: 2, step: 2 }] } else { [] },
     },
   }

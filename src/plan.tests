@@ -1,5 +1,6 @@
 import ./samples { street, yard }
 import ./setbacks
+import ./sketches { meters }
 import ./study { Building }
 import ./sun
 
@@ -110,8 +111,6 @@ type Level = Int where 0 <= it <= 3
 data Plot { x: Place, y: Place, size: Place, base: Level, walls: Level, rise: Level }
 
 type Plots = List<Plot> where it.size <= 8
-
-fn meters(whole: Int) -> buildings.Meters { buildings.Meters.units(whole * 1000) }
 
 fn Plot.building(self, name: Str) -> Building {
   (west, east) = (meters(@x), meters(@x + @size + 1))

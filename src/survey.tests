@@ -1,6 +1,7 @@
-import ./buildings { Meters, Pitch, Position, Roof, Wall }
+import ./buildings { Position, Roof, Wall }
 import ./model { Model }
 import ./samples { pole, trial_at }
+import ./sketches { Shape, meters }
 
 // The slab rises `eaves` - 1 m above the window's middle, and is 9.995 m away. At an angle h from
 // noon, the sun clears it if tan(23.44°) * 9.995 / cos(h) is more than that. For h = 7.5°, 22.5°
@@ -129,8 +130,6 @@ data Neighbor {
   raised: Bool,
 }
 
-fn meters(whole: Int) -> Meters { Meters.units(whole * 1000) }
-
 fn Neighbor.building(self, roof: Roof) -> Building {
   (west, east) = (meters(@x), meters(@x + @width))
   (front, back) = (meters(@y), meters(@y + @depth))
@@ -154,8 +153,7 @@ test "on any hillside, a window's sun and its loss are a plain tracer's" (
   fence: Neighbor,
   floor: Place,
 ) {
-  pitch = Pitch { rise: 2 }
-  roof = each(Roof.flat, :gable(pitch), :hip(pitch), :shed(pitch))
+  roof = each(Shape.all).roof(rise: 2)
   level = study.parse(pole)
   window = Window { ..level.buildings[0].windows[0], sill: meters(floor) + 0.5 }
   hut = Building {

@@ -1,5 +1,6 @@
 import ./buildings { Block, Pitch, Wall }
 import ./season { Day, Season }
+import ./sketches { meters }
 import ./sun { Latitude, Orientation, Site }
 
 const eye_level = Point { x: 0, y: 0, z: 1000 }
@@ -48,8 +49,6 @@ test "a copy of an existing building takes nothing" (house: House, latitude: Lat
 type Across = Int where -12 <= it <= 12
 type Extent = Int where 1 <= it <= 12
 data House { x: Across, y: Across, width: Extent, depth: Extent, eaves: Extent, rise: Extent }
-
-fn meters(whole: Int) -> buildings.Meters { buildings.Meters.units(whole * 1000) }
 
 fn House.solid(self) -> Solid {
   (west, east) = (meters(@x), meters(@x + @width))

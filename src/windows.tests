@@ -1,8 +1,9 @@
 import json
-import ./buildings { Roof }
+import ./buildings
 import ./facades { Window }
 import ./geometry { Point }
 import ./samples { pole, street }
+import ./sketches { Shape }
 import ./study { Building, parse, reason_for, refusal }
 
 test "a study with no windows is refused" {
@@ -30,7 +31,6 @@ test "a window that only the addition covers is accepted" {
 type Steps = Int where -4 <= it <= 4
 type Extent = Int where 1 <= it <= 5
 type Slant = Int where -1 <= it <= 1
-type Shape = flat | gable | hip | shed
 
 // An oblong building by the hut's front. It's measured in the 250 mm steps that are between the
 // points of the windows below, so that those often lie just on a wall, a floor or a roof. Its wall
@@ -58,13 +58,12 @@ fn Oblong.corner(self, along: Int, back: Int) -> buildings.Spot {
 fn Oblong.building(self, name: Str) -> Building {
   (a, b) = (@corner(-@width, -@depth), @corner(@width, -@depth))
   (c, d) = (@corner(@width, @depth), @corner(-@width, @depth))
-  pitch = buildings.Pitch { rise: steps(@rise) }
   Building {
     name,
     corners: if @is_clockwise { [b, a, d, c] } else { [a, b, c, d] },
     base: steps(@base),
     eaves: steps(@base + @height - 1),
-    roof: [Roof.flat, :gable(pitch), :hip(pitch), :shed(pitch)][Int(@shape)],
+    roof: @shape.roof(rise: steps(@rise)),
     raised: @raised,
   }
 }
