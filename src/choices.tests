@@ -1,7 +1,7 @@
 import ./buildings { Meters }
 import ./findings { Verdict }
 import ./limit { Limit, Tenths }
-import ./model { Model }
+import ./model { Model, worst_of }
 import ./samples { pole, yard }
 import ./search
 import ./season { Day, Season }
@@ -46,20 +46,11 @@ test "if floor and sun are the same, the wall with the lower number stays" {
 
 // What a plain tracer makes of one design. `worst` is the first of the windows that lose most, of
 // those that are over the limit.
-data Traced { design: Design, lost: Int, worst: Int? }
+data Traced { design: Design, lost: Int, worst: Size? }
 
 fn traced(plain: Model, design: Design, permille: Int) -> Traced {
-  var total = 0, worst: Int? = none, most = 0
-  for at, window in plain.study.buildings[0].windows {
-    rays = plain.rays(window, design)
-    lost = rays.count(ray => ray.is_lost)
-    total += lost
-    if lost * 1000 > rays.count(ray => ray.is_sunny) * permille and lost > most {
-      (worst, most) = (at, lost)
-    }
-  }
-
-  Traced { design, lost: total, worst }
+  tallies = plain.tallies("Barn", design)
+  Traced { design, lost: tallies.sum(tally => tally.lost), worst: worst_of(tallies, permille) }
 }
 
 fn Traced.tie_break(self) -> (Int, Meters, Meters, Meters, Meters) {

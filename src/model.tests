@@ -6,8 +6,9 @@ import ./designs { Design }
 import ./facades { Facade, Window }
 import ./geometry { Point, Triangle }
 import ./season { Day }
-import ./study { Study }
+import ./study { Building, Study }
 import ./sun { Site, Sun }
+import ./tracing { Tally }
 
 pub data Model { study: Study, existing: List<Triangle>, suns: List<(Day, Int, Sun)> }
 
@@ -45,14 +46,37 @@ pub fn Model.is_sunny(self, facade: Facade, eye: Point, sun: Sun) -> Bool {
 
 pub data Ray { day: Day, hour: Int, is_sunny: Bool, is_lost: Bool }
 
-// Every ray from one window of the first building, with this design of the addition.
-pub fn Model.rays(self, window: Window, design: Design) -> List<Ray> {
-  facade = Facade.of(@study.buildings[0].block(), window.wall)
+// Every ray from one of a building's windows, with this design of the addition.
+pub fn Model.rays(self, building: Building, window: Window, design: Design) -> List<Ray> {
+  facade = Facade.of(building.block(), window.wall)
   addition = design.block().triangles()
   facade.sample_points(window, @study.window_grid).flat_map(eye => @suns.map(((day, hour, sun)) => {
     is_sunny = @is_sunny(facade, eye, sun)
     Ray { day, hour, is_sunny, is_lost: is_sunny and is_blocked(addition, eye, sun) }
   }))
+}
+
+pub fn tally_of(rays: [Ray]) -> Tally {
+  Tally { now: rays.count(ray => ray.is_sunny), lost: rays.count(ray => ray.is_lost) }
+}
+
+// A tally for each window of the buildings that have this name, in the study's order.
+pub fn Model.tallies(self, name: Str, design: Design) -> List<Tally> {
+  @study.buildings.filter(building => building.name == name).flat_map(building => {
+    building.windows.map(window => tally_of(@rays(building, window, design)))
+  })
+}
+
+// Of the windows that lose over this many thousandths of their sun, the first that loses most.
+pub fn worst_of(tallies: [Tally], permille: Int) -> Size? {
+  var worst: Size? = none, most = 0
+  for at, tally in tallies {
+    if tally.lost * 1000 > tally.now * permille and tally.lost > most {
+      (worst, most) = (at, tally.lost)
+    }
+  }
+
+  worst
 }
 
 // A number of rays as it should be shown, such as "1.3 h".
@@ -67,9 +91,9 @@ pub fn tenths_above(top: Int, bottom: Int) -> Text {
 }
 
 // A window's figures in a table, from "Sun now" to "Before noon".
-pub fn Model.figures(self, window: Window, design: Design) -> List<Text> {
-  rays = @rays(window, design)
-  (now, lost) = (rays.count(ray => ray.is_sunny), rays.count(ray => ray.is_lost))
-  mornings = rays.count(ray => ray.is_lost and ray.hour is 0..=11)
+pub fn Model.figures(self, building: Building, window: Window, design: Design) -> List<Text> {
+  rays = @rays(building, window, design)
+  Tally { now, lost } = tally_of(rays)
+  mornings = tally_of(rays.filter(ray => ray.hour is 0..=11)).lost
   [@hours(now), @hours(lost), "{tenths_above(lost * 100, now)}%", @hours(mornings)]
 }

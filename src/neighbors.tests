@@ -1,13 +1,11 @@
 import ./additions { Addition }
-import ./designs { Design }
 import ./limit { Limit, Tenths }
-import ./model { Model }
+import ./model { Model, worst_of }
 import ./samples { farm, pole }
 import ./setbacks { Setback }
 import ./sketches { meters }
 import ./study { Study }
 import ./summary
-import ./tracing { Tally }
 
 fn street_of(source: Str) -> Survey { Survey.new(study.parse(source)) }
 
@@ -60,19 +58,6 @@ test "of two windows that lose the same, the first is the reason" {
     .ends_with(" With the eaves at 8.5 m, Kennel, First would lose 8.0 h (66.7%).")
 }
 
-// A plain tracer's counts for each of a neighbor's windows, in the study's order.
-fn plain_tallies(described: Study, name: Str, design: Design) -> List<Tally> {
-  plain = Model.new(described)
-  described.buildings.filter(building => building.name == name).flat_map(building => {
-    // The model looks for a window in its study's first building, and already has all the shadows.
-    from_here = Model { ..plain, study: Study { ..described, buildings: [building] } }
-    building.windows.map(window => {
-      rays = from_here.rays(window, design)
-      Tally { now: rays.count(ray => ray.is_sunny), lost: rays.count(ray => ray.is_lost) }
-    })
-  })
-}
-
 type Allowance = Int where 0 <= it <= 700
 type Lowest = Int where 2 <= it <= 6
 
@@ -106,6 +91,7 @@ test "a copy has the street's designs, and a plain tracer's figures and reason" 
 ) {
   set_time_limit(120s)
   described = farm_with(permille, lowest, has_setbacks)
+  plain = Model.new(described)
   street = Survey.new(described)
   whole = search.find(street)
   for name in ["Barn", "Barn End"] {
@@ -119,14 +105,9 @@ test "a copy has the street's designs, and a plain tracer's figures and reason" 
     }
 
     for trial in trials(found) {
-      totals = plain_tallies(described, name, trial.design)
-      var worst: Size? = none, most = 0
-      for at, total in totals {
-        is_over = total.lost * 1000 > total.now * permille
-        if is_over and total.lost > most { (worst, most) = (at, total.lost) }
-      }
-
-      expect trial.outcomes.map(outcome => outcome.total) == totals and worst_window(trial) == worst
+      tallies = plain.tallies(name, trial.design)
+      expect trial.outcomes.map(outcome => outcome.total) == tallies
+      expect worst_window(trial) == worst_of(tallies, permille)
     }
   }
 }
@@ -138,6 +119,7 @@ test "a neighbor's verdict has a reason just where the architect's does, and for
 ) {
   set_time_limit(120s)
   described = farm_with(permille, lowest, has_setbacks)
+  plain = Model.new(described)
   street = Survey.new(described)
   whole = search.find(street)
   (advice, her_reason) = summary.verdict(street, whole).cut_text(" With ")
@@ -151,8 +133,7 @@ test "a neighbor's verdict has a reason just where the architect's does, and for
 
     reason = her_reason else panic("a design was refused")
     start = "{advice} With {reason.cut_text(", Barn").0}, "
-    if plain_tallies(described, name, refused.design)
-        .any(total => total.lost * 1000 > total.now * permille) {
+    if worst_of(plain.tallies(name, refused.design), permille) is not none {
       expect verdict.starts_with("{start}{name}, ")
     } else {
       expect verdict == "{start}a window of another building would be over the limit."

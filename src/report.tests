@@ -5,7 +5,7 @@ import ./designs { Design }
 import ./drawing { Paint }
 import ./facades { Facade }
 import ./geometry
-import ./model { Model, is_blocked }
+import ./model { Model, is_blocked, tally_of }
 import ./neighbors
 import ./samples { farm, pole, yard }
 import ./search
@@ -71,6 +71,7 @@ fn each_verdict() -> (Study, Design) {
 test "the page's tables have a plain tracer's figures, and mark the windows that are over" {
   described = study.parse(yard)
   plain = Model.new(described)
+  barn = described.buildings[0]
   html = page_of(described)
   tables = pieces(html, "<table>", "</table>")
   expect pieces(html, "<h3>", "</h3>")[..2]
@@ -78,11 +79,11 @@ test "the page's tables have a plain tracer's figures, and mark the windows that
   expect tables.size == 2
   for index, eaves in [buildings.Meters(6), 3] {
     rows = pieces(tables[index], "<tr", "</tr>")
-    for at, window in described.buildings[0].windows {
+    for at, window in barn.windows {
       cells = pieces(rows[at + 1], "<td>", "</td>")
       is_over = eaves == 6 and window.name != "Side"
       expect cells[0] == "Barn, {window.name}"
-        and cells[2..6] == plain.figures(window, described.addition.at(eaves))
+        and cells[2..6] == plain.figures(barn, window, described.addition.at(eaves))
       expect rows[at + 1].starts_with(" class='over'") == is_over
         and (cells[6] == "OVER") == is_over
     }
@@ -92,11 +93,14 @@ test "the page's tables have a plain tracer's figures, and mark the windows that
 fn expect_plain_calendars(html: Str, described: Study, recommended: Design) {
   plain = Model.new(described)
   days = described.period().days()
-  for window in described.buildings[0].windows {
+  barn = described.buildings[0]
+  for window in barn.windows {
     [svg] = pieces(html, "<h3>{window.name}</h3>", "</svg>") else panic("it has one calendar")
     picture = patches(svg)
-    (proposed, after) =
-      (plain.rays(window, described.addition.proposal()), plain.rays(window, recommended))
+    (proposed, after) = (
+      plain.rays(barn, window, described.addition.proposal()),
+      plain.rays(barn, window, recommended),
+    )
     var expected = Map<(Day, Int, Paint), Int>()
     for at, ray in proposed {
       paint = paint_of(ray.is_sunny, ray.is_lost, after[at].is_lost)
@@ -119,9 +123,8 @@ fn expect_plain_calendars(html: Str, described: Study, recommended: Design) {
     }
 
     expect pieces(svg, "<title>", "</title>") == days.map(day => {
-      now = plain.hours(proposed.count(ray => ray.day == day and ray.is_sunny))
-      lost = plain.hours(proposed.count(ray => ray.day == day and ray.is_lost))
-      "{day.label()}: {now} of sun now, {lost} lost as proposed"
+      tally = tally_of(proposed.filter(ray => ray.day == day))
+      "{day.label()}: {plain.hours(tally.now)} of sun now, {plain.hours(tally.lost)} lost as proposed"
     })
   }
 }
@@ -159,8 +162,10 @@ fn with_shifted_ridge(source: Str, rise: buildings.Length) -> (Study, Design, Te
 test "a calendar shows sun that only the design takes, beside the sun that it gives back" {
   (described, design, html) = with_shifted_ridge(yard, rise: 4)
   plain = Model.new(described)
-  stall = described.buildings[0].windows[0]
-  (before, after) = (plain.rays(stall, described.addition.proposal()), plain.rays(stall, design))
+  barn = described.buildings[0]
+  stall = barn.windows[0]
+  (before, after) =
+    (plain.rays(barn, stall, described.addition.proposal()), plain.rays(barn, stall, design))
   var taken = Set<(Day, Int)>(), given_back = Set<(Day, Int)>()
   for at, ray in before {
     if after[at].is_lost and not ray.is_lost { taken.add((ray.day, ray.hour)) }
@@ -192,8 +197,10 @@ test "a wall that loses sun only to the design isn't said to lose nothing" {
 test "each wall has its own windows, and is drawn on the day on which they lose most" {
   described = study.parse(yard)
   plain = Model.new(described)
-  [stall, _, dairy] = described.buildings[0].windows else panic("the barn has three windows")
-  rays = plain.rays(stall, described.addition.at(6)) + plain.rays(dairy, described.addition.at(6))
+  barn = described.buildings[0]
+  [stall, _, dairy] = barn.windows else panic("the barn has three windows")
+  rays = plain.rays(barn, stall, described.addition.at(6))
+    + plain.rays(barn, dairy, described.addition.at(6))
   worst = described.period().days().max_by(day => rays.count(ray => ray.day == day and ray.is_lost))
   expect worst?.label() == "1 Dec"
 

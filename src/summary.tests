@@ -18,6 +18,7 @@ test "both tables and the verdict have a plain tracer's figures" {
   described = study.parse(yard)
   survey = Survey.new(described)
   plain = Model.new(described)
+  barn = described.buildings[0]
   [_, proposed, recommended, last] = text(described, survey, search.find(survey))
       .split_text("\n\n")
       .list()
@@ -38,14 +39,14 @@ test "both tables and the verdict have a plain tracer's figures" {
   ] {
     lines = section.lines()
     expect lines.size == 5 and lines[0] == heading
-    for at, window in described.buildings[0].windows {
+    for at, window in barn.windows {
       faces = if window.wall == 1 { "SSW" } else { "WNW" }
       expect lines[at + 2].words().list().join(" ")
-        == "Barn, {window.name} {faces} {plain.figures(window, described.addition.at(eaves)).join(" ")} {marks[at]}"
+        == "Barn, {window.name} {faces} {plain.figures(barn, window, described.addition.at(eaves)).join(" ")} {marks[at]}"
     }
   }
 
-  dairy = plain.figures(described.buildings[0].windows[2], described.addition.at(3.5))
+  dairy = plain.figures(barn, barn.windows[2], described.addition.at(3.5))
   expect last
     == "Lower the eaves by 3 m, to 3 m, to meet the limit at every window. "
       + "With the eaves at 3.5 m, Barn, Dairy would lose {dairy[1]} ({dairy[2]}).\n"

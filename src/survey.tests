@@ -170,9 +170,8 @@ test "on any hillside, a window's sun and its loss are a plain tracer's" (
     walls: [fence.wall()],
   }
 
-  rays = Model.new(hillside).rays(window, hillside.addition.proposal())
-  expect trial_at(Survey.new(hillside), 12).outcomes[0].total
-    == Tally { now: rays.count(ray => ray.is_sunny), lost: rays.count(ray => ray.is_lost) }
+  expect trial_at(Survey.new(hillside), 12).outcomes.map(outcome => outcome.total)
+    == Model.new(hillside).tallies("Hut", hillside.addition.proposal())
 }
 
 test "the ground stops light however far down the window is" {
