@@ -22,7 +22,7 @@ test "a name is matched exactly, and takes every block that has it" {
   expect find(street, each("barn", "Barn ", "Bar", "End", "Stall", "Barn, Stall", "")) is none
 }
 
-// The hut and a kennel beside it, whose two windows are so high that the slab takes nothing.
+// The hut and a tall kennel beside it, whose two windows are both in one place at this height.
 fn pole_with_kennel(sill: Str) -> Text {
   window = """
     "wall": 1, "left": 1, "sill": {sill}, "width": 2, "height": 1
@@ -41,7 +41,8 @@ fn verdict_for(source: Str, name: Str) -> Text {
   summary.verdict(own, findings)
 }
 
-test "a neighbor who loses nothing isn't told of a height that takes too much next door" {
+// The kennel's windows are so high that the slab takes nothing from them.
+test "a neighbor who loses nothing is told of a height that takes too much next door" {
   source = pole_with_kennel(sill: "15")
   expect verdict_for(source, "Kennel")
     == "Lower the eaves by 4 m, to 8 m, to meet the limit at every window. "

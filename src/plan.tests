@@ -1,3 +1,4 @@
+import ./reading { pieces }
 import ./samples { street, yard }
 import ./setbacks
 import ./sketches { meters }
@@ -100,8 +101,8 @@ const bank = Building {
 }
 
 test "a plot that's listed last is painted before the houses on it" {
-  shapes = plan_of(street_with([bank])).split_text("<polygon points=").list()
-  expect shapes[1].starts_with("'60,205.12 580,205.12 580,60 60,60'")
+  outlines = pieces(plan_of(street_with([bank])), "<polygon points='", "'")
+  expect outlines[0] == "60,205.12 580,205.12 580,60 60,60"
 }
 
 type Place = Int where 0 <= it <= 9
@@ -144,16 +145,17 @@ fn field_with(listed: List<Building>) -> Study {
 // The last polygon that's painted at a pixel, with the ridge that follows it. All are upright
 // oblongs.
 fn shown_at(svg: Str, x: Int, y: Int) -> Text? {
-  blocks = svg.cut_text("<polyline points='60,580").0.split_text("<polygon points='").list()[1..]
+  before_the_wall = svg.cut_text("<polyline points='60,580").0
+  blocks = pieces(before_the_wall, "<polygon ", "<polygon ")
   shown = try blocks.last_where(block => {
-    [left, bottom, right, _, _, top, _, _] = block.cut('\'').0
+    [left, bottom, right, _, _, top, _, _] = pieces(block, "points='", "'")[0]
         .split_in(ascii_set(", "))
         .filter_map(number => number.to_int())
       else panic("it has four corners")
     left < x < right and top < y < bottom
   })
 
-  "<polygon points='{shown}"
+  "<polygon {shown}"
 }
 
 test "each spot shows the addition, or else the last building there of those with the highest top" (
@@ -185,16 +187,16 @@ test "each spot shows the addition, or else the last building there of those wit
 data Printed { text: Text, x: Int, y: Int }
 
 fn attribute(tag: Str, name: Str) -> Int {
-  value = tag.replace(`"`, "'").cut_text(" {name}='").1 else return 0
-  number = value.cut('\'').0.to_float() else panic("it's a number")
+  value = pieces(tag.replace(`"`, "'"), " {name}='", "'").first() else return 0
+  number = value.to_float() else panic("it's a number")
   (number * 100.0).round().to_int() else panic("it's finite")
 }
 
 fn printed(svg: Str) -> List<Printed> {
-  texts = svg.split_text("<text").list()[1..].map(element => {
-    (tag, some(rest)) = element.cut('>') else panic("the tag ends")
+  texts = pieces(svg, "<text", "</text>").map(element => {
+    (tag, some(text)) = element.cut('>') else panic("the tag ends")
     y = attribute(tag, "y") + attribute(tag, "dy")
-    Printed { text: rest.cut('<').0, x: attribute(tag, "x") + attribute(tag, "dx"), y }
+    Printed { text, x: attribute(tag, "x") + attribute(tag, "dx"), y }
   })
 
   texts.filter(seen => not seen.text.is_empty())
@@ -214,9 +216,7 @@ fn has_overprint(texts: [Printed]) -> Bool {
 // The lines of the key under the picture, as in "A 3 Alder Street".
 fn key_of(svg: Str) -> List<Text> {
   below = svg.cut_text("</svg>").1 else panic("the picture ends")
-  below.split_text("<li><strong>")
-    .list()[1..]
-    .map(item => item.cut_text("</li>").0.replace("</strong>", ""))
+  pieces(below, "<li><strong>", "</li>").map(item => item.replace("</strong>", ""))
 }
 
 test "a terrace has letters and a key, since its names would overprint" {

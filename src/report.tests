@@ -7,6 +7,7 @@ import ./facades { Facade }
 import ./geometry
 import ./model { Model, is_blocked, tally_of }
 import ./neighbors
+import ./reading { pieces }
 import ./samples { farm, pole, yard }
 import ./search
 import ./setbacks { Setback }
@@ -15,11 +16,6 @@ import ./sun { Site }
 fn page_of(described: Study) -> Text {
   survey = Survey.new(described)
   page(described, survey, search.find(survey)).into_text()
-}
-
-// Each piece of text that's between `start` and the next `end`.
-fn pieces(text: Str, start: Str, end: Str) -> List<Text> {
-  text.split_text(start).list()[1..].map(rest => copy rest.cut_text(end).0)
 }
 
 data Patch { paint: Paint, x: F64, y: F64, width: F64, height: F64 }
