@@ -70,6 +70,18 @@ pub fn cottage(windows: [Text]) -> Text {
   building("Cottage", "[[0, 0], [8, 0], [8, 6], [0, 6]]", eaves: 5, windows)
 }
 
+// The shop is to the south of the cottage, and most of these studies add a story to it.
+const shop_corners = "[[0, -24], [12, -24], [12, -16], [0, -16]]"
+
+pub fn shop(corners: Str = shop_corners) -> Text { building("Shop", corners, eaves: 3) }
+
+// An addition on the shop, with these other fields.
+pub fn story(fields: Str, corners: Str = shop_corners) -> Text {
+  """
+    \{ "corners": {corners}, "base": 3, {fields} }
+    """
+}
+
 // Runs the command, and expects exactly these findings under the heading.
 pub fn expect_findings(street: Street, findings: Str, neighbor: Str? = none) {
   limit = match street.limit {
