@@ -122,160 +122,6 @@ fn two_neighbors(limit: Str, lowest: Str = "5") -> Text {
     """
 }
 
-fn expect_copy(study: Str, neighbor: Str, limit: Str, findings: Str) {
-  stdout = """
-    Lost winter sun
-    Direct sun from 1 Dec to 31 Dec at 51.5° N. Each window may lose up to {limit}.
-    Prepared for {neighbor}.
-
-    {findings}
-
-    """
-  with_tool(() => {
-    write_file("study.json", study)
-    expect run_command("study.json --neighbor '{neighbor}'") == CommandResult { stdout }
-  })
-}
-
-test "a neighbor's tables have only their rows, in columns that fit them" with scenarios {
-  findings = """
-    As proposed, eaves at 6.5 m, top at 6.5 m:
-    Window            Faces  Sun now    Lost  Share  Before noon  Limit
-    Cottage, Kitchen  S      248.0 h  85.8 h  34.6%       58.3 h  OVER
-    Cottage, Bedroom  S      248.0 h   0.0 h   0.0%        0.0 h  met
-
-    Recommended, eaves at 6 m, top at 6 m:
-    Window            Faces  Sun now    Lost  Share  Before noon  Limit
-    Cottage, Kitchen  S      248.0 h  51.5 h  20.8%       38.3 h  met
-    Cottage, Bedroom  S      248.0 h   0.0 h   0.0%        0.0 h  met
-
-    Lower the eaves by 0.5 m, to 6 m, to meet the limit at every window. With the eaves at 6.5 m, Cottage, Kitchen would lose 85.8 h (34.6%).
-    """
-  expect_copy(two_neighbors(`"hours": 65`), "Cottage", "65.0 h", findings)
-}
-
-test "a neighbor's reason is their own window, though next door loses more" with scenarios {
-  findings = """
-    As proposed, eaves at 6.5 m, top at 6.5 m:
-    Window                      Faces  Sun now    Lost  Share  Before noon  Limit
-    The Old Forge, Living room  S      248.0 h  81.4 h  32.9%        0.0 h  OVER
-
-    Recommended, eaves at 6 m, top at 6 m:
-    Window                      Faces  Sun now    Lost  Share  Before noon  Limit
-    The Old Forge, Living room  S      248.0 h  64.9 h  26.2%        0.0 h  met
-
-    Lower the eaves by 0.5 m, to 6 m, to meet the limit at every window. With the eaves at 6.5 m, The Old Forge, Living room would lose 81.4 h (32.9%).
-    """
-  expect_copy(two_neighbors(`"hours": 65`), "The Old Forge", "65.0 h", findings)
-}
-
-test "a neighbor's copy has the table of choices" with scenarios {
-  study = two_neighbors(`"hours": 65`, `5.5, "setbacks": [{ "wall": 3, "most": 3, "step": 1 }]`)
-    .replace(`"left": 2.8, "sill": 1.1`, `"left": 3.3, "sill": 1.25`)
-    .replace(`"left": 1.9, "sill": 1.1`, `"left": 1.5, "sill": 1.25`)
-  findings = """
-    As proposed, eaves at 6.5 m, top at 6.5 m:
-    Window            Faces  Sun now    Lost  Share  Before noon  Limit
-    Cottage, Kitchen  S      248.0 h  70.8 h  28.6%       46.5 h  OVER
-    Cottage, Bedroom  S      248.0 h   0.0 h   0.0%        0.0 h  met
-
-    Recommended, eaves at 6.5 m, top at 6.5 m, wall 3 back 1 m:
-    Window            Faces  Sun now    Lost  Share  Before noon  Limit
-    Cottage, Kitchen  S      248.0 h  48.3 h  19.5%       34.3 h  met
-    Cottage, Bedroom  S      248.0 h   0.0 h   0.0%        0.0 h  met
-
-    Choices that meet the limit:
-    Eaves    Top  Wall 3    Floor  Corners
-    6.5 m  6.5 m     1 m  84.0 m²  [[0, -24], [12, -24], [12, -17], [0, -17]]
-      6 m    6 m     0 m  96.0 m²  [[0, -24], [12, -24], [12, -16], [0, -16]]
-
-    Build with the eaves at 6.5 m and wall 3 back 1 m to meet the limit at every window. That keeps 84.0 m² of 96.0 m².
-    """
-  expect_copy(study, "Cottage", "65.0 h", findings)
-}
-
-test "a neighbor is told if the proposal meets the limit" with scenarios {
-  findings = """
-    As proposed, eaves at 6.5 m, top at 6.5 m:
-    Window                      Faces  Sun now    Lost  Share  Before noon  Limit
-    The Old Forge, Living room  S      248.0 h  81.4 h  32.9%        0.0 h  met
-
-    The addition meets the limit at every window as proposed.
-    """
-  expect_copy(two_neighbors(`"percent": 40`), "The Old Forge", "40.0%", findings)
-}
-
-test "a neighbor is told if no height will do" with scenarios {
-  findings = """
-    As proposed, eaves at 6.5 m, top at 6.5 m:
-    Window                      Faces  Sun now    Lost  Share  Before noon  Limit
-    The Old Forge, Living room  S      248.0 h  81.4 h  32.9%        0.0 h  OVER
-
-    No height that was tried meets the limit. With the eaves at 6 m, The Old Forge, Living room would lose 64.9 h (26.2%).
-    """
-  expect_copy(two_neighbors(`"hours": 35`, lowest: "6"), "The Old Forge", "35.0 h", findings)
-}
-
-test "a house and its wing are one neighbor" with scenarios {
-  wing = """
-    \{
-      "name": "Cottage", "corners": [[-4, 1], [0, 1], [0, 5], [-4, 5]], "eaves": 3,
-      "windows": [
-        \{ "name": "Scullery", "wall": 1, "left": 1, "sill": 1.2, "width": 1.2, "height": 1 }
-      ]
-    }
-    """
-  study = two_neighbors(`"hours": 60`)
-    .replace("[[10, 0], [18, 0]", "[[10, -4], [18, -4]")
-    .replace(`"left": 1.9, "sill": 1.1`, `"left": 1.9, "sill": 3.4`)
-    .replace(`"eaves": 3 }]`, `"eaves": 3 }, ` + wing + "]")
-  findings = """
-    As proposed, eaves at 6.5 m, top at 6.5 m:
-    Window             Faces  Sun now    Lost  Share  Before noon  Limit
-    Cottage, Kitchen   S      248.0 h  85.8 h  34.6%       58.3 h  OVER
-    Cottage, Bedroom   S      248.0 h   0.0 h   0.0%        0.0 h  met
-    Cottage, Scullery  S      248.0 h  73.0 h  29.5%       73.0 h  OVER
-
-    Recommended, eaves at 6 m, top at 6 m:
-    Window             Faces  Sun now    Lost  Share  Before noon  Limit
-    Cottage, Kitchen   S      248.0 h  51.5 h  20.8%       38.3 h  met
-    Cottage, Bedroom   S      248.0 h   0.0 h   0.0%        0.0 h  met
-    Cottage, Scullery  S      248.0 h  55.3 h  22.3%       55.3 h  met
-
-    Lower the eaves by 0.5 m, to 6 m, to meet the limit at every window. With the eaves at 6.5 m, Cottage, Kitchen would lose 85.8 h (34.6%).
-    """
-  expect_copy(study, "Cottage", "60.0 h", findings)
-}
-
-test "a neighbor who has no window is refused, and no report is written" with scenarios {
-  name = each("Shop", "cottage", "")
-  with_tool(() => {
-    write_file("x", two_neighbors(`"hours": 65`))
-    expect run_command("x --neighbor '{name}' --report out")
-      == refused(2, "--neighbor: no building named \"{name}\" has a window")
-    expect read_file("out") is none
-  })
-}
-
-// With the eaves at 6 m the kitchen loses 51.5 h, but the living room next door loses 64.9 h.
-test "a neighbor's copy recommends no height that's over the limit next door" with scenarios {
-  with_tool(() => {
-    write_file("x", two_neighbors(`"hours": 60`))
-    verdict = "\nLower the eaves by 1 m, to 5.5 m, to meet the limit at every window."
-    expect run_command("x").stdout.contains(verdict + " With the eaves at 6 m, The Old Forge")
-    expect run_command("x --neighbor Cottage").stdout.ends_with(
-      verdict + " With the eaves at 6 m, a window of another building would be over the limit.\n"
-    )
-  })
-}
-
-test "a neighbor's name can't add a line to their copy" with scenarios {
-  with_tool(() => {
-    write_file("x", pole.replace("Hut", `H\nut`))
-    expect run_command("x --neighbor 'H\nut'").stdout.lines()[2] == "Prepared for H\u{FFFD}ut."
-  })
-}
-
 test "a neighbor's report says whose it is, and their name can't add markup" with scenarios {
   with_tool(() => {
     write_file("x", two_neighbors(`"hours": 65`).replace("The Old Forge", "<b>Forge"))
@@ -286,93 +132,6 @@ test "a neighbor's report says whose it is, and their name can't add markup" wit
     expect page.count(`class="calendar"`) == 1 and page.contains(">Cottage</text>")
     expect not page.contains("Kitchen") and not page.contains("Bedroom")
   })
-}
-
-// The kitchen loses most as proposed, and is still over the limit at 6 m, which is enough for the
-// search to refuse that height.
-test "a reason is the window that loses most, not the one the search met" with scenarios {
-  with_tool(() => {
-    write_file("x", two_neighbors(`"hours": 35`, lowest: "6").replace("The Old Forge", "Cottage"))
-    for command in ["x", "x --neighbor Cottage"] {
-      expect run_command(command).stdout
-        .ends_with(" 6 m, Cottage, Living room would lose 64.9 h (26.2%).\n")
-    }
-  })
-}
-
-test "the architect's reason is the worst window, whether or not a height will do" with scenarios {
-  lowered = """
-    Recommended, eaves at 5.5 m, top at 5.5 m:
-    Window                      Faces  Sun now    Lost  Share  Before noon  Limit
-    Cottage, Kitchen            S      248.0 h  12.3 h   5.0%       12.3 h  met
-    Cottage, Bedroom            S      248.0 h   0.0 h   0.0%        0.0 h  met
-    The Old Forge, Living room  S      248.0 h  41.0 h  16.6%        0.0 h  met
-
-    Lower the eaves by 1 m, to 5.5 m, to meet the limit at every window.
-    """
-  (hours, lowest, verdict) =
-    each(("35", "6", "No height that was tried meets the limit."), ("50", "5", lowered))
-  stdout = """
-    Lost winter sun
-    Direct sun from 1 Dec to 31 Dec at 51.5° N. Each window may lose up to {hours}.0 h.
-
-    As proposed, eaves at 6.5 m, top at 6.5 m:
-    Window                      Faces  Sun now    Lost  Share  Before noon  Limit
-    Cottage, Kitchen            S      248.0 h  85.8 h  34.6%       58.3 h  OVER
-    Cottage, Bedroom            S      248.0 h   0.0 h   0.0%        0.0 h  met
-    The Old Forge, Living room  S      248.0 h  81.4 h  32.9%        0.0 h  OVER
-
-    {verdict} With the eaves at 6 m, The Old Forge, Living room would lose 64.9 h (26.2%).
-
-    """
-  with_tool(() => {
-    write_file("x", two_neighbors(`"hours": ` + hours, lowest))
-    expect run_command("x") == CommandResult { stdout }
-  })
-}
-
-test "a neighbor whose rows all say met is told why no height will do" with scenarios {
-  findings = """
-    As proposed, eaves at 6 m, top at 6 m:
-    Window            Faces  Sun now    Lost  Share  Before noon  Limit
-    Cottage, Kitchen  S      248.0 h  51.5 h  20.8%       38.3 h  met
-    Cottage, Bedroom  S      248.0 h   0.0 h   0.0%        0.0 h  met
-
-    No height that was tried meets the limit. With the eaves at 6 m, a window of another building would be over the limit.
-    """
-  study = two_neighbors(`"hours": 55`, lowest: "6").replace(`"eaves": 6.5`, `"eaves": 6`)
-  expect_copy(study, "Cottage", "55.0 h", findings)
-}
-
-test "a neighbor is told if the last step down is for another building's sake" with scenarios {
-  findings = """
-    As proposed, eaves at 6.5 m, top at 6.5 m:
-    Window            Faces  Sun now    Lost  Share  Before noon  Limit
-    Cottage, Kitchen  S      248.0 h  85.8 h  34.6%       58.3 h  OVER
-    Cottage, Bedroom  S      248.0 h   0.0 h   0.0%        0.0 h  met
-
-    Recommended, eaves at 5.5 m, top at 5.5 m:
-    Window            Faces  Sun now    Lost  Share  Before noon  Limit
-    Cottage, Kitchen  S      248.0 h  12.3 h   5.0%       12.3 h  met
-    Cottage, Bedroom  S      248.0 h   0.0 h   0.0%        0.0 h  met
-
-    Lower the eaves by 1 m, to 5.5 m, to meet the limit at every window. With the eaves at 6 m, a window of another building would be over the limit.
-    """
-  expect_copy(two_neighbors(`"hours": 55`), "Cottage", "55.0 h", findings)
-}
-
-test "a design that's refused for another building's sake is named with its setbacks"
-    with scenarios {
-  findings = """
-    As proposed, eaves at 6.5 m, top at 6.5 m:
-    Window            Faces  Sun now    Lost  Share  Before noon  Limit
-    Cottage, Kitchen  S      248.0 h  85.8 h  34.6%       58.3 h  OVER
-    Cottage, Bedroom  S      248.0 h   0.0 h   0.0%        0.0 h  met
-
-    No design that was tried meets the limit. With the eaves at 6 m and wall 3 back 0.5 m, a window of another building would be over the limit.
-    """
-  study = two_neighbors(`"hours": 52`, `6, "setbacks": [{ "wall": 3, "most": 0.5 }]`)
-  expect_copy(study, "Cottage", "52.0 h", findings)
 }
 
 // Lists more blocks after the shop in a study from `two_neighbors`.

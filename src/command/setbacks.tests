@@ -163,7 +163,6 @@ test "a verdict never keeps more floor than was proposed" with scenarios {
   corners = "[[-7.1, -30.8], [15.3, -19.2], [15.0, -14.1], [-10.1, -24.1]]"
   offer = `"eaves": 6.5, "lowest_eaves": 5, "step": 0.5, "setbacks": [{ "wall": 2, "most": 0.001 }]`
   street = Street {
-    period: :december,
     limit: :hours(30),
     addition: story(offer, corners),
     buildings: [cottage([window("Kitchen", left: 3.1, sill: 1.1)]), shop(corners)],

@@ -17,7 +17,7 @@ pub type Allowance = hours(Tenths) | percent(Tenths)
 // The addition, the buildings and the walls are JSON, as an architect would write them.
 pub data Street {
   latitude: F64 = 51.5,
-  period: Period,
+  period: Period = :december,
   limit: Allowance,
   addition: Text,
   buildings: List<Text>,
@@ -81,6 +81,22 @@ pub fn story(fields: Str, corners: Str = shop_corners) -> Text {
     \{ "corners": {corners}, "base": 3, {fields} }
     """
 }
+
+// A flat-roofed story on the shop, which may come down half a meter at a time.
+pub fn plain_story(eaves: Meters, lowest: Meters) -> Text {
+  story("\"eaves\": {eaves}, \"lowest_eaves\": {lowest}, \"step\": 0.5")
+}
+
+// It's to the east of the cottage, and its wall 1 faces south too.
+pub fn forge(windows: [Text], name: Str = "The Old Forge") -> Text {
+  building(name, "[[10, 0], [18, 0], [18, 6], [10, 6]]", eaves: 5, windows)
+}
+
+pub const kitchen = window("Kitchen", left: 2.8, sill: 1.1)
+pub const bedroom = window("Bedroom", left: 3.1, sill: 2.8, width: 1.6)
+pub const living_room = window("Living room", left: 1.9, sill: 1.1, width: 2.4)
+
+pub const two_neighbors: List<Text> = [cottage([kitchen, bedroom]), forge([living_room]), shop()]
 
 // Runs the command, and expects exactly these findings under the heading.
 pub fn expect_findings(street: Street, findings: Str, neighbor: Str? = none) {
