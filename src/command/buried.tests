@@ -72,3 +72,20 @@ test "a flush wing, a raised oriel and a window with no sun are accepted" with s
     """
   expect_findings(street, findings)
 }
+
+test "a window that doesn't fit is reported before an earlier one that's buried" with scenarios {
+  street = Street {
+    limit: :hours(65),
+    addition: plain_story(eaves: 6.5, lowest: 5),
+    buildings: [
+      cottage([kitchen, window("Landing", left: 5, sill: 3, wall: 2)]),
+      shop(),
+      building("Wing", "[[0, -0.01], [6, -0.01], [6, 4], [0, 4]]", eaves: 2.6),
+    ],
+  }
+
+  with_tool(() => {
+    write_file("x", street.json())
+    expect run_command("x") == refused(2, "x: Cottage: the window Landing doesn't fit in wall 2")
+  })
+}

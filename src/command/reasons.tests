@@ -5,8 +5,8 @@ import /src/buildings { Meters }
 import /src/limit { Tenths }
 import /src/main { with_tool }
 import ./streets {
-  Street, bedroom, cottage, expect_findings, forge, kitchen, living_room, plain_story, shop, story,
-  two_neighbors,
+  Street, bedroom, building, cottage, expect_findings, forge, kitchen, living_room, plain_story,
+  shop, story, two_neighbors, window,
 }
 
 test "the architect's reason is the worst window, whether or not a height will do" with scenarios {
@@ -140,4 +140,51 @@ test "a design that's refused for another building's sake is named with its setb
     No design that was tried meets the limit. With the eaves at 6 m and wall 3 back 0.5 m, a window of another building would be over the limit.
     """
   expect_findings(street, findings, neighbor: "Cottage")
+}
+
+test "the reason is a window that's over the limit, though another loses more hours"
+    with scenarios {
+  parlor = window("Parlor", left: 2, sill: 1.1)
+  street = Street {
+    limit: :percent(36),
+    addition: plain_story(eaves: 6.5, lowest: 6.5),
+    buildings: [
+      cottage([kitchen]),
+      building("Lodge", "[[13, 0], [20, 0], [20, 6], [13, 6]]", eaves: 5, [parlor]),
+      shop(),
+    ],
+    walls: [`{ "from": [17.3, -9], "to": [17.3, 0], "top": 4 }`],
+  }
+
+  findings = """
+    As proposed, eaves at 6.5 m, top at 6.5 m:
+    Window            Faces  Sun now    Lost  Share  Before noon  Limit
+    Cottage, Kitchen  S      248.0 h  85.8 h  34.6%       58.3 h  met
+    Lodge, Parlor     S      142.3 h  73.3 h  51.5%        0.0 h  OVER
+
+    No height that was tried meets the limit. With the eaves at 6.5 m, Lodge, Parlor would lose 73.3 h (51.5%).
+    """
+  expect_findings(street, findings)
+}
+
+test "if the steps miss the lowest height, the reason is for the last step above it"
+    with scenarios {
+  street = Street {
+    limit: :hours(30),
+    addition: story(`"eaves": 6.5, "lowest_eaves": 5.65, "step": 0.35`),
+    buildings: [cottage([kitchen]), shop()],
+  }
+
+  findings = """
+    As proposed, eaves at 6.5 m, top at 6.5 m:
+    Window            Faces  Sun now    Lost  Share  Before noon  Limit
+    Cottage, Kitchen  S      248.0 h  85.8 h  34.6%       58.3 h  OVER
+
+    Recommended, eaves at 5.65 m, top at 5.65 m:
+    Window            Faces  Sun now    Lost  Share  Before noon  Limit
+    Cottage, Kitchen  S      248.0 h  24.5 h   9.9%       20.8 h  met
+
+    Lower the eaves by 0.85 m, to 5.65 m, to meet the limit at every window. With the eaves at 5.8 m, Cottage, Kitchen would lose 41.3 h (16.7%).
+    """
+  expect_findings(street, findings)
 }

@@ -3,7 +3,9 @@
 import server/scenarios { run_command, write_file }
 import /src/main { refused, with_tool }
 import /src/samples { pole }
-import ./streets { Allowance, Street, building, cottage, expect_findings, shop, story, window }
+import ./streets {
+  Allowance, Street, building, cottage, expect_findings, kitchen, shop, story, window,
+}
 
 // The cottage and the shop, in December and January.
 fn by_the_shop(limit: Allowance, addition: Str) -> Street {
@@ -63,6 +65,37 @@ test "a hip narrows with its walls, which go in order of number" with scenarios 
       5 m     7 m     0 m     0 m  96.0 m²  [[0, -24], [12, -24], [12, -16], [0, -16]]
 
     Build with the eaves at 6.5 m, wall 3 back 1 m and wall 4 back 6 m to meet the limit at every window. That keeps 42.0 m² of 96.0 m².
+    """
+  expect_findings(street, findings)
+}
+
+test "a shed roof keeps its pitch, and its wall isn't moved so far that others vanish"
+    with scenarios {
+  street = Street {
+    limit: :hours(40),
+    addition: story(`
+      "eaves": 6, "lowest_eaves": 4, "step": 1, "roof": { "shape": "shed", "rise": 1.6 },
+      "setbacks": [{ "wall": 3, "most": 9, "step": 2 }]
+      `),
+    buildings: [cottage([kitchen]), shop()],
+  }
+
+  findings = """
+    As proposed, eaves at 6 m, top at 7.6 m:
+    Window            Faces  Sun now    Lost  Share  Before noon  Limit
+    Cottage, Kitchen  S      248.0 h  93.0 h  37.5%       62.0 h  OVER
+
+    Recommended, eaves at 6 m, top at 6.8 m, wall 3 back 4 m:
+    Window            Faces  Sun now    Lost  Share  Before noon  Limit
+    Cottage, Kitchen  S      248.0 h  18.8 h   7.6%       14.0 h  met
+
+    Choices that meet the limit:
+    Eaves    Top  Wall 3    Floor  Corners
+      6 m  6.8 m     4 m  48.0 m²  [[0, -24], [12, -24], [12, -20], [0, -20]]
+      5 m  6.2 m     2 m  72.0 m²  [[0, -24], [12, -24], [12, -18], [0, -18]]
+      4 m  5.6 m     0 m  96.0 m²  [[0, -24], [12, -24], [12, -16], [0, -16]]
+
+    Build with the eaves at 6 m and wall 3 back 4 m to meet the limit at every window. That keeps 48.0 m² of 96.0 m².
     """
   expect_findings(street, findings)
 }
