@@ -1,39 +1,90 @@
 # Lost Winter Sun
 
-Shows how many winter hours of direct sun each window loses to a proposed addition, and finds the
-tallest roof that meets your limit. If you offer to set walls back, it shows how much floor each
-height can keep. It needs Linux and a C compiler, since its sines and cosines come from the GNU C
-library's `sincos`.
+An architect is planning an extra story, and the neighbors want to know what it will do to their
+winter mornings. Lost Winter Sun is a command that tells them. You describe the street, the addition
+and the most sun that any window may lose. It shows how many hours of direct sun each window would
+lose, and finds the tallest roof that meets your limit. If you offer to set walls back, it also
+shows how much floor each height can keep.
+
+It works by following the sun through the season, and casting rays toward it from a grid of points
+on each window, with and without the addition.
+
+## Running it
+
+You need Stet, Linux and a C compiler, since the program's sines and cosines come from the GNU C
+library's `sincos`. From the top of this project, build it and run it on the sample street:
 
     stet build
     tmp/main examples/street.json --report tmp/street.html
 
-It prints a table of the windows as proposed, another with the recommended roof, and its verdict:
+It prints:
+
+    An extra story at 5 Alder Street
+    Direct sun from 1 Dec to 28 Feb at 51.5° N. Each window may lose up to 120.0 h and 25.0%.
+
+    As proposed, eaves at 9.6 m, top at 11.6 m:
+    Window                       Faces  Sun now     Lost  Share  Before noon  Limit
+    2 Alder Street, Kitchen      SSW    604.5 h  115.9 h  19.2%      115.9 h  met
+    2 Alder Street, Bedroom      SSW    732.8 h   64.9 h   8.9%       64.9 h  met
+    4 Alder Street, Living room  SSW    548.6 h  153.0 h  27.9%       79.0 h  OVER
+    4 Alder Street, Study        SSW    680.2 h  120.2 h  17.7%       12.3 h  OVER
+    4 Alder Street, Attic        SSW    765.1 h    0.0 h   0.0%        0.0 h  met
+    The studio, Workroom         SSW    590.4 h   83.1 h  14.1%        0.0 h  met
+
+    Recommended, eaves at 7.8 m, top at 9.8 m:
+    Window                       Faces  Sun now     Lost  Share  Before noon  Limit
+    2 Alder Street, Kitchen      SSW    604.5 h   77.6 h  12.9%       77.6 h  met
+    2 Alder Street, Bedroom      SSW    732.8 h    0.0 h   0.0%        0.0 h  met
+    4 Alder Street, Living room  SSW    548.6 h  119.2 h  21.8%       60.9 h  met
+    4 Alder Street, Study        SSW    680.2 h   22.3 h   3.3%        0.0 h  met
+    4 Alder Street, Attic        SSW    765.1 h    0.0 h   0.0%        0.0 h  met
+    The studio, Workroom         SSW    590.4 h   55.5 h   9.5%        0.0 h  met
 
     Lower the eaves by 1.8 m, to 7.8 m, to meet the limit at every window. With the eaves at 7.9 m, 4 Alder Street, Living room would lose 121.7 h (22.2%).
 
-The report is one HTML page, with a plan of the street, shaded elevations of each wall through its
-worst day, and a calendar for every window. Its colors tell apart the shade that's there already,
-the sun that's lost, and the sun that the recommended design gives back.
+The first table is for the addition as you proposed it, and the second is for the roof that's
+recommended. Each has a row for every window.
 
-The plan names each building, taking a character as 7 px wide and 12 px high. If any two names would
-overlap, the buildings get letters instead, with a key under the plan. A letter that would overlap
-another moves to the nearest clear place, in steps of 12 px, so it may end up on the building next
-door, or on a house that stands on its plot. **A plan is too crowded even for letters** if one finds
-no clear place within 36 px across and up or down. It then stays where it is, and overprints. The
-site's longer side is 520 px, so on a site of 200 m that's 14 m. Up to 49 single letters fit around
-one spot, and about half as many from AA on. Leave out distant buildings that shade no window, and
-the rest are drawn larger.
+| Column | How to read it |
+|-|-|
+| Window | This is the building's name, and then the window's. |
+| Faces | This is the point of the compass that the window looks toward. |
+| Sun now | The window has this much direct sun over the whole season, without the addition. |
+| Lost | The addition takes this much of that sun. It's never blamed for shade that's there already. |
+| Share | This is the loss as a percentage of the sun that the window has now. |
+| Before noon | This much of the loss comes before 12:00. |
+| Limit | It says `OVER` if the window loses more hours, or a greater share, than you allow. |
 
-It exits with 0 whatever the verdict, 2 for a mistake in the study or the options, 3 if output
-couldn't be written, and 1 if the C library gave a bad direction. Keep the folder main.foreign
-beside the program.
+So as proposed, the living room of number 4 would lose 153.0 of its 548.6 hours, which is over both
+the 120 hours and the 25% that this study allows. The last line is the **verdict.** Here it says
+that eaves at 7.8 m will do, and gives the **reason** that they can't be one step higher. If the
+proposal meets the limit, or no height does, the verdict says so and there's no second table.
+
+An hour in which half of a window is lit counts as half an hour. Hours and percentages are rounded
+up to a tenth, so a loss never shows as zero, and a window is over the limit just when its figure
+is. A loss that equals the limit meets it, and a window that has no sun now meets any limit.
+
+`--report` is optional, and saves [an illustrated page](#the-report) as well. If you move the
+program, keep the folder main.foreign beside it. It exits with 0 whatever the verdict, 2 for a
+mistake in the study or the options, 3 if output couldn't be written, and 1 if the C library gave a
+bad direction.
+
+## Before you rely on a close result
+
+- **Window reveals and roof overhangs are left out, and either can put a close result over the
+  limit.** A window is taken to be flush with its wall, and a roof stops at its walls.
+- **"Meets the limit" means at the sampling that you asked for,** by `samples_per_hour` and
+  `window_grid`. Finer sampling can put a close result over. At the finest, the sample's 7.8 m takes
+  120.1 h from one window.
+- Times are solar time, so the sun is highest at 12:00. The sun is a point in a cloudless sky,
+  placed by Spencer's series with no refraction.
 
 ## Describing a street
 
-A study is a JSON file, such as [examples/street.json](examples/street.json). Lengths are in meters,
-to the millimeter, within 100 km of zero. On the plan x is to the right and y is up the page. All
-heights, including sills, are above one datum of your choice.
+You describe a street in a JSON file, which is called a **study.** The easiest way to start is to
+copy [examples/street.json](examples/street.json). Lengths are in meters, to the millimeter, within
+100 km of zero. On the plan x is to the right and y is up the page. All heights, including sills,
+are above one datum of your choice. A field that has no default is required.
 
 | Field | Meaning | Default |
 |-|-|-|
@@ -84,17 +135,18 @@ covers it. A point on the surface isn't inside, and the addition buries nothing.
 are checked, so **a covered strip between them goes unnoticed.** A larger `window_grid` narrows the
 gaps.
 
-An hour in which half of a window is lit counts as half an hour. Times are solar time, and the sun
-is a point in a cloudless sky, placed by Spencer's series with no refraction.
-
-The heights are traced one after another, so a `step` of a millimeter down a tall building takes
-minutes. Find the height with a coarse step first, and then narrow `eaves` and `lowest_eaves`.
+The heights are traced one after another, with no bound on how many, so a `step` of a millimeter
+down a tall building takes minutes. Find the height with a coarse step first, and then narrow
+`eaves` and `lowest_eaves`.
 
 ## Setting walls back
 
-[examples/setbacks.json](examples/setbacks.json) is the same street, with two walls on offer:
+A smaller footprint may let the roof stay higher. [examples/setbacks.json](examples/setbacks.json)
+is the same street, but its addition offers to move two walls inward:
 
     "setbacks": [{ "wall": 3, "most": 3 }, { "wall": 4, "most": 3 }]
+
+Run it in the same way:
 
     tmp/main examples/setbacks.json --report tmp/setbacks.html
 
@@ -113,6 +165,10 @@ After the two tables of windows, it prints:
     7.8 m     9.8 m     0 m     0 m  96.0 m²  [[8, -8], [20, -8], [20, 0], [8, 0]]
 
     Build with the eaves at 9.6 m and wall 4 back 3 m to meet the limit at every window. That keeps 72.0 m² of 96.0 m².
+
+Each row is a design that meets the limit at every window. It gives the heights of the eaves and of
+the roof's top, how far each wall is set back, the floor that's left, and the new corners. Going
+down the table trades height for floor, from 72.0 m² at the proposed height to all 96.0 m² at 7.8 m.
 
 A listed wall may move inward, parallel to itself, by 0, by each multiple of its `step` below
 `most`, and by `most`. Every combination is a **footprint**, and there may be up to 5,000. Its
@@ -180,13 +236,28 @@ proposed, and its copy ends with:
 
     Lower the eaves by 1.8 m, to 7.8 m, to meet the limit at every window. With the eaves at 7.9 m, a window of another building would be over the limit.
 
+## The report
+
+The report is one HTML page that needs no other files. It has the verdict, a plan of the street and
+the printed tables. For each wall that has windows, it has shaded elevations through that wall's
+worst day. For every window it has a calendar, in which a column is a day and a row is an hour. Its
+colors tell apart the shade that's there already, the sun that stays, the sun that's lost, and the
+sun that the recommended design gives back.
+
+The plan names each building, taking a character as 7 px wide and 12 px high. If any two names would
+overlap, the buildings get letters instead, with a key under the plan. A letter that would overlap
+another moves to the nearest clear place, in steps of 12 px, so it may end up on the building next
+door, or on a house that stands on its plot. **A plan is too crowded even for letters** if one finds
+no clear place within 36 px across and up or down. It then stays where it is, and overprints. The
+site's longer side is 520 px, so on a site of 200 m that's 14 m. Up to 49 single letters fit around
+one spot, and about half as many from AA on. Leave out distant buildings that shade no window, and
+the rest are drawn larger.
+
 ## What's proved
 
-The program casts rays toward the sun from a grid of points on each window, several times an hour,
-and counts them. The proofs are about those counts, from the study as it was read, and stop before
-anything is printed or drawn. So **"meets the limit" means at your `samples_per_hour` and
-`window_grid`.** Finer sampling can put a close result over: at the finest, the sample's 7.8 m takes
-120.1 h from one window.
+Stet's compiler proves the following for every study, when you run `stet prove`. The proofs are
+about the counts of rays, from the study as it was read, and stop before anything is printed or
+drawn.
 
 - **Nothing is left out.** Every wall, building and window of the study is traced, at every sampled
   time of the season at which the sun is found to be up. A study is accepted only if it has a
@@ -226,36 +297,44 @@ anything is printed or drawn. So **"meets the limit" means at your `samples_per_
   over the limit. It names none of theirs only if none is.
 - **Rounding.** A count of rays becomes hours or a percentage by rounding up to the next tenth.
 
-**Checked on every call:** each sine and cosine from C is on the unit circle, and each direction to
-the sun has unit length. Otherwise the program stops.
+Two things aren't proved, but are **checked on every call.** Each sine and cosine from C has to be
+on the unit circle, and each direction to the sun has to have unit length. Otherwise the program
+stops.
 
-**Only tested:**
-- Reading a study, its defaults, and the check that a window fits.
-- Whether a point is inside a building, against each roof's formula, and which window and building
-  are named when a study is refused for that.
-- Where the sun is at a given time, and whether it's up, against published figures and a second
-  formula.
-- Where a block's corners, ridge and folds are, where a wall's two triangles are, where a window's
-  points are, and which way it faces.
-- That light passes under what's raised and under the addition, and that the ground stops no more
-  than it should.
-- That a hip's ridge runs the way that has room for it, on generated crooked footprints, and that a
+## What's only tested
+
+The rest is tried on examples and on generated inputs, when you run `stet test --scripts`. A test
+can miss a case that a proof would catch.
+
+- **Reading a study.** Tests check that a study is read as it's written, with the right defaults,
+  and that a window is found to fit its wall just when it does.
+- **Buried windows.** Whether a point is inside a building is compared with each roof's formula.
+  Tests also check which window and building a refusal names.
+- **The sun.** Where it is at a given time, and whether it's up, are compared with published figures
+  and a second formula.
+- **Shapes.** Tests check where a block's corners, ridge and folds are, where a wall's two triangles
+  are, where a window's points are, and which way it faces.
+- **Hip roofs.** On generated crooked footprints, a hip's ridge runs the way that has room for it. A
   square has a pyramid, even if it's turned and its corners are rounded to the centimeter.
-- That the command runs the search with setbacks when any are listed, and the other one when none
-  is.
-- With setbacks: which footprints are on offer, that their walls move by just the setbacks, and how
-  far a roof's rise shrinks. How ties are broken, and which design is the reason if nothing will do,
-  are compared with a plain tracer that tries every design, and with worked cases.
-- That a choice, proposed outright from its printed row, gives the same figures.
-- That a neighbor's printed copy and page show nothing of another building's windows. Their rows and
-  drawings are compared with the whole street's, and stay the same when the windows next door move.
-- That a neighbor's verdict words a reason wherever yours does.
-- All that's shown. The tables, every cell of the calendars, the choice of the worst day and sampled
-  rows of the elevations are read back from one small study's output, and compared with a slow,
-  plain tracer. The plan, the outlines and the verdict's wording are compared with cases worked out
-  by hand. That each hour of sun has an elevation is tried on generated latitudes, walls and days.
-- Which building shows on the plan where several overlap, and its names, letters and key. Those are
-  read back from generated plans.
+- **Open air.** Tests check that light passes under what's raised and under the addition, and that
+  the ground stops no more than it should.
+- **Which search runs.** Tests check that the command runs the search with setbacks when any are
+  listed, and the one for a lower roof when none is.
+- **Setbacks.** Tests check which footprints are on offer, that their walls move by just the
+  setbacks, and how far a roof's rise shrinks. How ties are broken, and which design is the reason
+  if nothing will do, are compared with worked cases and with a plain tracer that tries every
+  design. Each choice of one study is proposed outright from its printed row, and gives the same
+  figures.
+- **A neighbor's printed copy and page.** Tests check that these show nothing of another building's
+  windows. Their rows and drawings are compared with the whole street's, and stay the same when the
+  windows next door move. Tests also check that their verdict words a reason wherever yours does.
+- **All that's shown.** The tables, every cell of the calendars, the choice of the worst day and
+  sampled rows of the elevations are read back from one small study's output, and compared with a
+  slow, plain tracer. The plan, the outlines and the verdict's wording are compared with cases
+  worked out by hand. Generated latitudes, walls and days check that each hour of sun has an
+  elevation.
+- **A crowded plan.** Generated plans are read back, to check which building shows where several
+  overlap, and that the names, letters and key are right.
 
 The tracer is also compared with cases worked out by hand, and with a model that uses planes in
 place of triangles. No test looks at the page in a browser.
