@@ -29,31 +29,23 @@ None.
 13. A neighbor's copy, printed or drawn, never names another building's window or gives its figures.
 
 ## Other rules that a user would notice
-- Hours and percentages are rounded up to a tenth. So a loss never shows as zero, and a window is
-  over the limit just when its figure is. A loss that equals the limit meets it.
-- A window that has no sun now meets any limit.
 - Nothing existing is taken away. If the addition replaces a roof, sun that this frees isn't set
   against the loss.
-- No roof taller than the proposed one is tried. `lowest_eaves` is tried even if the steps miss it.
-- Every height above the recommended one is traced, with no bound on how many.
-- A lower roof has lower eaves, and the same shape and pitch. Only the walls in `setbacks` move.
+- `lowest_eaves` is tried even if the steps miss it.
 - A moved corner or a rise that's halfway between two millimeters goes to the greater. A roof's
   width is measured between the rounded corners.
 - A wall has also vanished if it's so short that the rounded corners aren't a convex shape.
-- A footprint with more floor than the proposal isn't offered. Floors are compared as they're shown,
-  to 0.1 m².
+- Floors are compared as they're shown, to 0.1 m².
 - The 5,000 combinations include those that aren't offered. `least_floor` is checked even if no
   setbacks are listed.
 - If no design meets the limit, the reason is for the lowest eaves on the footprint with least
   floor, with ties broken as for a choice.
-- A wall is drawn on the day on which its windows lose most as proposed. If they lose nothing, it's
-  the day on which they lose most to the recommended design.
 - A slope whose eaves aren't parallel to its ridge is two flat halves, folded upward along a
   diagonal. So every block is convex, to the millimeter.
-- Windows are in the upright walls of existing buildings, with no reveal: rays start 5 mm outside
-  the wall. Roofs have no overhang.
+- Windows are only in the upright walls of existing buildings.
 - A hip roof's ends slope as its sides do, so each is set back by half of the roof's average width.
-  A square is a pyramid even with its corners rounded to 1 cm.
+- A wall's worst day is the one on which its windows lose most as proposed. If they lose nothing,
+  it's the day on which they lose most to the recommended design, or else the middle of the season.
 - A wall is drawn once in each hour in which the sun is in front of it: at half past, or else on the
   hour, or else at the first sample that has it there. A brief shadow may fall between two pictures.
 - The plan's letters go in the study's order, A to Z and then AA, with one for each block, even if
@@ -61,7 +53,7 @@ None.
 - Of two letters that overlap, the one whose building shows on top stays. Letters also keep off the
   walls' numbers and the north arrow, but those never turn names into letters.
 - The year has no 29 February. The equator counts as north.
-- An unknown field, a window that doesn't fit its wall, or a study with no windows is refused.
+- A study with an unknown field is refused.
 - A window that doesn't fit is reported before any that's buried. Either message is for the
   architect, and isn't a neighbor's copy, so it may name any window even with `--neighbor`.
 - A point is judged against each building alone. So it isn't buried on the joint between two that
