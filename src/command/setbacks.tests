@@ -69,8 +69,7 @@ test "a hip narrows with its walls, which go in order of number" with scenarios 
   expect_findings(street, findings)
 }
 
-test "a shed roof keeps its pitch, and its wall isn't moved so far that others vanish"
-    with scenarios {
+test "a shed roof keeps its pitch as its high wall is set back" with scenarios {
   street = Street {
     limit: :hours(40),
     addition: story(`
