@@ -96,7 +96,8 @@ pub fn find(street: Survey, name: Str) -> (Survey, Findings)? {
     suits_every_window(street, street.scene(copied.proposed.design))
   }
 
-  claim if result is some((_, copied)) and copied.verdict.remedy() is some(trial) {
+  claim if result is some((_, copied))
+      and copied.verdict is :lower_roof(trial, _) | :tallest_choice(trial, _) {
     suits_every_window(street, street.scene(trial.design))
   }
 

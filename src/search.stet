@@ -12,7 +12,7 @@ pub fn find(survey: Survey) -> Findings {
   claim result.proposed == survey.trial(survey.addition.proposal())
   claim (result.verdict is :as_proposed)
     == suits_every_window(survey, survey.scene(result.proposed.design))
-  claim if result.verdict.remedy() is some(trial) {
+  claim if result.verdict is :lower_roof(trial, _) | :tallest_choice(trial, _) {
     trial == survey.trial(trial.design) and suits_every_window(survey, survey.scene(trial.design))
   }
 
