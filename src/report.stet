@@ -81,10 +81,11 @@ fn wall_section(study: Study, survey: Survey, findings: Findings, members: [Int]
   first = openings[0]
   remedy = remedy_name(findings.verdict)
   (day, occasion) = day_to_draw(study, survey, findings, members)
+  legend = drawing.legend(remedy)
   figures = elevation.through_day(survey, openings, day, findings.shown().design)
   """
     <h2>{first.building}, facing {first.facade.compass_point(study.orientation)}</h2>
-    <p>{caption(day, occasion, remedy)}</p>{drawing.legend(remedy)}<div class="elevations">{figures}</div>
+    <p>{caption(day, occasion, remedy)}</p>{legend}<div class="elevations">{figures}</div>
     <p>In each calendar a column is a day and a row is an hour, and a cell's colors show how that
     hour's daylight is shared out. Point at a day to see its figures.</p>
     {members.map(at => window_section(study, survey, findings, at))}
@@ -124,7 +125,8 @@ fn caption(day: Day, occasion: Occasion, remedy: Str?) -> Text {
     :worst_as_proposed => "{picture}, the day on which its windows lose most."
     :worst_with_remedy => {
       name = remedy else panic("the day was chosen for a remedy")
-      "These windows lose nothing as proposed. {picture}, the day on which they lose most to {name}."
+      "These windows lose nothing as proposed. "
+        + "{picture}, the day on which they lose most to {name}."
     }
     :mid_season => "These windows lose nothing. {picture}, in the middle of the season."
   }
